@@ -1,0 +1,13 @@
+# Notes
+
+## Open questions
+- **May a light reference reuse a forwarding object?** SPEC.md says that a reference too light to split "gets a small forwarding object with fresh weight". If it already points at a forwarder on its own node, that forwarder is given the fresh weight, and no second one is made. Otherwise a long-lived reference that's copied and dropped in a loop would build a chain without end.
+- **Can messages be lost?** SPEC.md names delayed, reordered and repeated messages, but not lost ones. Every message is taken to arrive at least once. One that never does keeps its objects alive, and frees nothing early.
+
+## Rules that must always hold
+1. An object's weight always equals the shares held by nodes plus those in transit. The same goes for a forwarder.
+2. Copying a reference never sends a message, to its owner or to anyone else.
+3. An object is freed only when all its weight is home, so never while I can still reach it, whatever order the messages arrive in.
+4. A repeated return counts once, and a repeated reference arrives once.
+5. Once I've dropped every reference to an object and the messages have arrived, it's freed and reported exactly once, and its forwarders are gone too.
+6. The reported message counts are those of the messages that were really sent.

@@ -1,0 +1,62 @@
+// A table of values, each with the weight that its references carry. A value stays until all of
+// that weight has been credited. A node keeps one ledger for its objects and one for its
+// forwarders.
+
+// A slot that reaches this generation is never used again, since starting over at 0 would give a
+// new value the name of an old one.
+const last_generation: u32 = 0xffff_ffff
+
+// An amount of weight.
+pub type Amount = Int where it >= 1
+
+// Names one value in a ledger. No later value gets the same handle.
+pub data Handle { slot: u32, generation: u32 }
+
+// The generation counts the values that have left this slot.
+type Slot<T: Owned> { generation: u32, weight: Int, value: T? }
+
+pub type Ledger<T: Owned> { slots: List<Slot<T>>, vacant: List<u32>, pub readonly size: Size }
+
+pub fn Ledger.new() -> Ledger<T> { Ledger { slots: [], vacant: [], size: 0 } }
+
+// Returns the value itself, or none once it has left.
+pub fn Ledger.get(self, handle: Handle) -> edit T? {
+  edit slot = try @slots.get(handle.slot)
+  if slot.generation == handle.generation { try slot.value } else { none }
+}
+
+// Returns the weight that has yet to be credited, which is 0 once the value has left.
+pub fn Ledger.weight_of(self, handle: Handle) -> Int {
+  slot = @slots.get(handle.slot) else return 0
+  if slot.generation == handle.generation { slot.weight } else { 0 }
+}
+
+// Stores a value whose references carry this much weight.
+pub fn Ledger.open(edit self, take value: T, weight: Amount) -> Handle {
+  index = @vacant.pop() else { add_slot(edit @slots) }
+  edit slot = @slots[index]
+  slot.weight = weight
+  slot.value = value
+  @size += 1
+  Handle { slot: index, generation: slot.generation }
+}
+
+fn add_slot<T: Owned>(edit slots: List<Slot<T>>) -> u32 {
+  index = u32.of(slots.size) else panic("a node has used all 2^32 of its slots")
+  slots.push(Slot { generation: 0, weight: 0, value: none })
+  index
+}
+
+// Takes back some of a value's weight. If that was the last of it, removes and returns the value.
+pub fn Ledger.credit(edit self, handle: Handle, amount: Amount) -> T? {
+  require amount <= @weight_of(handle)
+
+  edit slot = @slots[handle.slot]
+  slot.weight -= amount
+  if slot.weight > 0 { return none }
+
+  slot.generation += 1
+  if slot.generation < last_generation { @vacant.push(handle.slot) }
+  @size -= 1
+  slot.value.take()
+}

@@ -47,6 +47,16 @@ fn add_slot<T: Owned>(edit slots: List<Slot<T>>) -> u32 {
   index
 }
 
+// Adds to a value's weight. Returns false, and changes nothing, if the total wouldn't fit in an
+// Int.
+pub fn Ledger.try_add_weight(edit self, handle: Handle, amount: Amount) -> Bool {
+  require @weight_of(handle) > 0
+
+  edit slot = @slots[handle.slot]
+  slot.weight = slot.weight.checked_add(amount) else return false
+  true
+}
+
 // Takes back some of a value's weight. If that was the last of it, removes and returns the value.
 pub fn Ledger.credit(edit self, handle: Handle, amount: Amount) -> T? {
   require amount <= @weight_of(handle)

@@ -1,0 +1,112 @@
+// One node's part in the protocol: the objects that it owns and the references that it holds.
+
+import ./ledger { Amount, Ledger }
+import ./shares { Account, FreshWeight, NodeId, ObjectId, Share }
+
+pub data Options {
+  // The weight of a new object or forwarder. The default can be halved 31 times.
+  fresh_weight: FreshWeight = 1 << 31,
+}
+
+// A reference to an object. It's unique, so the compiler refuses to copy one without splitting its
+// weight, or to use one that has been given up. One that's forgotten keeps its object alive.
+pub unique type Ref { pub readonly object: ObjectId, pub readonly holder: NodeId, share: Share }
+
+pub fn Ref.weight(self) -> Int { @share.weight }
+
+// Whether the weight is a forwarder's, and not the object's own.
+pub fn Ref.is_forwarded(self) -> Bool { @share.account.kind == :forwarder }
+
+// An object whose weight has all come home.
+pub data Freed<T: Owned> { object: ObjectId, value: T }
+
+// A node is unique because a copy of it would count the same weight a second time.
+pub unique type Node<T: Owned> {
+  pub readonly id: NodeId,
+  options: Options,
+  objects: Ledger<T>,
+  forwarders: Ledger<Share>,  // Each holds the share that was too light to split.
+  freed: Deque<Freed<T>>,
+}
+
+pub fn Node.new(id: NodeId, options: Options = Options {}) -> Node<T> {
+  Node { id, options, objects: Ledger.new(), forwarders: Ledger.new(), freed: Deque() }
+}
+
+// Makes an object that this node owns, and returns a reference that has all of its weight.
+pub fn Node.create(edit self, take value: T) -> Ref {
+  weight = @options.fresh_weight
+  handle = @objects.open(value, weight)
+  Ref {
+    object: ObjectId { owner: @id, handle },
+    holder: @id,
+    share: Share { account: Account { node: @id, kind: :object, handle }, weight },
+  }
+}
+
+// Returns the object's value, which can be changed in place. It's none if the object has been
+// freed, or if another node owns it.
+pub fn Node.get(self, object: ObjectId) -> edit T? {
+  if object.owner == @id { try @objects.get(object.handle) } else { none }
+}
+
+// Returns the weight of one of this node's objects that hasn't come home, or 0 if it's not here.
+pub fn Node.weight_of(self, object: ObjectId) -> Int {
+  if object.owner == @id { @objects.weight_of(object.handle) } else { 0 }
+}
+
+// Copies a reference, by giving the copy half of its weight.
+pub fn Node.split(edit self, edit ref: Ref) -> Ref {
+  require ref.holder == @id
+
+  if ref.share.weight == 1 {
+    ref.share = refreshed(edit @forwarders, @id, ref.share, @options.fresh_weight)
+  }
+
+  Ref { object: ref.object, holder: @id, share: ref.share.halve() }
+}
+
+// Trades a share that's too light to split for the fresh weight of a forwarder on this node.
+fn refreshed(
+  edit forwarders: Ledger<Share>,
+  node: NodeId,
+  light: Share,
+  weight: FreshWeight,
+) -> Share {
+  // If the share already comes from a forwarder here, that one issues the weight. A new forwarder
+  // each time would form a chain that grows for as long as the reference lives.
+  if light.account.node == node and light.account.kind == :forwarder {
+    if forwarders.try_add_weight(light.account.handle, weight - 1) {
+      return Share { account: light.account, weight }
+    }
+  }
+
+  handle = forwarders.open(light, weight)
+  Share { account: Account { node, kind: :forwarder, handle }, weight }
+}
+
+// Drops a reference, and returns its weight.
+pub fn Node.release(edit self, take ref: Ref) {
+  require ref.holder == @id
+
+  @give_back(ref.share.account, ref.share.weight)
+}
+
+// Returns weight to its account. If that frees a forwarder, the share that it held is returned too.
+fn Node.give_back(edit self, first_account: Account, first_amount: Amount) {
+  var account = first_account, amount = first_amount
+  while account.kind == :forwarder {
+    decreases @forwarders.size
+
+    held = @forwarders.credit(account.handle, amount) else return
+    account = held.account
+    amount = held.weight
+  }
+
+  value = @objects.credit(account.handle, amount) else return
+  @freed.push_back(Freed { object: ObjectId { owner: @id, handle: account.handle }, value })
+}
+
+// Hands over the next object that has been freed, oldest first. If its value holds references,
+// release them now.
+pub fn Node.next_freed(edit self) -> Freed<T>? { @freed.pop_front() }

@@ -1,0 +1,33 @@
+// What references, returns and messages are made of: names, and shares of weight.
+
+import ./ledger { Handle }
+
+pub type NodeId = u32
+
+// Names one object among all the nodes. No later object gets the same id.
+pub data ObjectId { owner: NodeId, handle: Handle }
+
+ObjectId is Shown {
+  fn text(self) -> Text { "{@owner}:{@handle.slot}.{@handle.generation}" }
+}
+
+pub type Kind = object | forwarder
+
+// The object or forwarder that issued some weight, and that it has to be returned to.
+pub data Account { node: NodeId, kind: Kind, handle: Handle }
+
+pub type Weight = u32 where it >= 1
+
+// A weight that's heavy enough to be halved.
+pub type FreshWeight = u32 where it >= 2
+
+pub data Share { account: Account, weight: Weight }
+
+// Takes half of a share's weight off it, rounded down, as a new share.
+pub fn Share.halve(edit self) -> Share {
+  require @weight >= 2
+
+  half = @weight / 2
+  @weight -= half
+  Share { account: @account, weight: half }
+}

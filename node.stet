@@ -1,11 +1,16 @@
-// One node's part in the protocol: the objects that it owns and the references that it holds.
+// One node's part in the protocol: the objects that it owns and the references that it holds. It
+// does no input or output, so its caller carries the messages.
 
 import ./ledger { Amount, Ledger }
+import ./post { BatchSize, Message, Post }
 import ./shares { Account, FreshWeight, NodeId, ObjectId, Share }
 
 pub data Options {
   // The weight of a new object or forwarder. The default can be halved 31 times.
   fresh_weight: FreshWeight = 1 << 31,
+
+  // The most returns in one message. With 1, each return goes at once in a message of its own.
+  batch_size: BatchSize = 64,
 }
 
 // A reference to an object. It's unique, so the compiler refuses to copy one without splitting its
@@ -27,10 +32,18 @@ pub unique type Node<T: Owned> {
   objects: Ledger<T>,
   forwarders: Ledger<Share>,  // Each holds the share that was too light to split.
   freed: Deque<Freed<T>>,
+  post: Post,
 }
 
 pub fn Node.new(id: NodeId, options: Options = Options {}) -> Node<T> {
-  Node { id, options, objects: Ledger.new(), forwarders: Ledger.new(), freed: Deque() }
+  Node {
+    id,
+    options,
+    objects: Ledger.new(),
+    forwarders: Ledger.new(),
+    freed: Deque(),
+    post: Post.new(id, options.batch_size),
+  }
 }
 
 // Makes an object that this node owns, and returns a reference that has all of its weight.
@@ -85,7 +98,8 @@ fn refreshed(
   Share { account: Account { node, kind: :forwarder, handle }, weight }
 }
 
-// Drops a reference, and returns its weight.
+// Drops a reference. If its weight belongs to another node, that waits in a batch until the batch
+// is full or `flush` is called.
 pub fn Node.release(edit self, take ref: Ref) {
   require ref.holder == @id
 
@@ -95,7 +109,7 @@ pub fn Node.release(edit self, take ref: Ref) {
 // Returns weight to its account. If that frees a forwarder, the share that it held is returned too.
 fn Node.give_back(edit self, first_account: Account, first_amount: Amount) {
   var account = first_account, amount = first_amount
-  while account.kind == :forwarder {
+  while account.node == @id and account.kind == :forwarder {
     decreases @forwarders.size
 
     held = @forwarders.credit(account.handle, amount) else return
@@ -103,9 +117,48 @@ fn Node.give_back(edit self, first_account: Account, first_amount: Amount) {
     amount = held.weight
   }
 
+  if account.node != @id {
+    @post.queue_return(account, amount)
+    return
+  }
+
   value = @objects.credit(account.handle, amount) else return
   @freed.push_back(Freed { object: ObjectId { owner: @id, handle: account.handle }, value })
 }
+
+// Gives up a reference, and returns the message that carries it and all its weight to a node.
+pub fn Node.pack(edit self, take ref: Ref, to: NodeId) -> Message {
+  require ref.holder == @id
+
+  @post.pack(to, ref.object, ref.share)
+}
+
+// Takes in a message, and returns the reference that it carried, if any. A repeat does nothing.
+// Returns may free objects, and may leave this node with returns of its own to send.
+pub fn Node.receive(edit self, message: Message) -> Ref? {
+  require message.to == @id
+
+  edit receipts = @post.receipts_from(message.from)
+  if receipts.has(message.sequence) { return none }
+  receipts.add(message.sequence)
+
+  match message.body {
+    :reference(object, share) => Ref { object, holder: @id, share }
+    :returns(returns) => {
+      for one in returns { @give_back(one.account, one.amount) }
+      none
+    }
+  }
+}
+
+// Closes the batches that aren't full yet, so that `next_batch` hands them over.
+pub fn Node.flush(edit self) { @post.flush() }
+
+// The number of returns that are waiting for a full batch or a flush.
+pub fn Node.waiting_returns(self) -> Size { @post.waiting }
+
+// Hands over the next batch of returns, for the caller to deliver to `message.to`.
+pub fn Node.next_batch(edit self) -> Message? { @post.next_batch() }
 
 // Hands over the next object that has been freed, oldest first. If its value holds references,
 // release them now.

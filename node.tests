@@ -70,3 +70,83 @@ test "a forwarder that can count no more weight gets another in front of it" {
   node.release(ref)
   expect node.next_freed()?.value == "map" and node.forwarders.size == 0
 }
+
+fn Node.hand_to(edit self, take ref: Ref, edit other: Node<T>) -> Ref {
+  other.receive(@pack(ref, other.id)) else panic("a reference arrives the first time")
+}
+
+fn Node.only_batch(edit self) -> Message {
+  @flush()
+  batch = @next_batch() else panic("there's a batch")
+  expect @next_batch() is none
+  batch
+}
+
+test "copying a reference on another node sends nothing, even when it's too light" {
+  var owner = Node<Text>.new(0, Options { fresh_weight: 2 })
+  var other = Node<Text>.new(1, Options { fresh_weight: 2, batch_size: 1 })
+  var ref = owner.hand_to(owner.create("map"), edit other)
+  for _ in 0..100 { _ = other.split(edit ref) }
+  other.flush()
+  expect other.next_batch() is none and owner.weight_of(ref.object) == 2
+}
+
+// This is the race that breaks an ordinary count.
+test "a return that overtakes a copy doesn't free the object" {
+  var owner = Node<Text>.new(0), ann = Node<Text>.new(1), bo = Node<Text>.new(2)
+  var ref = owner.hand_to(owner.create("map"), edit ann)
+  slow_copy = ann.pack(ann.split(edit ref), bo.id)
+  ann.release(ref)
+  _ = owner.receive(ann.only_batch())
+  expect owner.next_freed() is none
+
+  bo.release(bo.receive(slow_copy) else panic("the copy arrives"))
+  _ = owner.receive(bo.only_batch())
+  expect owner.next_freed()?.value == "map"
+}
+
+test "a repeated return counts once" {
+  var owner = Node<Text>.new(0, Options { fresh_weight: 8 }), other = Node<Text>.new(1)
+  var kept = owner.create("map")
+  other.release(owner.hand_to(owner.split(edit kept), edit other))
+  batch = other.only_batch()
+  for _ in 0..3 { _ = owner.receive(batch) }
+  expect owner.weight_of(kept.object) == 4 and owner.next_freed() is none
+}
+
+test "a repeated return doesn't touch the object that took its slot" {
+  var owner = Node<Text>.new(0), other = Node<Text>.new(1)
+  other.release(owner.hand_to(owner.create("map"), edit other))
+  batch = other.only_batch()
+  _ = owner.receive(batch)
+  expect owner.next_freed()?.value == "map"
+
+  kept = owner.create("key")
+  _ = owner.receive(batch)
+  expect owner.get(kept.object) == "key" and owner.next_freed() is none
+}
+
+test "a repeated reference arrives once" {
+  var owner = Node<Text>.new(0), other = Node<Text>.new(1)
+  message = owner.pack(owner.create("map"), other.id)
+  expect other.receive(message) is not none
+  expect other.receive(message) is none
+}
+
+test "a forwarder's weight goes back to its node, which then returns the share that it held" {
+  options = Options { fresh_weight: 2 }
+  var owner = Node<Text>.new(0, options), ann = Node<Text>.new(1, options), bo = Node<Text>.new(2)
+  var first = owner.create("map")
+  var light = owner.hand_to(owner.split(edit first), edit ann)
+  owner.release(first)
+  bo.release(ann.hand_to(ann.split(edit light), edit bo))
+  ann.release(light)
+  expect ann.waiting_returns() == 0
+
+  batch = bo.only_batch()
+  expect batch.to == ann.id
+  _ = ann.receive(batch)
+  expect ann.forwarders.size == 0
+  _ = owner.receive(ann.only_batch())
+  expect owner.next_freed()?.value == "map"
+}

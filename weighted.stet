@@ -5,12 +5,15 @@ pub module
 
 import ./ledger
 import ./node
+import ./post
 import ./shares
 
 pub type Node<T: Owned> = node.Node<T>
 pub type NodeId = shares.NodeId
 pub type Options = node.Options
 pub type FreshWeight = shares.FreshWeight
+pub type BatchSize = post.BatchSize
+pub type Message = post.Message
 
 pub type Ref = node.Ref
 pub type ObjectId = shares.ObjectId

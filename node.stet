@@ -68,6 +68,11 @@ pub fn Node.weight_of(self, object: ObjectId) -> Int {
   if object.owner == @id { @objects.weight_of(object.handle) } else { 0 }
 }
 
+// The objects that this node owns and hasn't freed.
+pub fn Node.live_objects(self) -> Size { @objects.size }
+
+pub fn Node.live_forwarders(self) -> Size { @forwarders.size }
+
 // Copies a reference, by giving the copy half of its weight.
 pub fn Node.split(edit self, edit ref: Ref) -> Ref {
   require ref.holder == @id

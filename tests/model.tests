@@ -1,0 +1,175 @@
+// Runs real nodes beside the plain version, over a network that may deliver any message that was
+// ever sent, at any time, and compares the two after every step.
+
+import random
+import weighted { Message, Node, ObjectId, Options, Ref }
+import ./plain { Plain }
+
+const node_count = 3
+
+type NodeNumber = u32 where it < node_count
+
+// A u8 picks one of the references that are held, or one of the messages, counting from the newest.
+type Step =
+  | create(NodeNumber)
+  | split(u8)
+  | pack(u8, NodeNumber)
+  | release(u8)
+  | flush(NodeNumber)
+  | deliver(u8)
+
+// References and messages have the same positions here as in the plain version. An object's value
+// is its number there.
+type World {
+  plain: Plain,
+  nodes: List<Node<Int>>,
+  refs: List<Ref> = [],
+  messages: List<Message> = [],
+  objects: Map<Int, ObjectId> = Map(),
+  freed: Set<Int> = Set(),
+}
+
+fn World.new(options: Options) -> World {
+  World {
+    plain: Plain { fresh_weight: options.fresh_weight, batch_size: options.batch_size },
+    nodes: List.filled_by(node_count, id => Node<Int>.new(u32(id), options)),
+  }
+}
+
+fn picked(pick: u8, count: Int) -> Int? {
+  if count == 0 { none } else { count - 1 - pick % count }
+}
+
+fn World.run(edit self, step: Step) {
+  match step {
+    :create(node) => {
+      number = @plain.issuers.size
+      ref = @nodes[node].create(number)
+      expect not @objects.values().has(ref.object)
+      @objects[number] = ref.object
+      @refs.push(ref)
+      @plain.create(node)
+    }
+    :split(pick) => if picked(pick, @refs.size) is some(at) {
+      holder = @refs[at].holder
+      @refs.push(@nodes[holder].split(edit @refs[at]))
+      @plain.split(at)
+    }
+    :pack(pick, to) => if picked(pick, @refs.size) is some(at) {
+      ref = @refs.remove(at)
+      holder = ref.holder
+      @messages.push(@nodes[holder].pack(ref, to))
+      @plain.pack(at, to)
+    }
+    :release(pick) => if picked(pick, @refs.size) is some(at) {
+      ref = @refs.remove(at)
+      holder = ref.holder
+      @nodes[holder].release(ref)
+      @plain.release(at)
+    }
+    :flush(node) => {
+      @nodes[node].flush()
+      @plain.flush(node)
+    }
+    :deliver(pick) => if picked(pick, @messages.size) is some(at) { @deliver(at) }
+  }
+
+  @collect()
+  @compare()
+}
+
+fn World.deliver(edit self, at: Int) {
+  if @nodes[@messages[at].to].receive(@messages[at]) is some(ref) { @refs.push(ref) }
+  @plain.deliver(at)
+}
+
+// Takes the batches and the freed objects from each node.
+fn World.collect(edit self) {
+  var batches = List<Message>()
+  for edit node in @nodes {
+    while node.next_batch() is some(batch) { batches.push(batch) }
+    while node.next_freed() is some(freed) {
+      expect freed.object == @objects[freed.value]
+      expect not @plain.is_reachable(freed.value)
+      expect @freed.add(freed.value)
+    }
+  }
+
+  // Batches for different nodes may come in any order.
+  for at in @messages.size..@plain.messages.size {
+    wanted = @plain.messages[at]
+    found = batches.find_where(batch => batch.from == wanted.from and batch.to == wanted.to)
+    @messages.push(batches.remove(found else panic("a batch wasn't sent")))
+  }
+
+  expect batches.is_empty()
+}
+
+fn World.compare(self) {
+  expect @refs.size == @plain.refs.size
+  for at, wanted in @plain.refs {
+    expect @refs[at].object == @objects[wanted.object] and @refs[at].holder == wanted.holder
+    expect @refs[at].weight() == wanted.share.weight
+    expect @refs[at].is_forwarded() == @plain.issuers[wanted.share.issuer].is_forwarder
+  }
+
+  for number, object in @objects {
+    weight = @plain.weight_of(number)
+    expect @nodes[object.owner].weight_of(object) == weight
+    expect @freed.has(number) == (weight == 0)
+    expect @nodes[object.owner].get(object) == if weight > 0 { number } else { none }
+  }
+
+  for node in @nodes {
+    forwarders = @plain.issuers.count(issuer => issuer.node == node.id and issuer.holds is not none)
+    expect node.live_forwarders() == forwarders
+    batches = @plain.open_batches.filter(batch => batch.from == node.id)
+    expect node.waiting_returns() == batches.sum(batch => batch.returns.size)
+  }
+}
+
+// Delivers every message again and drops every reference, after which nothing may be left.
+fn World.wind_down(edit self) {
+  var delivered = 0
+  loop {
+    while @refs.size > 0 { @run(:release(0)) }
+    for node in 0..node_count { @run(:flush(u32(node))) }
+    if delivered == @messages.size { break }
+
+    for at in reverse delivered..@messages.size { @deliver(at) }
+    delivered = @messages.size
+    @collect()
+  }
+
+  expect @freed.size == @objects.size
+  expect @nodes.all(node => node.live_objects() == 0 and node.live_forwarders() == 0)
+}
+
+test "nodes agree with the plain version" (options: Options, steps: List<Step>) {
+  var world = World.new(options)
+  for step in steps { world.run(step) }
+  world.wind_down()
+}
+
+fn random_step(edit rng: random.Rng) -> Step {
+  node = u32(rng.below(node_count))
+  pick = u8(if rng.chance(0.8) { rng.below(3) } else { rng.below(256) })
+  match rng.below(40) {
+    0 => :create(node)
+    1..=10 => :split(pick)
+    11..=19 => :pack(pick, node)
+    20..=24 => :release(pick)
+    25..=26 => :flush(node)
+    else => :deliver(pick)
+  }
+}
+
+// Generated lists are too short to build chains of forwarders, or to reuse many slots.
+test "they agree through a long run with light weights" (seed: u32) {
+  var rng = random.new(seed)
+  options = Options { fresh_weight: u32(rng.between(2, 5)), batch_size: rng.between(1, 4) }
+  var world = World.new(options)
+  for _ in 0..3 { world.run(:create(0)) }
+  for _ in 0..250 { world.run(random_step(edit rng)) }
+  world.wind_down()
+}

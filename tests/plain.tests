@@ -1,0 +1,110 @@
+// A slow, plain version of the whole system, written from SPEC.md and NOTES.md. It sees every node
+// at once and keeps no totals: the weight of an object or a forwarder is whatever its shares add up
+// to, wherever they are.
+
+// An issuer is an object or a forwarder, and is named by its position in `Plain.issuers`.
+pub data PlainShare { issuer: Int, weight: Int }
+pub data PlainRef { object: Int, holder: Int, share: PlainShare }
+
+// A forwarder holds a share until it's freed.
+pub data Issuer { node: Int, is_forwarder: Bool, holds: PlainShare? = none }
+
+// A message is emptied when it's first delivered.
+pub data PlainMessage { from: Int, to: Int, ref: PlainRef? = none, returns: List<PlainShare> = [] }
+
+pub data Plain {
+  fresh_weight: Int,
+  batch_size: Int,
+  issuers: List<Issuer> = [],
+  refs: List<PlainRef> = [],
+  open_batches: List<PlainMessage> = [],
+  messages: List<PlainMessage> = [],
+}
+
+pub fn Plain.weight_of(self, issuer: Int) -> Int {
+  var shares = @refs.map(ref => ref.share) + @issuers.filter_map(one => one.holds)
+  for message in @open_batches + @messages {
+    shares.extend(message.returns)
+    if message.ref is some(ref) { shares.push(ref.share) }
+  }
+
+  shares.filter(share => share.issuer == issuer).sum(share => share.weight)
+}
+
+// Whether a node holds a reference to the object, or one is on its way.
+pub fn Plain.is_reachable(self, object: Int) -> Bool {
+  @refs.any(ref => ref.object == object) or @messages.any(message => message.ref?.object == object)
+}
+
+pub fn Plain.create(edit self, node: Int) {
+  object = @issuers.size
+  @issuers.push(Issuer { node, is_forwarder: false })
+  share = PlainShare { issuer: object, weight: @fresh_weight }
+  @refs.push(PlainRef { object, holder: node, share })
+}
+
+pub fn Plain.split(edit self, at: Int) {
+  var ref = @refs[at]
+  if ref.share.weight == 1 {
+    issuer = @issuers[ref.share.issuer]
+    if not (issuer.is_forwarder and issuer.node == ref.holder) {
+      @issuers.push(Issuer { node: ref.holder, is_forwarder: true, holds: ref.share })
+      ref.share.issuer = @issuers.size - 1
+    }
+
+    ref.share.weight = @fresh_weight
+  }
+
+  @refs[at] = ref
+  @refs[at].share.weight = ref.share.weight.ceil_div(2)
+  ref.share.weight = ref.share.weight.floor_div(2)
+  @refs.push(ref)
+}
+
+pub fn Plain.pack(edit self, at: Int, to: Int) {
+  ref = @refs.remove(at)
+  @messages.push(PlainMessage { from: ref.holder, to, ref: PlainRef { ..ref, holder: to } })
+}
+
+pub fn Plain.release(edit self, at: Int) {
+  ref = @refs.remove(at)
+  @give_back(ref.holder, ref.share)
+}
+
+fn Plain.give_back(edit self, from: Int, share: PlainShare) {
+  to = @issuers[share.issuer].node
+  if to == from {
+    if @weight_of(share.issuer) == 0 and @issuers[share.issuer].holds.take() is some(held) {
+      @give_back(from, held)
+    }
+
+    return
+  }
+
+  at = @open_batches.find_where(batch => batch.from == from and batch.to == to) else {
+    @open_batches.push(PlainMessage { from, to })
+    @open_batches.size - 1
+  }
+
+  edit returns = @open_batches[at].returns
+  if edit returns.first_where(one => one.issuer == share.issuer) is some(earlier) {
+    earlier.weight += share.weight
+  } else {
+    returns.push(share)
+  }
+
+  if returns.size == @batch_size { @messages.push(@open_batches.remove(at)) }
+}
+
+pub fn Plain.flush(edit self, node: Int) {
+  @messages.append(@open_batches.filter(batch => batch.from == node))
+  @open_batches.retain(batch => batch.from != node)
+}
+
+pub fn Plain.deliver(edit self, at: Int) {
+  if @messages[at].ref.take() is some(ref) { @refs.push(ref) }
+  while not @messages[at].returns.is_empty() {
+    share = @messages[at].returns.remove(0)
+    @give_back(@messages[at].to, share)
+  }
+}

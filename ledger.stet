@@ -12,8 +12,9 @@ pub type Amount = Int where it >= 1
 // Names one value in a ledger. No later value gets the same handle.
 pub data Handle { slot: u32, generation: u32 }
 
-// The generation counts the values that have left this slot.
-type Slot<T: Owned> { generation: u32, weight: Int, value: T? }
+// The generation counts the values that have left this slot. `away` is the part of the weight that
+// has left this node, and so is the most that messages can bring back.
+type Slot<T: Owned> { generation: u32, weight: Int, away: Int, value: T? }
 
 pub type Ledger<T: Owned> { slots: List<Slot<T>>, vacant: List<u32>, pub readonly size: Size }
 
@@ -31,6 +32,11 @@ pub fn Ledger.weight_of(self, handle: Handle) -> Int {
   if slot.generation == handle.generation { slot.weight } else { 0 }
 }
 
+pub fn Ledger.weight_away(self, handle: Handle) -> Int {
+  slot = @slots.get(handle.slot) else return 0
+  if slot.generation == handle.generation { slot.away } else { 0 }
+}
+
 // Stores a value whose references carry this much weight.
 pub fn Ledger.open(edit self, take value: T, weight: Amount) -> Handle {
   index = @vacant.pop() else { add_slot(edit @slots) }
@@ -43,7 +49,7 @@ pub fn Ledger.open(edit self, take value: T, weight: Amount) -> Handle {
 
 fn add_slot<T: Owned>(edit slots: List<Slot<T>>) -> u32 {
   index = u32.of(slots.size) else panic("a node has used all 2^32 of its slots")
-  slots.push(Slot { generation: 0, weight: 0, value: none })
+  slots.push(Slot { generation: 0, weight: 0, away: 0, value: none })
   index
 }
 
@@ -57,9 +63,24 @@ pub fn Ledger.try_add_weight(edit self, handle: Handle, amount: Amount) -> Bool 
   true
 }
 
+// Records that some of a value's weight has left this node.
+pub fn Ledger.mark_away(edit self, handle: Handle, amount: Amount) {
+  require amount <= @weight_of(handle) - @weight_away(handle)
+
+  @slots[handle.slot].away += amount
+}
+
+// Records that some weight is on this node again. Returns false, and changes nothing, if that much
+// isn't away.
+pub fn Ledger.try_mark_back(edit self, handle: Handle, amount: Amount) -> Bool {
+  if amount > @weight_away(handle) { return false }
+  @slots[handle.slot].away -= amount
+  true
+}
+
 // Takes back some of a value's weight. If that was the last of it, removes and returns the value.
 pub fn Ledger.credit(edit self, handle: Handle, amount: Amount) -> T? {
-  require amount <= @weight_of(handle)
+  require amount <= @weight_of(handle) - @weight_away(handle)
 
   edit slot = @slots[handle.slot]
   slot.weight -= amount

@@ -2,7 +2,7 @@
 // does no input or output, so its caller carries the messages.
 
 import ./ledger { Amount, Ledger }
-import ./post { BatchSize, Message, Post }
+import ./post { BatchSize, Message, Post, Return }
 import ./shares { Account, FreshWeight, NodeId, ObjectId, Share }
 
 pub data Options {
@@ -25,12 +25,52 @@ pub fn Ref.is_forwarded(self) -> Bool { @share.account.kind == :forwarder }
 // An object whose weight has all come home.
 pub data Freed<T: Owned> { object: ObjectId, value: T }
 
+// Why a message was refused. Neither happens to one that a node made and that was carried intact.
+pub type Rejected = wrong_node | unknown_weight
+
+Rejected is Shown {
+  fn text(self) -> Text {
+    match self {
+      :wrong_node => "the message is for another node"
+      :unknown_weight => "the message brings back weight that this node hasn't sent out"
+    }
+  }
+}
+
+// The weight that a node has issued. Each forwarder holds a share that was too light to split.
+type Books<T: Owned> { objects: Ledger<T>, forwarders: Ledger<Share> }
+
+fn Books.mark_away(edit self, account: Account, amount: Amount) {
+  match account.kind {
+    :object => @objects.mark_away(account.handle, amount)
+    :forwarder => @forwarders.mark_away(account.handle, amount)
+  }
+}
+
+fn Books.try_mark_back(edit self, account: Account, amount: Amount) -> Bool {
+  match account.kind {
+    :object => @objects.try_mark_back(account.handle, amount)
+    :forwarder => @forwarders.try_mark_back(account.handle, amount)
+  }
+}
+
+// Marks all of a batch's weight as back, or else none of it.
+fn Books.try_mark_all_back(edit self, returns: [Return]) -> Bool {
+  for at, one in returns {
+    if not @try_mark_back(one.account, one.amount) {
+      for earlier in returns[..at] { @mark_away(earlier.account, earlier.amount) }
+      return false
+    }
+  }
+
+  true
+}
+
 // A node is unique because a copy of it would count the same weight a second time.
 pub unique type Node<T: Owned> {
   pub readonly id: NodeId,
   options: Options,
-  objects: Ledger<T>,
-  forwarders: Ledger<Share>,  // Each holds the share that was too light to split.
+  books: Books<T>,
   freed: Deque<Freed<T>>,
   post: Post,
 }
@@ -39,8 +79,7 @@ pub fn Node.new(id: NodeId, options: Options = Options {}) -> Node<T> {
   Node {
     id,
     options,
-    objects: Ledger.new(),
-    forwarders: Ledger.new(),
+    books: Books { objects: Ledger.new(), forwarders: Ledger.new() },
     freed: Deque(),
     post: Post.new(id, options.batch_size),
   }
@@ -49,7 +88,7 @@ pub fn Node.new(id: NodeId, options: Options = Options {}) -> Node<T> {
 // Makes an object that this node owns, and returns a reference that has all of its weight.
 pub fn Node.create(edit self, take value: T) -> Ref {
   weight = @options.fresh_weight
-  handle = @objects.open(value, weight)
+  handle = @books.objects.open(value, weight)
   Ref {
     object: ObjectId { owner: @id, handle },
     holder: @id,
@@ -60,25 +99,25 @@ pub fn Node.create(edit self, take value: T) -> Ref {
 // Returns the object's value, which can be changed in place. It's none if the object has been
 // freed, or if another node owns it.
 pub fn Node.get(self, object: ObjectId) -> edit T? {
-  if object.owner == @id { try @objects.get(object.handle) } else { none }
+  if object.owner == @id { try @books.objects.get(object.handle) } else { none }
 }
 
 // Returns the weight of one of this node's objects that hasn't come home, or 0 if it's not here.
 pub fn Node.weight_of(self, object: ObjectId) -> Int {
-  if object.owner == @id { @objects.weight_of(object.handle) } else { 0 }
+  if object.owner == @id { @books.objects.weight_of(object.handle) } else { 0 }
 }
 
 // The objects that this node owns and hasn't freed.
-pub fn Node.live_objects(self) -> Size { @objects.size }
+pub fn Node.live_objects(self) -> Size { @books.objects.size }
 
-pub fn Node.live_forwarders(self) -> Size { @forwarders.size }
+pub fn Node.live_forwarders(self) -> Size { @books.forwarders.size }
 
 // Copies a reference, by giving the copy half of its weight.
 pub fn Node.split(edit self, edit ref: Ref) -> Ref {
   require ref.holder == @id
 
   if ref.share.weight == 1 {
-    ref.share = refreshed(edit @forwarders, @id, ref.share, @options.fresh_weight)
+    ref.share = refreshed(edit @books.forwarders, @id, ref.share, @options.fresh_weight)
   }
 
   Ref { object: ref.object, holder: @id, share: ref.share.halve() }
@@ -115,9 +154,9 @@ pub fn Node.release(edit self, take ref: Ref) {
 fn Node.give_back(edit self, first_account: Account, first_amount: Amount) {
   var account = first_account, amount = first_amount
   while account.node == @id and account.kind == :forwarder {
-    decreases @forwarders.size
+    decreases @books.forwarders.size
 
-    held = @forwarders.credit(account.handle, amount) else return
+    held = @books.forwarders.credit(account.handle, amount) else return
     account = held.account
     amount = held.weight
   }
@@ -127,7 +166,7 @@ fn Node.give_back(edit self, first_account: Account, first_amount: Amount) {
     return
   }
 
-  value = @objects.credit(account.handle, amount) else return
+  value = @books.objects.credit(account.handle, amount) else return
   @freed.push_back(Freed { object: ObjectId { owner: @id, handle: account.handle }, value })
 }
 
@@ -135,21 +174,30 @@ fn Node.give_back(edit self, first_account: Account, first_amount: Amount) {
 pub fn Node.pack(edit self, take ref: Ref, to: NodeId) -> Message {
   require ref.holder == @id
 
+  if ref.share.account.node == @id { @books.mark_away(ref.share.account, ref.share.weight) }
   @post.pack(to, ref.object, ref.share)
 }
 
-// Takes in a message, and returns the reference that it carried, if any. A repeat does nothing.
-// Returns may free objects, and may leave this node with returns of its own to send.
-pub fn Node.receive(edit self, message: Message) -> Ref? {
-  require message.to == @id
+// Takes in a message, and returns the reference that it carried, if any. A repeat does nothing, and
+// nor does a message that's rejected. Returns may free objects, and may leave this node with
+// returns of its own to send.
+pub fn Node.receive(edit self, message: Message) -> Ref? fails Rejected {
+  if message.to != @id { fail :wrong_node }
 
   edit receipts = @post.receipts_from(message.from)
   if receipts.has(message.sequence) { return none }
-  receipts.add(message.sequence)
 
   match message.body {
-    :reference(object, share) => Ref { object, holder: @id, share }
+    :reference(object, share) => {
+      is_ours = share.account.node == @id
+      if is_ours and not @books.try_mark_back(share.account, share.weight) { fail :unknown_weight }
+      receipts.add(message.sequence)
+      Ref { object, holder: @id, share }
+    }
     :returns(returns) => {
+      if returns.any(one => one.account.node != @id) { fail :wrong_node }
+      if not @books.try_mark_all_back(returns) { fail :unknown_weight }
+      receipts.add(message.sequence)
       for one in returns { @give_back(one.account, one.amount) }
       none
     }

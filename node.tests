@@ -1,3 +1,7 @@
+import ./ledger { Handle }
+import ./post { Body }
+import ./shares { Kind }
+
 test "a copy takes half of a reference's weight" {
   var node = Node<Text>.new(0, Options { fresh_weight: 7 })
   var first = node.create("map")
@@ -42,16 +46,16 @@ test "a reference that's too light to split gets a forwarder with fresh weight" 
   node.release(light)
   expect node.next_freed() is none
   node.release(second)
-  expect node.next_freed()?.object == object and node.forwarders.size == 0
+  expect node.next_freed()?.object == object and node.live_forwarders() == 0
 }
 
 test "a reference that's copied again and again needs only one forwarder" {
   var node = Node<Text>.new(0, Options { fresh_weight: 2 })
   var ref = node.create("map")
   for _ in 0..1000 { node.release(node.split(edit ref)) }
-  expect node.forwarders.size == 1
+  expect node.live_forwarders() == 1
   node.release(ref)
-  expect node.next_freed()?.value == "map" and node.forwarders.size == 0
+  expect node.next_freed()?.value == "map" and node.live_forwarders() == 0
 }
 
 test "a forwarder that can count no more weight gets another in front of it" {
@@ -61,14 +65,14 @@ test "a forwarder that can count no more weight gets another in front of it" {
 
   // This stands for billions of other references to the forwarder.
   full = ref.share.account
-  expect node.forwarders.try_add_weight(full.handle, Int.max_value() - 1)
+  expect node.books.forwarders.try_add_weight(full.handle, Int.max_value() - 1)
 
   node.release(node.split(edit ref))
-  expect node.forwarders.size == 2
+  expect node.live_forwarders() == 2
   node.give_back(full, Int.max_value() - 1)
   expect node.next_freed() is none
   node.release(ref)
-  expect node.next_freed()?.value == "map" and node.forwarders.size == 0
+  expect node.next_freed()?.value == "map" and node.live_forwarders() == 0
 }
 
 fn Node.hand_to(edit self, take ref: Ref, edit other: Node<T>) -> Ref {
@@ -146,7 +150,84 @@ test "a forwarder's weight goes back to its node, which then returns the share t
   batch = bo.only_batch()
   expect batch.to == ann.id
   _ = ann.receive(batch)
-  expect ann.forwarders.size == 0
+  expect ann.live_forwarders() == 0
   _ = owner.receive(ann.only_batch())
   expect owner.next_freed()?.value == "map"
+}
+
+test "a message can be carried as bytes" {
+  var owner = Node<Text>.new(0), other = Node<Text>.new(1)
+  encoded = owner.pack(owner.create("map"), other.id).encode()
+  expect Message.decode(encoded[..encoded.size - 1]) is none
+
+  message = Message.decode(encoded) else panic("it decodes")
+  other.release(other.receive(message) else panic("it arrives"))
+  _ = owner.receive(Message.decode(other.only_batch().encode()) else panic("it decodes"))
+  expect owner.next_freed()?.value == "map"
+}
+
+test "a message for another node is rejected, and can still be delivered" {
+  var owner = Node<Text>.new(0), other = Node<Text>.new(1)
+  message = owner.pack(owner.create("map"), other.id)
+  expect owner.receive(message) fails :wrong_node
+  expect other.receive(message) is not none
+}
+
+// A message from node 1 to node 0 that says whatever it's told to.
+fn forged(sequence: Size, take body: Body) -> Message {
+  var sender = Node<Int>.new(1)
+  var message = sender.pack(sender.create(0), 0)
+  message.sequence = sequence
+  message.body = body
+  message
+}
+
+test "a batch with one bad return changes nothing" {
+  var owner = Node<Text>.new(0, Options { fresh_weight: 8 }), other = Node<Text>.new(1)
+  var kept = owner.create("map")
+  other.release(owner.hand_to(owner.split(edit kept), edit other))
+  batch = other.only_batch()
+
+  // Only 4 of the 8 went away, so the rest can't come back in a message.
+  good = Return { account: kept.share.account, amount: 4 }
+  elsewhere = Return { ..good, account: Account { ..good.account, node: 2 } }
+  expect owner.receive(forged(0, :returns([good, good]))) fails :unknown_weight
+  expect owner.receive(forged(0, :returns([good, elsewhere]))) fails :wrong_node
+  expect owner.weight_of(kept.object) == 8
+
+  _ = owner.receive(batch)
+  expect owner.weight_of(kept.object) == 4
+}
+
+test "a reference with weight that never left is rejected" {
+  var owner = Node<Text>.new(0)
+  kept = owner.create("map")
+  expect owner.receive(forged(0, :reference(kept.object, kept.share))) fails :unknown_weight
+}
+
+// Small numbers, so that a made-up message often names an account that exists.
+type Small = u32 where it < 3
+data Forgery { is_reference: Bool, entries: List<(Kind, Small, Small)> }
+
+test "no message frees an object that its owner still refers to" (forgeries: List<Forgery>) {
+  var owner = Node<Text>.new(0, Options { fresh_weight: 2 })
+  var kept = owner.create("map")
+  for _ in 0..3 { _ = owner.pack(owner.split(edit kept), 1) }
+
+  for sequence, forgery in forgeries {
+    returns = forgery.entries.map(((kind, slot, extra)) => {
+      account = Account { node: 0, kind, handle: Handle { slot, generation: 0 } }
+      Return { account, amount: extra + 1 }
+    })
+
+    body: Body = if forgery.is_reference and returns.first() is some(one) {
+      :reference(kept.object, Share { account: one.account, weight: u32(one.amount) })
+    } else {
+      :returns(returns)
+    }
+
+    arrived = owner.receive(forged(sequence, body)) catch _ { continue }
+    if take arrived is some(ref) { owner.release(ref) }
+    expect owner.get(kept.object) == "map"
+  }
 }

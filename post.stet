@@ -1,6 +1,7 @@
 // A node's traffic with other nodes. It numbers the messages that go out, gathers returns into
 // batches, and remembers which messages have come in.
 
+import bytes { Bytes }
 import ./ledger { Amount }
 import ./receipts { Receipts, Sequence }
 import ./shares { Account, NodeId, ObjectId, Share }
@@ -19,6 +20,12 @@ pub type Message {
 }
 
 Message is Equal
+Message is Bytes
+
+pub fn Message.encode(self) -> List<u8> { bytes.encode(self) }
+
+// Returns none if the bytes aren't a message.
+pub fn Message.decode(encoded: [u8]) -> Message? { bytes.try_decode<Message>(encoded) }
 
 pub type BatchSize = Int where it >= 1
 

@@ -1,11 +1,14 @@
 // What references, returns and messages are made of: names, and shares of weight.
 
+import bytes { Bytes }
 import ./ledger { Handle }
 
 pub type NodeId = u32
 
 // Names one object among all the nodes. No later object gets the same id.
 pub data ObjectId { owner: NodeId, handle: Handle }
+
+pub ObjectId is Bytes
 
 ObjectId is Shown {
   fn text(self) -> Text { "{@owner}:{@handle.slot}.{@handle.generation}" }

@@ -14,6 +14,7 @@ pub type Options = node.Options
 pub type FreshWeight = shares.FreshWeight
 pub type BatchSize = post.BatchSize
 pub type Message = post.Message
+pub type Rejected = node.Rejected
 
 pub type Ref = node.Ref
 pub type ObjectId = shares.ObjectId

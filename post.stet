@@ -22,6 +22,11 @@ pub type Message {
 Message is Equal
 Message is Bytes
 
+// The number of returns in a batch, or 0 for a message that carries a reference.
+pub fn Message.return_count(self) -> Size {
+  if @body is :returns(returns) { returns.size } else { 0 }
+}
+
 pub fn Message.encode(self) -> List<u8> { bytes.encode(self) }
 
 // Returns none if the bytes aren't a message.

@@ -3,11 +3,21 @@
 
 pub module
 
+import ./cluster
 import ./ledger
+import ./network
 import ./node
 import ./post
 import ./shares
 
+// Simulated nodes and their network. Start here.
+pub type Cluster<T: Owned> = cluster.Cluster<T>
+pub type Simulation = cluster.Simulation
+pub type Report = cluster.Report
+pub type Ticks = network.Ticks
+pub type RepeatPercent = network.RepeatPercent
+
+// One node, for a runtime that carries the messages itself.
 pub type Node<T: Owned> = node.Node<T>
 pub type NodeId = shares.NodeId
 pub type Options = node.Options

@@ -1,0 +1,201 @@
+// Simulated nodes on a simulated network, with a count of what they did and what it cost.
+
+import ./network { Network, RepeatPercent, Ticks }
+import ./node { Freed, Node, Options, Ref }
+import ./post { Message }
+import ./shares { NodeId, ObjectId }
+
+// How the simulation behaves. The same settings and calls always give the same run.
+pub data Simulation {
+  seed: Int = 0,
+
+  // Each delivery takes from 1 to this many ticks, so messages overtake each other.
+  max_delay: Ticks = 10,
+
+  // The chance that a message is delivered again, after each time that it's delivered.
+  repeat_percent: RepeatPercent = 0,
+
+  // The longest that a return waits for its batch to fill.
+  batch_wait: Ticks = 5,
+}
+
+pub data Report {
+  objects_created: Size = 0,
+  objects_freed: Size = 0,
+  forwarders_created: Size = 0,
+  forwarders_freed: Size = 0,
+  copies: Size = 0,
+  drops: Size = 0,
+
+  // One for each call of `send`.
+  reference_messages: Size = 0,
+
+  // The messages that the counting needed, and the returns that were in them.
+  return_messages: Size = 0,
+  returns: Size = 0,
+
+  // The extra copies of messages that the network made.
+  repeats: Size = 0,
+}
+
+Report is Shown {
+  fn text(self) -> Text {
+    """
+      objects:    {@objects_created} created, {@objects_freed} freed
+      forwarders: {@forwarders_created} created, {@forwarders_freed} freed
+      references: {@copies} copied, {@drops} dropped
+      messages:   {@reference_messages} for references, {@return_messages} for {@returns} returns
+      repeats:    {@repeats}
+      """
+  }
+}
+
+type Member<T: Owned> { node: Node<T>, has_timer: Bool = false }
+
+// When a node has to flush. They all wait as long, so a queue keeps the timers in order.
+type Timer { due: Size, node: NodeId }
+
+pub unique type Cluster<T: Owned> {
+  members: List<Member<T>>,
+  network: Network<Message>,
+  batch_wait: Ticks,
+  timers: Deque<Timer> = Deque(),
+  arrivals: Deque<Ref> = Deque(),
+  freed: Deque<Freed<T>> = Deque(),
+  pub readonly report: Report = Report {},
+}
+
+// Makes nodes with the ids from 0 to node_count - 1.
+pub fn Cluster.new(
+  node_count: u32,
+  simulation: Simulation = Simulation {},
+  options: Options = Options {},
+) -> Cluster<T> {
+  Cluster {
+    members: List.filled_by(node_count, id => Member { node: Node<T>.new(u32(id), options) }),
+    network: Network.new(simulation.seed, simulation.max_delay, simulation.repeat_percent),
+    batch_wait: simulation.batch_wait,
+  }
+}
+
+pub fn Cluster.node_count(self) -> Size { @members.size }
+
+// The number of ticks so far.
+pub fn Cluster.now(self) -> Size { @network.now }
+
+// Makes an object on a node, which then holds the reference.
+pub fn Cluster.create(edit self, owner: NodeId, take value: T) -> Ref {
+  require owner < @node_count()
+
+  @report.objects_created += 1
+  @members[owner].node.create(value)
+}
+
+// Returns the object's value, which can be changed in place, or none once it has been freed. This
+// looks straight into the owner, as only a simulation can, and counts no message.
+pub fn Cluster.get(self, object: ObjectId) -> edit T? {
+  edit member = try @members.get(object.owner)
+  try member.node.get(object)
+}
+
+// Returns the object's weight that hasn't come home, which is 0 once it has been freed.
+pub fn Cluster.weight_of(self, object: ObjectId) -> Int {
+  member = @members.get(object.owner) else return 0
+  member.node.weight_of(object)
+}
+
+// Copies a reference on the node that holds it, by giving the copy half of its weight.
+pub fn Cluster.split(edit self, edit ref: Ref) -> Ref {
+  edit node = @members[ref.holder].node
+  forwarders_before = node.live_forwarders()
+  second = node.split(edit ref)
+  @report.copies += 1
+  @report.forwarders_created += node.live_forwarders() - forwarders_before
+  second
+}
+
+// Moves a reference to a node. It comes out of `next_arrival` some ticks later.
+pub fn Cluster.send(edit self, take ref: Ref, to: NodeId) {
+  require to < @node_count()
+
+  holder = ref.holder
+  @network.send(@members[holder].node.pack(ref, to))
+  @report.reference_messages += 1
+}
+
+// Drops a reference on the node that holds it.
+pub fn Cluster.release(edit self, take ref: Ref) {
+  holder = ref.holder
+  edit node = @members[holder].node
+  forwarders_before = node.live_forwarders()
+  node.release(ref)
+  @report.drops += 1
+  @report.forwarders_freed += forwarders_before - node.live_forwarders()
+  @collect_from(holder)
+}
+
+// Moves on one tick: delivers the messages that are due, and sends the batches that have waited
+// long enough.
+pub fn Cluster.tick(edit self) {
+  for message in take @network.tick() {
+    @deliver(message)
+    if @network.maybe_repeat(message) { @report.repeats += 1 }
+  }
+
+  while @timers.first() is some(timer) and timer.due <= @now() {
+    decreases @timers.size
+
+    id = timer.node
+    @timers.pop_front()
+    @members[id].has_timer = false
+    @members[id].node.flush()
+    @send_batches(id)
+  }
+}
+
+fn Cluster.deliver(edit self, message: Message) {
+  edit node = @members[message.to].node
+  forwarders_before = node.live_forwarders()
+  arrived = node.receive(message) catch _ { panic("a reference came from another cluster") }
+  @report.forwarders_freed += forwarders_before - node.live_forwarders()
+  if take arrived is some(ref) { @arrivals.push_back(ref) } else { @collect_from(message.to) }
+}
+
+// Picks up what a node has to show after weight was returned on it or to it.
+fn Cluster.collect_from(edit self, id: NodeId) {
+  edit member = @members[id]
+  while member.node.next_freed() is some(freed) {
+    @freed.push_back(freed)
+    @report.objects_freed += 1
+  }
+
+  if member.node.waiting_returns() > 0 and not member.has_timer {
+    member.has_timer = true
+    @timers.push_back(Timer { due: @network.now + @batch_wait, node: id })
+  }
+
+  @send_batches(id)
+}
+
+fn Cluster.send_batches(edit self, id: NodeId) {
+  while @members[id].node.next_batch() is some(batch) {
+    @report.return_messages += 1
+    @report.returns += batch.return_count()
+    @network.send(batch)
+  }
+}
+
+// Whether no message is in transit, and no node is waiting to send one.
+pub fn Cluster.is_quiet(self) -> Bool { @network.in_transit == 0 and @timers.is_empty() }
+
+// Ticks until the cluster is quiet.
+pub fn Cluster.settle(edit self) {
+  while not @is_quiet() { @tick() }
+}
+
+// Hands over the next reference that has arrived, oldest first. Its `holder` says where.
+pub fn Cluster.next_arrival(edit self) -> Ref? { @arrivals.pop_front() }
+
+// Hands over the next object that has been freed, oldest first. If its value holds references,
+// release them now.
+pub fn Cluster.next_freed(edit self) -> Freed<T>? { @freed.pop_front() }

@@ -1,0 +1,137 @@
+import random
+
+fn Cluster.move_to(edit self, take ref: Ref, to: NodeId) -> Ref {
+  @send(ref, to)
+  @settle()
+  @next_arrival() else panic("a reference that's sent arrives")
+}
+
+test "an object is freed on its owner after its last reference is dropped elsewhere" {
+  var cluster = Cluster<Text>.new(2, Simulation { max_delay: 1, batch_wait: 3 })
+  ref = cluster.move_to(cluster.create(0, "map"), 1)
+  object = ref.object
+  expect ref.holder == 1 and cluster.now() == 1
+  cluster.release(ref)
+
+  // The return waits three ticks for its batch, and takes one more to arrive.
+  for _ in 0..3 { cluster.tick() }
+  expect cluster.get(object) == "map" and cluster.weight_of(object) == 1 << 31
+  cluster.tick()
+  expect cluster.next_freed() == Freed { object, value: "map" } and cluster.is_quiet()
+  expect cluster.get(object) is none and cluster.weight_of(object) == 0
+}
+
+test "copies cost no messages, and their returns are added together" {
+  var cluster = Cluster<Text>.new(2, options: Options { batch_size: 2 })
+  var ref = cluster.move_to(cluster.create(0, "map"), 1), copies = List<Ref>()
+  for _ in 0..100 { copies.push(cluster.split(edit ref)) }
+  expect cluster.is_quiet()
+
+  for one in take copies { cluster.release(one) }
+  cluster.release(ref)
+  cluster.settle()
+  expect cluster.report == Report {
+    objects_created: 1,
+    objects_freed: 1,
+    forwarders_created: 1,
+    forwarders_freed: 1,
+    copies: 100,
+    drops: 101,
+    reference_messages: 1,
+    return_messages: 1,
+    returns: 1,
+  }
+}
+
+fn messages_to_return(count: Size, batch_size: Int) -> Size {
+  var cluster = Cluster<Int>.new(2, options: Options { batch_size })
+  for n in 0..count { cluster.send(cluster.create(0, n), 1) }
+  cluster.settle()
+  while cluster.next_arrival() is some(ref) { cluster.release(ref) }
+  cluster.settle()
+  expect cluster.report.objects_freed == count and cluster.report.returns == count
+  cluster.report.return_messages
+}
+
+test messages_to_return {
+  0, 64   => 0
+  100, 1  => 100
+  100, 64 => 2
+  128, 64 => 2
+  129, 64 => 3
+}
+
+test "the report accounts for every delivery" (seed: Int) {
+  simulation = Simulation { seed, max_delay: 1, repeat_percent: 50 }
+  var cluster = Cluster<Int>.new(3, simulation, Options { batch_size: 3 }), deliveries = 0
+  for n in 0..20 { cluster.send(cluster.create(0, n), u32(1 + n % 2)) }
+  while not cluster.is_quiet() {
+    deliveries += cluster.network.in_transit  // With no longer delay, all of these are due.
+    cluster.tick()
+    while cluster.next_arrival() is some(ref) { cluster.release(ref) }
+  }
+
+  report = cluster.report
+  expect report.reference_messages == 20 and report.return_messages == 8
+  expect deliveries == 28 + report.repeats
+}
+
+type Cell { next: Ref? }
+
+test "an object can hold references, which its freeing hands back" {
+  var cluster = Cluster<Cell>.new(3), head = cluster.create(0, Cell { next: none })
+  for n in 1..9 {
+    owner = u32(n % 3)
+    head = cluster.create(owner, Cell { next: cluster.move_to(head, owner) })
+  }
+
+  cluster.release(head)
+  while cluster.next_freed() is some(freed) {
+    if take freed.value.next is some(next) { cluster.release(next) }
+    cluster.settle()
+  }
+
+  expect cluster.report.objects_freed == 9
+}
+
+// The count here is an ordinary one, which works because the test sees every node at once.
+test "on any network, each object is freed once, and only after its last drop" (
+  seed: Int,
+  repeat_percent: RepeatPercent,
+) {
+  var rng = random.new(seed), held = List<Ref>(), counts = List<Int>(), freed = Set<Int>()
+  options = Options { fresh_weight: u32(rng.between(2, 9)), batch_size: rng.between(1, 5) }
+  var cluster = Cluster<Int>.new(4, Simulation { seed, max_delay: 6, repeat_percent }, options)
+  var step = 0
+  while step < 1000 or not held.is_empty() or not cluster.is_quiet() {
+    step += 1
+    node = u32(rng.below(4))
+    if step < 1000 and (held.is_empty() or rng.below(30) == 0) {
+      held.push(cluster.create(node, counts.size))
+      counts.push(1)
+    } else if not held.is_empty() {
+      var ref = held.swap_remove(rng.below(held.size))
+      number = cluster.get(ref.object) else panic("an object that's referred to is alive")
+      if step < 1000 and rng.below(5) < 3 {
+        counts[number] += 1
+        cluster.send(cluster.split(edit ref), node)
+        held.push(ref)
+      } else {
+        counts[number] -= 1
+        cluster.release(ref)
+      }
+    }
+
+    cluster.tick()
+    while cluster.next_arrival() is some(ref) { held.push(ref) }
+    while cluster.next_freed() is some(one) {
+      expect counts[one.value] == 0 and freed.add(one.value)
+    }
+  }
+
+  report = cluster.report
+  expect freed.size == counts.size and report.objects_freed == counts.size
+  expect report.forwarders_created > 0 and report.forwarders_freed == report.forwarders_created
+  expect cluster.members.all(member => member.node.live_forwarders() == 0)
+  expect report.drops == report.objects_created + report.copies
+}

@@ -1,0 +1,90 @@
+// Runs large loads through the built package, checks that nothing is left over, and times them.
+import random
+import weighted { Cluster, Node, Options, Ref, Simulation }
+
+const bad_network = Simulation { seed: 1, max_delay: 50, repeat_percent: 10, batch_wait: 20 }
+
+fn confirm(holds: Bool, what: Str) {
+  if not holds { panic("expected that {what}") }
+}
+
+fn timed(title: Str, count: Size, load: fn(Size)) {
+  start = Clock.monotonic()
+  load(count)
+  elapsed = Clock.monotonic() - start
+  each_ns = elapsed.float_seconds() * 1e9 / F64(count)
+  Console.print("{count.with_commas()} {title}: {elapsed.ms()} ms, {each_ns.to_fixed(1)} ns each")
+}
+
+// Drops every reference that's still on its way.
+fn wind_down(edit cluster: Cluster<Int>) {
+  cluster.settle()
+  while cluster.next_arrival() is some(ref) { cluster.release(ref) }
+  cluster.settle()
+
+  report = cluster.report
+  confirm(report.objects_freed == report.objects_created, "every object is freed")
+  confirm(report.forwarders_freed == report.forwarders_created, "every forwarder is freed")
+}
+
+fn copy_locally(count: Size) {
+  var node = Node<Int>.new(0), ref = node.create(7)
+  for _ in 0..count { node.release(node.split(edit ref)) }
+  confirm(node.live_forwarders() == 1, "one forwarder serves every copy")
+  node.release(ref)
+  confirm(node.next_freed()?.value == 7, "the object is freed")
+}
+
+// Each object is copied to a random node and dropped there, with a thousand sends in each tick.
+fn scatter(count: Size, node_count: u32) {
+  var cluster = Cluster<Int>.new(node_count, bad_network), rng = random.new(1)
+  for _ in 0..count / 1000 {
+    for _ in 0..100 {
+      var ref = cluster.create(u32(rng.below(node_count)), 0)
+      for _ in 0..10 {
+        cluster.send(cluster.split(edit ref), u32(rng.below(node_count)))
+      }
+
+      cluster.release(ref)
+    }
+
+    cluster.tick()
+    while cluster.next_arrival() is some(ref) { cluster.release(ref) }
+    while cluster.next_freed() is not none {}
+  }
+
+  wind_down(edit cluster)
+}
+
+// All the objects are alive, and all their references are in transit, at once.
+fn flood(count: Size) {
+  var cluster = Cluster<Int>.new(2, bad_network)
+  for n in 0..count { cluster.send(cluster.create(0, n), 1) }
+  wind_down(edit cluster)
+  confirm(cluster.report.return_messages == count.ceil_div(64), "the batches are full")
+}
+
+// With the least weight, a copy at each hop adds a forwarder to one long chain.
+fn build_chain(count: Size) {
+  var cluster = Cluster<Int>.new(2, Simulation { max_delay: 1 }, Options { fresh_weight: 2 })
+  var ref = cluster.create(0, 7)
+  for hop in 0..=count {
+    cluster.send(cluster.split(edit ref), u32((hop + 1) % 2))
+    cluster.release(ref)
+    cluster.tick()
+    ref = cluster.next_arrival() else panic("the copy arrives in one tick")
+  }
+
+  confirm(cluster.report.forwarders_created == count, "each hop adds a forwarder")
+  confirm(cluster.get(ref.object) == 7, "the object is alive")
+  cluster.release(ref)
+  wind_down(edit cluster)
+}
+
+fn main() {
+  timed("copies and drops on one node", 100_000_000, copy_locally)
+  timed("references copied, sent and dropped among 16 nodes", 10_000_000, n => scatter(n, 16))
+  timed("among 1,000 nodes", 2_000_000, n => scatter(n, 1000))
+  timed("objects alive at once", 2_000_000, flood)
+  timed("forwarders in one chain", 1_000_000, build_chain)
+}

@@ -17,6 +17,16 @@ pub data Handle { slot: u32, generation: u32 }
 type Slot<T: Owned> { generation: u32, weight: Int, away: Int, value: T? }
 
 pub type Ledger<T: Owned> { slots: List<Slot<T>>, vacant: List<u32>, pub readonly size: Size }
+  // A vacant slot has no weight, and is listed once, so a new value never replaces a live one.
+  claim every index in @vacant { index < @slots.size and @slots[index].weight == 0 }
+  claim every i in 0..@vacant.size {
+    every j in 0..i { @vacant[i] != @vacant[j] }
+  }
+
+  // A value is kept for just as long as it has weight.
+  claim every slot in @slots {
+    0 <= slot.away <= slot.weight and (slot.weight > 0) == (slot.value is not none)
+  }
 
 pub fn Ledger.new() -> Ledger<T> { Ledger { slots: [], vacant: [], size: 0 } }
 
@@ -39,6 +49,10 @@ pub fn Ledger.weight_away(self, handle: Handle) -> Int {
 
 // Stores a value whose references carry this much weight.
 pub fn Ledger.open(edit self, take value: T, weight: Amount) -> Handle {
+  claim (old self).weight_of(result) == 0 and @weight_of(result) == weight
+  claim identical(@get(result), some(old value))
+  claim @leaves_others_alone(old self, result)
+
   index = @vacant.pop() else { add_slot(edit @slots) }
   edit slot = @slots[index]
   slot.weight = weight
@@ -57,6 +71,9 @@ fn add_slot<T: Owned>(edit slots: List<Slot<T>>) -> u32 {
 // Int.
 pub fn Ledger.try_add_weight(edit self, handle: Handle, amount: Amount) -> Bool {
   require @weight_of(handle) > 0
+
+  claim @weight_of(handle) == (old self).weight_of(handle) + if result { amount } else { 0 }
+  claim @leaves_others_alone(old self, handle)
 
   edit slot = @slots[handle.slot]
   slot.weight = slot.weight.checked_add(amount) else return false
@@ -82,6 +99,11 @@ pub fn Ledger.try_mark_back(edit self, handle: Handle, amount: Amount) -> Bool {
 pub fn Ledger.credit(edit self, handle: Handle, amount: Amount) -> T? {
   require amount <= @weight_of(handle) - @weight_away(handle)
 
+  claim @weight_of(handle) == (old self).weight_of(handle) - amount
+  claim (result is not none) == (@weight_of(handle) == 0)
+  claim identical(if result is none { @get(handle) } else { result }, (old self).get(handle))
+  claim @leaves_others_alone(old self, handle)
+
   edit slot = @slots[handle.slot]
   slot.weight -= amount
   if slot.weight > 0 { return none }
@@ -90,4 +112,13 @@ pub fn Ledger.credit(edit self, handle: Handle, amount: Amount) -> T? {
   if slot.generation < last_generation { @vacant.push(handle.slot) }
   @size -= 1
   slot.value.take()
+}
+
+// Whether every value but this one, and its weight, is as it was before.
+spec fn Ledger.leaves_others_alone(self, before: Ledger<T>, changed: Handle) -> Bool {
+  every other: Handle {
+    other == changed
+      or (@weight_of(other) == before.weight_of(other)
+        and identical(@get(other), before.get(other)))
+  }
 }

@@ -116,6 +116,21 @@ pub fn Node.live_forwarders(self) -> Size { @books.forwarders.size }
 pub fn Node.split(edit self, edit ref: Ref) -> Ref {
   require ref.holder == @id
 
+  // No message is sent or queued, and no object's weight changes.
+  claim identical(@post, old @post) and identical(@books.objects, old @books.objects)
+  claim result.object == old ref.object and ref.object == old ref.object
+  claim result.share.account == ref.share.account
+
+  // The two share what the one had, or else the fresh weight of a forwarder on this node.
+  claim if old ref.share.weight > 1 {
+    result.weight() + ref.weight() == old ref.share.weight
+      and ref.share.account == old ref.share.account
+  } else {
+    result.weight() + ref.weight() == @options.fresh_weight
+      and ref.is_forwarded()
+      and ref.share.account.node == @id
+  }
+
   if ref.share.weight == 1 {
     ref.share = refreshed(edit @books.forwarders, @id, ref.share, @options.fresh_weight)
   }

@@ -27,6 +27,8 @@ fn Receipts.bits_of(self, word: Size) -> u64 {
 fn bit_for(sequence: Sequence) -> u64 { u64(1) << (sequence % word_size) }
 
 pub fn Receipts.add(edit self, sequence: Sequence) {
+  claim every other: Sequence { @has(other) == (other == sequence or (old self).has(other)) }
+
   word = sequence / word_size
   if word > @first_open {
     @later.get_or_insert(word, 0) |= bit_for(sequence)

@@ -30,6 +30,9 @@ pub data Share { account: Account, weight: Weight }
 pub fn Share.halve(edit self) -> Share {
   require @weight >= 2
 
+  claim @weight + result.weight == old @weight and 0 <= @weight - result.weight <= 1
+  claim @account == old @account and result.account == @account
+
   half = @weight / 2
   @weight -= half
   Share { account: @account, weight: half }

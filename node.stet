@@ -74,6 +74,8 @@ pub unique type Node<T: Owned> {
   freed: Deque<Freed<T>>,
   post: Post,
 }
+  // A message that has counted is never forgotten, so a repeat is known however late it comes.
+  claim every pub method except [get] { @post.remembers(old @post) }
 
 pub fn Node.new(id: NodeId, options: Options = Options {}) -> Node<T> {
   Node {
@@ -167,6 +169,8 @@ pub fn Node.release(edit self, take ref: Ref) {
 
 // Returns weight to its account. If that frees a forwarder, the share that it held is returned too.
 fn Node.give_back(edit self, first_account: Account, first_amount: Amount) {
+  claim @post.remembers(old @post)
+
   var account = first_account, amount = first_amount
   while account.node == @id and account.kind == :forwarder {
     decreases @books.forwarders.size
@@ -197,6 +201,16 @@ pub fn Node.pack(edit self, take ref: Ref, to: NodeId) -> Message {
 // nor does a message that's rejected. Returns may free objects, and may leave this node with
 // returns of its own to send.
 pub fn Node.receive(edit self, message: Message) -> Ref? fails Rejected {
+  claim if succeeds { @post.has_received(message.from, message.sequence) }
+  claim if (old @post).has_received(message.from, message.sequence) {
+    identical(self, old self) and if succeeds { result is none }
+  }
+
+  // Only a repeat is ignored.
+  claim if succeeds and not (old @post).has_received(message.from, message.sequence) {
+    (result is not none) == (message.body is :reference(_, _))
+  }
+
   if message.to != @id { fail :wrong_node }
 
   edit receipts = @post.receipts_from(message.from)

@@ -76,6 +76,8 @@ pub fn Post.pack(edit self, to: NodeId, object: ObjectId, share: Share) -> Messa
 // Adds weight to the batch for its account's node, and closes that batch if it's then full. Weight
 // for an account that's already in the batch is added to that return, and takes no more room.
 pub fn Post.queue_return(edit self, account: Account, amount: Amount) {
+  claim @remembers(old self)
+
   edit link = @links.get_or_insert_by(account.node, () => Link {})
   size_before = link.batch.size
   at = link.batch.position_or_insert(account, amount)
@@ -96,7 +98,11 @@ pub fn Post.queue_return(edit self, account: Account, amount: Amount) {
 
 // Closes every batch that has a return in it.
 pub fn Post.flush(edit self) {
+  claim @remembers(old self)
+
   for to in @to_flush {
+    invariant @remembers(old self)
+
     edit link = @links[to]
     link.is_listed = false
     if not link.batch.is_empty() { @closed_batches.push_back(link.close_batch(@node, to)) }
@@ -107,6 +113,19 @@ pub fn Post.flush(edit self) {
 }
 
 pub fn Post.next_batch(edit self) -> Message? { @closed_batches.pop_front() }
+
+pub spec fn Post.has_received(self, from: NodeId, sequence: Sequence) -> Bool {
+  @links.get(from) is some(link) and link.received.has(sequence)
+}
+
+// Whether every message that had been received before is still known to have been.
+pub spec fn Post.remembers(self, before: Post) -> Bool {
+  every from: NodeId {
+    every sequence: Sequence {
+      if before.has_received(from, sequence) { @has_received(from, sequence) }
+    }
+  }
+}
 
 // Returns the record of what has arrived from a node.
 pub fn Post.receipts_from(edit self, from: NodeId) -> edit Receipts {

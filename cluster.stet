@@ -185,7 +185,7 @@ fn Cluster.send_batches(edit self, id: NodeId) {
   }
 }
 
-// Whether no message is in transit, and no node is waiting to send one.
+// Whether no message is in transit, and no node's wait for a batch is still running.
 pub fn Cluster.is_quiet(self) -> Bool { @network.in_transit == 0 and @timers.is_empty() }
 
 // Ticks until the cluster is quiet.

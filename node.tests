@@ -199,6 +199,18 @@ test "a batch with one bad return changes nothing" {
   expect owner.weight_of(kept.object) == 4
 }
 
+test "a new message that returns a freed object's weight is rejected" {
+  var owner = Node<Text>.new(0)
+  gone = owner.create("map")
+  stale = Return { account: gone.share.account, amount: 1 }
+  owner.release(gone)
+
+  // This takes the same slot, and its weight is all away.
+  message = owner.pack(owner.create("key"), 1)
+  expect message.return_count() == 0
+  expect owner.receive(forged(0, :returns([stale]))) fails :unknown_weight
+}
+
 test "a reference with weight that never left is rejected" {
   var owner = Node<Text>.new(0)
   kept = owner.create("map")
@@ -231,3 +243,6 @@ test "no message frees an object that its owner still refers to" (forgeries: Lis
     expect owner.get(kept.object) == "map"
   }
 }
+
+expect "{ObjectId { owner: 2, handle: Handle { slot: 5, generation: 1 } }}" == "2:5.1"
+expect "{Rejected.wrong_node}" == "the message is for another node"

@@ -11,3 +11,13 @@
 4. A repeated return counts once, and a repeated reference arrives once.
 5. Once I've dropped every reference to an object and the messages have arrived, it's freed and reported exactly once, and its forwarders are gone too.
 6. The reported message counts are those of the messages that were really sent.
+
+## Other rules
+- When an odd weight is split, the original keeps the larger half. Sending a reference moves all its weight, and splits nothing.
+- A forwarder only stands between a reference and the weight. The reference still names the object itself, so finding the owner never follows a chain.
+- Weight that's dropped on the node that issued it is home at once, with no message.
+- A batch is for one node. Returns to the same object or forwarder are added together, and count as one toward `batch_size` and in the report.
+- `receive` fails with `wrong_node` for another node's message, and with `unknown_weight` for weight that isn't away. A rejected message isn't remembered, so an intact copy of it still counts.
+- An object's id is never given to a later object. A node has room for 2^32 objects and as many forwarders, and panics beyond that.
+- In a cluster, a reference that a node sends to itself goes through the network like any other. Naming a node that doesn't exist panics.
+- A cluster's `batch_wait` runs from the first return that a node queues, and then all of that node's batches go.

@@ -76,6 +76,77 @@ test "the report accounts for every delivery" (seed: Int) {
   expect deliveries == 28 + report.repeats
 }
 
+// Ticks until the cluster is quiet, and lists each object's value with the tick at which its
+// reference arrived, or at which it was freed.
+fn timeline(edit cluster: Cluster<Int>, edit held: List<Ref>) -> List<(Int, Int)> {
+  var events = List<(Int, Int)>()
+  start = cluster.now()
+  while not cluster.is_quiet() {
+    cluster.tick()
+    while cluster.next_freed() is some(freed) { events.push((freed.value, cluster.now() - start)) }
+    while cluster.next_arrival() is some(ref) {
+      events.push((cluster.get(ref.object) else panic("it's alive"), cluster.now() - start))
+      held.push(ref)
+    }
+  }
+
+  events
+}
+
+data Run { arrivals: List<(Int, Int)>, frees: List<(Int, Int)>, repeats: Size }
+
+// Sends 500 references at once, and then drops them all, so that 500 returns set out at once too.
+fn there_and_back(simulation: Simulation) -> Run {
+  var cluster = Cluster<Int>.new(2, simulation, Options { batch_size: 1 })
+  var arrived = List<Ref>(), nothing = List<Ref>()
+  for n in 0..500 { cluster.send(cluster.create(0, n), 1) }
+  arrivals = timeline(edit cluster, edit arrived)
+
+  arrived.sort_by(ref => ref.object.handle.slot)
+  for ref in take arrived { cluster.release(ref) }
+  frees = timeline(edit cluster, edit nothing)
+  expect arrivals.size == 500 and frees.size == 500 and nothing.is_empty()
+  Run { arrivals, frees, repeats: cluster.report.repeats }
+}
+
+test "references and returns take from 1 to max_delay ticks, and overtake each other" {
+  max_delay: Ticks = each(1, 2, 7)
+  run = there_and_back(Simulation { max_delay })
+  for events in [run.arrivals, run.frees] {
+    expect Set.of(events.map(((_, tick)) => tick)) == Set.of(List.filled_by(max_delay, i => i + 1))
+    expect events.map(((value, _)) => value).is_sorted() == (max_delay == 1)
+  }
+}
+
+// A repeat may be repeated, so the 1,000 messages should have 1000 * p / (100 - p) of them.
+test "messages are repeated as often as repeat_percent says" {
+  expect there_and_back(Simulation { repeat_percent: 0 }).repeats == 0
+  expect 200 < there_and_back(Simulation { repeat_percent: 20 }).repeats < 300
+  expect 2700 < there_and_back(Simulation { repeat_percent: 75 }).repeats < 3300
+}
+
+test "the seed decides the run" {
+  run = there_and_back(Simulation { seed: 7, repeat_percent: 20 })
+  expect there_and_back(Simulation { seed: 7, repeat_percent: 20 }) == run
+  expect there_and_back(Simulation { seed: 8, repeat_percent: 20 }).arrivals != run.arrivals
+}
+
+test "batch_wait runs from a node's first return, and then all of its batches go" {
+  batch_wait: Ticks = each(2, 9)
+  var cluster = Cluster<Int>.new(3, Simulation { max_delay: 1, batch_wait })
+  var nothing = List<Ref>()
+
+  // The second round shows that the wait starts anew.
+  for _ in 0..2 {
+    early = cluster.move_to(cluster.create(0, 10), 2)
+    late = cluster.move_to(cluster.create(1, 11), 2)
+    cluster.release(early)
+    cluster.tick()
+    cluster.release(late)
+    expect timeline(edit cluster, edit nothing) == [(10, Int(batch_wait)), (11, Int(batch_wait))]
+  }
+}
+
 type Cell { next: Ref? }
 
 test "an object can hold references, which its freeing hands back" {

@@ -106,6 +106,16 @@ pub fn Cluster.weight_of(self, object: ObjectId) -> Int {
 
 // Copies a reference on the node that holds it, by giving the copy half of its weight.
 pub fn Cluster.split(edit self, edit ref: Ref) -> Ref {
+  // No message is sent, queued or counted, and a return that's waiting goes no sooner.
+  claim identical(@network, old @network) and identical(@timers, old @timers)
+  claim @members.size == old @members.size
+  claim every id, member in @members { identical(member.node.post, (old @members)[id].node.post) }
+  claim @report == Report {
+    ..old @report,
+    copies: @report.copies,
+    forwarders_created: @report.forwarders_created,
+  }
+
   edit node = @members[ref.holder].node
   forwarders_before = node.live_forwarders()
   second = node.split(edit ref)

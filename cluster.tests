@@ -43,6 +43,22 @@ test "copies cost no messages, and their returns are added together" {
   }
 }
 
+test "copying doesn't hurry a return that's waiting" {
+  simulation = Simulation { max_delay: 1, batch_wait: 3 }
+  var cluster = Cluster<Text>.new(2, simulation, Options { fresh_weight: 2 })
+  var kept = cluster.move_to(cluster.create(0, "map"), 1)
+  cluster.release(cluster.move_to(cluster.create(0, "key"), 1))
+
+  // The first copy halves the weight, and the others need a forwarder.
+  for _ in 0..3 {
+    _ = cluster.split(edit kept)
+    expect cluster.report.return_messages == 0 and cluster.members[1].node.waiting_returns() == 1
+    cluster.tick()
+  }
+
+  expect cluster.report.return_messages == 1
+}
+
 fn messages_to_return(count: Size, batch_size: Int) -> Size {
   var cluster = Cluster<Int>.new(2, options: Options { batch_size })
   for n in 0..count { cluster.send(cluster.create(0, n), 1) }

@@ -72,7 +72,7 @@ pub unique type Node<T: Owned> {
   options: Options,
   books: Books<T>,
   freed: Deque<Freed<T>>,
-  post: Post,
+  internal readonly post: Post,
 }
   // A message that has counted is never forgotten, so a repeat is known however late it comes.
   claim every pub method except [get] { @post.remembers(old @post) }

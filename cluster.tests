@@ -163,6 +163,33 @@ test "batch_wait runs from a node's first return, and then all of its batches go
   }
 }
 
+test "arrivals and freed objects are handed over oldest first" {
+  var cluster = Cluster<Int>.new(3, Simulation { max_delay: 1 }), arrived = List<Ref>()
+  for n in 0..4 {
+    cluster.send(cluster.create(u32(n % 2), n), 2)
+    cluster.tick()
+  }
+
+  while cluster.next_arrival() is some(ref) { arrived.push(ref) }
+  expect arrived.map(ref => cluster.get(ref.object) else panic("it's alive")) == [0, 1, 2, 3]
+
+  for at in [2, 1, 1, 0] {
+    cluster.release(arrived.remove(at))
+    cluster.settle()
+  }
+
+  for value in [2, 1, 3, 0] { expect cluster.next_freed()?.value == value }
+}
+
+test "objects that one batch frees are handed over in the order that they were dropped" {
+  var cluster = Cluster<Int>.new(2)
+  refs = List.filled_by(3, n => cluster.move_to(cluster.create(0, n), 1))
+  for ref in take refs { cluster.release(ref) }
+  cluster.settle()
+  expect cluster.report.return_messages == 1
+  for value in 0..3 { expect cluster.next_freed()?.value == value }
+}
+
 type Cell { next: Ref? }
 
 test "an object can hold references, which its freeing hands back" {

@@ -22,6 +22,12 @@ test "an object is freed when its last reference is dropped" {
   expect node.next_freed() is none and node.get(object) is none
 }
 
+test "freed objects are handed over oldest first" {
+  var node = Node<Int>.new(0), refs = List.filled_by(3, n => node.create(n))
+  for at in [1, 1, 0] { node.release(refs.remove(at)) }
+  for value in [1, 2, 0] { expect node.next_freed()?.value == value }
+}
+
 test "only the owner has an object's value" {
   var owner = Node<Text>.new(0), other = Node<Text>.new(1)
   ref = owner.create("map")
@@ -215,6 +221,18 @@ test "a reference with weight that never left is rejected" {
   var owner = Node<Text>.new(0)
   kept = owner.create("map")
   expect owner.receive(forged(0, :reference(kept.object, kept.share))) fails :unknown_weight
+}
+
+test "a rejected reference isn't remembered, so an intact copy of it still arrives" {
+  var owner = Node<Text>.new(0, Options { fresh_weight: 8 }), other = Node<Text>.new(1)
+  ref = owner.hand_to(owner.create("map"), edit other)
+  too_heavy = forged(0, :reference(ref.object, Share { ..ref.share, weight: 9 }))
+  intact = other.pack(ref, owner.id)
+  expect intact.sequence == too_heavy.sequence
+
+  for _ in 0..2 { expect owner.receive(too_heavy) fails :unknown_weight }
+  owner.release(owner.receive(intact) else panic("the intact copy arrives"))
+  expect owner.next_freed()?.value == "map"
 }
 
 // Small numbers, so that a made-up message often names an account that exists.

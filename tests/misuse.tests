@@ -1,0 +1,57 @@
+// The misuses that are stopped at run time. test/misuse.sh has those that don't compile.
+
+import sim
+import tasks
+import weighted { Cluster, Node, Options }
+
+fn panics(f: concurrent fn()) -> Bool {
+  sim.allow_panics(1)
+  tasks.isolated(() => f()) catch stop { return stop.reason == :panic }
+  false
+}
+
+type Call = split | release | pack
+
+// Makes a call on one of three nodes, with a reference that node 0 sent to node 1.
+fn call_on(id: u32, call: Call) {
+  var nodes = List.filled_by(3, n => Node<Int>.new(u32(n)))
+  message = nodes[0].pack(nodes[0].create(7), 1)
+  arrived = nodes[1].receive(message) catch _ { return }
+  var ref = arrived else return
+  match call {
+    :split => _ = nodes[id].split(edit ref)
+    :release => nodes[id].release(ref)
+    :pack => _ = nodes[id].pack(ref, 0)
+  }
+}
+
+test "a node only takes a reference that it holds" {
+  id: u32 = each(0, 1, 2)
+  call = each(Call.all)
+  expect panics(() => call_on(id, call)) == (id != 1)
+}
+
+// Two nodes with one id give their first objects the same name.
+fn release_on_twin(twin_weight: u32, is_twins_weight_away: Bool) {
+  var node = Node<Int>.new(0, Options { fresh_weight: 8 })
+  var twin = Node<Int>.new(0, Options { fresh_weight: twin_weight })
+  own = twin.create(7)
+  if is_twins_weight_away { _ = twin.pack(own, 1) }
+  twin.release(node.create(7))
+}
+
+test "a drop can't credit more weight than is on the node" {
+  expect not panics(() => release_on_twin(8, false))
+  expect panics(() => release_on_twin(7, false))
+  expect panics(() => release_on_twin(8, true))
+}
+
+fn create_and_send(owner: u32, to: u32) {
+  var cluster = Cluster<Int>.new(2)
+  cluster.send(cluster.create(owner, 7), to)
+}
+
+test "naming a node that a cluster doesn't have panics at once" {
+  expect not panics(() => create_and_send(1, 1))
+  expect panics(() => create_and_send(2, 1)) and panics(() => create_and_send(1, 2))
+}

@@ -9,6 +9,13 @@ import ./shares { Account, NodeId, ObjectId, Share }
 // Weight on its way back to the account that issued it.
 internal data Return { account: Account, amount: Amount }
 
+// How much of this account's weight some returns have.
+internal spec fn weight_in(batch: [Return], account: Account) -> Int {
+  claim result >= 0
+
+  batch.sum(one => if one.account == account { one.amount } else { 0 })
+}
+
 internal type Body = reference(ObjectId, Share) | returns(List<Return>)
 
 // A reference or a batch of returns. It may be delivered in any order, and more than once.
@@ -27,6 +34,21 @@ pub fn Message.return_count(self) -> Size {
   if @body is :returns(returns) { returns.size } else { 0 }
 }
 
+// How much of this account's weight a message carries.
+internal spec fn Message.weight_from(self, account: Account) -> Int {
+  claim result >= 0
+
+  match @body {
+    :reference(_, share) => share.weight_from(account)
+    :returns(batch) => weight_in(batch, account)
+  }
+}
+
+// Whether this is a batch whose returns are all for the node that it's addressed to.
+internal spec fn Message.is_batch(self) -> Bool {
+  @body is :returns(batch) and every one in batch { one.account.node == @to }
+}
+
 pub fn Message.encode(self) -> List<u8> { bytes.encode(self) }
 
 // Returns none if the bytes aren't a message.
@@ -43,7 +65,7 @@ type Link {
 }
 
 pub type Post {
-  node: NodeId,
+  pub readonly node: NodeId,
   batch_size: BatchSize,
   links: Map<NodeId, Link> = Map(),
 
@@ -53,6 +75,28 @@ pub type Post {
   // The number of returns in batches that are still open.
   pub readonly waiting: Size = 0,
   closed_batches: Deque<Message> = Deque(),
+}
+  // Weight is only ever addressed to the node that issued it.
+  claim every to, link in @links {
+    every account, _ in link.batch { account.node == to }
+  }
+  claim every batch in @closed_batches.items() { batch.from == @node and batch.is_batch() }
+
+  // A flush overlooks no batch.
+  claim every to, link in @links {
+    if link.is_listed { @to_flush.has(to) } else { link.batch.is_empty() }
+  }
+
+// How much of this account's weight is in a batch that's still open.
+pub spec fn Post.unflushed(self, account: Account) -> Int {
+  if @links.get(account.node) is some(link) { link.batch.get(account) else 0 } else { 0 }
+}
+
+// How much of this account's weight is in any batch that hasn't been handed over.
+pub spec fn Post.owed(self, account: Account) -> Int {
+  claim result >= 0
+
+  @unflushed(account) + @closed_batches.items().sum(batch => batch.weight_from(account))
 }
 
 pub fn Post.new(node: NodeId, batch_size: BatchSize) -> Post { Post { node, batch_size } }
@@ -64,12 +108,24 @@ fn Link.number(edit self, from: NodeId, to: NodeId, take body: Body) -> Message 
 }
 
 fn Link.close_batch(edit self, from: NodeId, to: NodeId) -> Message {
+  claim result.from == from and result.to == to and result.sequence == old @next_sequence
+  claim every account: Account {
+    result.weight_from(account) == ((old @batch).get(account) else 0)
+  }
+
+  claim if every account, _ in old @batch { account.node == to } { result.is_batch() }
+  claim @batch.is_empty() and @next_sequence == old @next_sequence + 1
+  claim @is_listed == old @is_listed and identical(@received, old @received)
+
   returns = @batch.map((account, amount) => Return { account, amount })
   @batch.clear()
   @number(from, to, :returns(returns))
 }
 
 pub fn Post.pack(edit self, to: NodeId, object: ObjectId, share: Share) -> Message {
+  claim result.from == @node and result.to == to and result.body == :reference(object, share)
+  claim every account: Account { @owed(account) == (old self).owed(account) }
+
   @links.get_or_insert_by(to, () => Link {}).number(@node, to, :reference(object, share))
 }
 
@@ -77,6 +133,9 @@ pub fn Post.pack(edit self, to: NodeId, object: ObjectId, share: Share) -> Messa
 // for an account that's already in the batch is added to that return, and takes no more room.
 pub fn Post.queue_return(edit self, account: Account, amount: Amount) {
   claim @remembers(old self)
+  claim every other: Account {
+    @owed(other) == (old self).owed(other) + if other == account { amount } else { 0 }
+  }
 
   edit link = @links.get_or_insert_by(account.node, () => Link {})
   size_before = link.batch.size
@@ -99,9 +158,16 @@ pub fn Post.queue_return(edit self, account: Account, amount: Amount) {
 // Closes every batch that has a return in it.
 pub fn Post.flush(edit self) {
   claim @remembers(old self)
+  claim every account: Account {
+    @owed(account) == (old self).owed(account) and @unflushed(account) == 0
+  }
 
-  for to in @to_flush {
+  for at, to in @to_flush {
     invariant @remembers(old self)
+    invariant every account: Account { @owed(account) == (old self).owed(account) }
+    invariant every id, link in @links {
+      if link.is_listed { @to_flush[at..].has(id) } else { link.batch.is_empty() }
+    }
 
     edit link = @links[to]
     link.is_listed = false
@@ -112,7 +178,17 @@ pub fn Post.flush(edit self) {
   @waiting = 0
 }
 
-pub fn Post.next_batch(edit self) -> Message? { @closed_batches.pop_front() }
+pub fn Post.next_batch(edit self) -> Message? {
+  claim if result is some(batch) {
+    batch.from == @node and batch.is_batch() and every account: Account {
+      @owed(account) == (old self).owed(account) - batch.weight_from(account)
+    }
+  } else {
+    identical(self, old self) and every account: Account { @owed(account) == @unflushed(account) }
+  }
+
+  @closed_batches.pop_front()
+}
 
 pub spec fn Post.has_received(self, from: NodeId, sequence: Sequence) -> Bool {
   @links.get(from) is some(link) and link.received.has(sequence)

@@ -26,6 +26,11 @@ pub type FreshWeight = u32 where it >= 2
 
 pub data Share { account: Account, weight: Weight }
 
+// How much of this account's weight a share has.
+pub spec fn Share.weight_from(self, account: Account) -> Int {
+  if @account == account { @weight } else { 0 }
+}
+
 // Takes half of a share's weight off it, rounded down, as a new share.
 pub fn Share.halve(edit self) -> Share {
   require @weight >= 2

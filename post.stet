@@ -44,6 +44,13 @@ internal spec fn Message.weight_from(self, account: Account) -> Int {
   }
 }
 
+// What tells one message from every other, though not from its own repeats.
+internal data MessageId { from: NodeId, to: NodeId, sequence: Sequence }
+
+internal spec fn Message.id(self) -> MessageId {
+  MessageId { from: @from, to: @to, sequence: @sequence }
+}
+
 // Whether this is a batch whose returns are all for the node that it's addressed to.
 internal spec fn Message.is_batch(self) -> Bool {
   @body is :returns(batch) and every one in batch { one.account.node == @to }
@@ -125,6 +132,7 @@ fn Link.close_batch(edit self, from: NodeId, to: NodeId) -> Message {
 pub fn Post.pack(edit self, to: NodeId, object: ObjectId, share: Share) -> Message {
   claim result.from == @node and result.to == to and result.body == :reference(object, share)
   claim every account: Account { @owed(account) == (old self).owed(account) }
+  claim @has_only_sent(old self, result)
 
   @links.get_or_insert_by(to, () => Link {}).number(@node, to, :reference(object, share))
 }
@@ -132,7 +140,7 @@ pub fn Post.pack(edit self, to: NodeId, object: ObjectId, share: Share) -> Messa
 // Adds weight to the batch for its account's node, and closes that batch if it's then full. Weight
 // for an account that's already in the batch is added to that return, and takes no more room.
 pub fn Post.queue_return(edit self, account: Account, amount: Amount) {
-  claim @remembers(old self)
+  claim @has_no_traffic_since(old self)
   claim every other: Account {
     @owed(other) == (old self).owed(other) + if other == account { amount } else { 0 }
   }
@@ -157,13 +165,13 @@ pub fn Post.queue_return(edit self, account: Account, amount: Amount) {
 
 // Closes every batch that has a return in it.
 pub fn Post.flush(edit self) {
-  claim @remembers(old self)
+  claim @has_no_traffic_since(old self)
   claim every account: Account {
     @owed(account) == (old self).owed(account) and @unflushed(account) == 0
   }
 
   for at, to in @to_flush {
-    invariant @remembers(old self)
+    invariant @has_no_traffic_since(old self)
     invariant every account: Account { @owed(account) == (old self).owed(account) }
     invariant every id, link in @links {
       if link.is_listed { @to_flush[at..].has(id) } else { link.batch.is_empty() }
@@ -179,6 +187,7 @@ pub fn Post.flush(edit self) {
 }
 
 pub fn Post.next_batch(edit self) -> Message? {
+  claim if result is some(batch) { @has_only_sent(old self, batch) }
   claim if result is some(batch) {
     batch.from == @node and batch.is_batch() and every account: Account {
       @owed(account) == (old self).owed(account) - batch.weight_from(account)
@@ -199,6 +208,36 @@ pub spec fn Post.remembers(self, before: Post) -> Bool {
   every from: NodeId {
     every sequence: Sequence {
       if before.has_received(from, sequence) { @has_received(from, sequence) }
+    }
+  }
+}
+
+// How many messages with this id the post has handed over: those that it has numbered, less those
+// that it still has.
+internal spec fn Post.times_sent(self, id: MessageId) -> Int {
+  claim result <= 1
+
+  is_numbered =
+    id.from == @node and @links.get(id.to) is some(link) and id.sequence < link.next_sequence
+  Int(is_numbered) - @closed_batches.items().count(batch => batch.id() == id)
+}
+
+// Whether no message has been handed over or taken in.
+pub spec fn Post.has_no_traffic_since(self, before: Post) -> Bool {
+  @has_same_receipts(before) and every id: MessageId { @times_sent(id) == before.times_sent(id) }
+}
+
+// Whether this message has been handed over, and no other has been handed over or taken in.
+pub spec fn Post.has_only_sent(self, before: Post, message: Message) -> Bool {
+  @has_same_receipts(before) and every id: MessageId {
+    @times_sent(id) == before.times_sent(id) + Int(id == message.id())
+  }
+}
+
+spec fn Post.has_same_receipts(self, before: Post) -> Bool {
+  every from: NodeId {
+    every sequence: Sequence {
+      @has_received(from, sequence) == before.has_received(from, sequence)
     }
   }
 }

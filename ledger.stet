@@ -47,6 +47,11 @@ pub fn Ledger.weight_away(self, handle: Handle) -> Int {
   if slot.generation == handle.generation { slot.away } else { 0 }
 }
 
+// Adds up a number for each of the values.
+pub spec fn Ledger.sum(self, f: fn(T) -> Int) -> Int {
+  @slots.sum(slot => if slot.value is some(value) { f(value) } else { 0 })
+}
+
 // Stores a value whose references carry this much weight.
 pub fn Ledger.open(edit self, take value: T, weight: Amount) -> Handle {
   claim (old self).weight_of(result) == 0 and @weight_of(result) == weight

@@ -2,7 +2,7 @@
 // does no input or output, so its caller carries the messages.
 
 import ./ledger { Amount, Ledger }
-import ./post { BatchSize, Message, Post, Return }
+import ./post { BatchSize, Message, Post, Return, weight_in }
 import ./shares { Account, FreshWeight, NodeId, ObjectId, Share }
 
 pub data Options {
@@ -15,7 +15,11 @@ pub data Options {
 
 // A reference to an object. It's unique, so the compiler refuses to copy one without splitting its
 // weight, or to use one that has been given up. One that's forgotten keeps its object alive.
-pub unique type Ref { pub readonly object: ObjectId, pub readonly holder: NodeId, share: Share }
+pub unique type Ref {
+  pub readonly object: ObjectId,
+  pub readonly holder: NodeId,
+  internal readonly share: Share,
+}
 
 pub fn Ref.weight(self) -> Int { @share.weight }
 
@@ -40,7 +44,30 @@ Rejected is Shown {
 // The weight that a node has issued. Each forwarder holds a share that was too light to split.
 type Books<T: Owned> { objects: Ledger<T>, forwarders: Ledger<Share> }
 
+spec fn Books.weight_of(self, account: Account) -> Int {
+  match account.kind {
+    :object => @objects.weight_of(account.handle)
+    :forwarder => @forwarders.weight_of(account.handle)
+  }
+}
+
+spec fn held_in(forwarders: Ledger<Share>, account: Account) -> Int {
+  claim result >= 0
+
+  forwarders.sum(share => share.weight_from(account))
+}
+
+// Whether the two differ at most in how much weight is away.
+spec fn Books.has_same_weights(self, before: Books<T>) -> Bool {
+  every account: Account {
+    @weight_of(account) == before.weight_of(account)
+      and held_in(@forwarders, account) == held_in(before.forwarders, account)
+  }
+}
+
 fn Books.mark_away(edit self, account: Account, amount: Amount) {
+  claim @has_same_weights(old self)
+
   match account.kind {
     :object => @objects.mark_away(account.handle, amount)
     :forwarder => @forwarders.mark_away(account.handle, amount)
@@ -48,6 +75,8 @@ fn Books.mark_away(edit self, account: Account, amount: Amount) {
 }
 
 fn Books.try_mark_back(edit self, account: Account, amount: Amount) -> Bool {
+  claim @has_same_weights(old self)
+
   match account.kind {
     :object => @objects.try_mark_back(account.handle, amount)
     :forwarder => @forwarders.try_mark_back(account.handle, amount)
@@ -55,10 +84,12 @@ fn Books.try_mark_back(edit self, account: Account, amount: Amount) -> Bool {
 }
 
 // Marks all of a batch's weight as back, or else none of it.
-fn Books.try_mark_all_back(edit self, returns: [Return]) -> Bool {
-  for at, one in returns {
+fn Books.try_mark_all_back(edit self, batch: [Return]) -> Bool {
+  claim @has_same_weights(old self)
+
+  for at, one in batch {
     if not @try_mark_back(one.account, one.amount) {
-      for earlier in returns[..at] { @mark_away(earlier.account, earlier.amount) }
+      for earlier in batch[..at] { @mark_away(earlier.account, earlier.amount) }
       return false
     }
   }
@@ -74,8 +105,26 @@ pub unique type Node<T: Owned> {
   freed: Deque<Freed<T>>,
   internal readonly post: Post,
 }
+  claim @post.node == @id
+
   // A message that has counted is never forgotten, so a repeat is known however late it comes.
   claim every pub method except [get] { @post.remembers(old @post) }
+
+// The weight that this node has issued from an account, and that hasn't come home.
+internal spec fn Node.issued(self, account: Account) -> Int {
+  if account.node == @id { @books.weight_of(account) } else { 0 }
+}
+
+// How much of an account's weight this node's forwarders hold.
+internal spec fn Node.forwarded(self, account: Account) -> Int {
+  held_in(@books.forwarders, account)
+}
+
+// What this node has issued from an account, less what its forwarders and batches have of it. Each
+// call changes this by just the weight that it hands out or takes in.
+internal spec fn Node.balance(self, account: Account) -> Int {
+  @issued(account) - @forwarded(account) - @post.owed(account)
+}
 
 pub fn Node.new(id: NodeId, options: Options = Options {}) -> Node<T> {
   Node {
@@ -89,6 +138,11 @@ pub fn Node.new(id: NodeId, options: Options = Options {}) -> Node<T> {
 
 // Makes an object that this node owns, and returns a reference that has all of its weight.
 pub fn Node.create(edit self, take value: T) -> Ref {
+  claim result.holder == @id and result.weight() == @options.fresh_weight
+  claim every account: Account {
+    @balance(account) == (old self).balance(account) + result.share.weight_from(account)
+  }
+
   weight = @options.fresh_weight
   handle = @books.objects.open(value, weight)
   Ref {
@@ -133,6 +187,13 @@ pub fn Node.split(edit self, edit ref: Ref) -> Ref {
       and ref.share.account.node == @id
   }
 
+  claim every account: Account {
+    @balance(account) - (old self).balance(account)
+      == result.share.weight_from(account)
+        + ref.share.weight_from(account)
+        - (old ref.share).weight_from(account)
+  }
+
   if ref.share.weight == 1 {
     ref.share = refreshed(edit @books.forwarders, @id, ref.share, @options.fresh_weight)
   }
@@ -164,16 +225,28 @@ fn refreshed(
 pub fn Node.release(edit self, take ref: Ref) {
   require ref.holder == @id
 
+  claim every account: Account {
+    @balance(account) == (old self).balance(account) - ref.share.weight_from(account)
+  }
+
   @give_back(ref.share.account, ref.share.weight)
 }
 
 // Returns weight to its account. If that frees a forwarder, the share that it held is returned too.
 fn Node.give_back(edit self, first_account: Account, first_amount: Amount) {
-  claim @post.remembers(old @post)
+  claim @post.has_no_traffic_since(old @post)
+  claim every other: Account {
+    @balance(other)
+      == (old self).balance(other) - if other == first_account { first_amount } else { 0 }
+  }
 
   var account = first_account, amount = first_amount
   while account.node == @id and account.kind == :forwarder {
     decreases @books.forwarders.size
+    invariant every other: Account {
+      @balance(other) - (if other == account { amount } else { 0 })
+        == (old self).balance(other) - if other == first_account { first_amount } else { 0 }
+    }
 
     held = @books.forwarders.credit(account.handle, amount) else return
     account = held.account
@@ -193,6 +266,10 @@ fn Node.give_back(edit self, first_account: Account, first_amount: Amount) {
 pub fn Node.pack(edit self, take ref: Ref, to: NodeId) -> Message {
   require ref.holder == @id
 
+  // The message has the whole reference, and none of its weight stays behind.
+  claim result.from == @id and result.to == to and result.body == :reference(ref.object, ref.share)
+  claim every account: Account { @balance(account) == (old self).balance(account) }
+
   if ref.share.account.node == @id { @books.mark_away(ref.share.account, ref.share.weight) }
   @post.pack(to, ref.object, ref.share)
 }
@@ -211,6 +288,20 @@ pub fn Node.receive(edit self, message: Message) -> Ref? fails Rejected {
     (result is not none) == (message.body is :reference(_, _))
   }
 
+  // A reference comes out as it went in.
+  claim if succeeds and result is some(ref) {
+    ref.holder == @id and message.body == :reference(ref.object, ref.share)
+  }
+
+  // A batch's weight is taken in the first time that it's accepted, and nothing else moves any.
+  claim every account: Account {
+    is_counted = succeeds
+      and not (old @post).has_received(message.from, message.sequence)
+      and message.body is :returns(_)
+    @balance(account)
+      == (old self).balance(account) - if is_counted { message.weight_from(account) } else { 0 }
+  }
+
   if message.to != @id { fail :wrong_node }
 
   edit receipts = @post.receipts_from(message.from)
@@ -223,24 +314,45 @@ pub fn Node.receive(edit self, message: Message) -> Ref? fails Rejected {
       receipts.add(message.sequence)
       Ref { object, holder: @id, share }
     }
-    :returns(returns) => {
-      if returns.any(one => one.account.node != @id) { fail :wrong_node }
-      if not @books.try_mark_all_back(returns) { fail :unknown_weight }
+    :returns(batch) => {
+      if batch.any(one => one.account.node != @id) { fail :wrong_node }
+      if not @books.try_mark_all_back(batch) { fail :unknown_weight }
       receipts.add(message.sequence)
-      for one in returns { @give_back(one.account, one.amount) }
+      for at, one in batch {
+        invariant every account: Account {
+          @balance(account) == (old self).balance(account) - weight_in(batch[..at], account)
+        }
+
+        @give_back(one.account, one.amount)
+      }
+
       none
     }
   }
 }
 
 // Closes the batches that aren't full yet, so that `next_batch` hands them over.
-pub fn Node.flush(edit self) { @post.flush() }
+pub fn Node.flush(edit self) {
+  claim every account: Account {
+    @balance(account) == (old self).balance(account) and @post.unflushed(account) == 0
+  }
+
+  @post.flush()
+}
 
 // The number of returns that are waiting for a full batch or a flush.
 pub fn Node.waiting_returns(self) -> Size { @post.waiting }
 
 // Hands over the next batch of returns, for the caller to deliver to `message.to`.
-pub fn Node.next_batch(edit self) -> Message? { @post.next_batch() }
+pub fn Node.next_batch(edit self) -> Message? {
+  claim every account: Account {
+    @balance(account)
+      == (old self).balance(account)
+        + if result is some(batch) { batch.weight_from(account) } else { 0 }
+  }
+
+  @post.next_batch()
+}
 
 // Hands over the next object that has been freed, oldest first. If its value holds references,
 // release them now.

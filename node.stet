@@ -138,6 +138,7 @@ pub fn Node.new(id: NodeId, options: Options = Options {}) -> Node<T> {
 
 // Makes an object that this node owns, and returns a reference that has all of its weight.
 pub fn Node.create(edit self, take value: T) -> Ref {
+  claim identical(@post, old @post)
   claim result.holder == @id and result.weight() == @options.fresh_weight
   claim every account: Account {
     @balance(account) == (old self).balance(account) + result.share.weight_from(account)
@@ -175,6 +176,7 @@ pub fn Node.split(edit self, edit ref: Ref) -> Ref {
   // No message is sent or queued, and no object's weight changes.
   claim identical(@post, old @post) and identical(@books.objects, old @books.objects)
   claim result.object == old ref.object and ref.object == old ref.object
+  claim result.holder == @id and ref.holder == @id
   claim result.share.account == ref.share.account
 
   // The two share what the one had, or else the fresh weight of a forwarder on this node.
@@ -225,6 +227,7 @@ fn refreshed(
 pub fn Node.release(edit self, take ref: Ref) {
   require ref.holder == @id
 
+  claim @post.has_no_traffic_since(old @post)
   claim every account: Account {
     @balance(account) == (old self).balance(account) - ref.share.weight_from(account)
   }
@@ -266,6 +269,8 @@ fn Node.give_back(edit self, first_account: Account, first_amount: Amount) {
 pub fn Node.pack(edit self, take ref: Ref, to: NodeId) -> Message {
   require ref.holder == @id
 
+  claim @post.has_only_sent(old @post, result)
+
   // The message has the whole reference, and none of its weight stays behind.
   claim result.from == @id and result.to == to and result.body == :reference(ref.object, ref.share)
   claim every account: Account { @balance(account) == (old self).balance(account) }
@@ -278,7 +283,13 @@ pub fn Node.pack(edit self, take ref: Ref, to: NodeId) -> Message {
 // nor does a message that's rejected. Returns may free objects, and may leave this node with
 // returns of its own to send.
 pub fn Node.receive(edit self, message: Message) -> Ref? fails Rejected {
-  claim if succeeds { @post.has_received(message.from, message.sequence) }
+  // Only an accepted message is remembered.
+  claim if succeeds {
+    message.to == @id and @post.has_only_received(old @post, message)
+  } else {
+    @post.has_no_traffic_since(old @post)
+  }
+
   claim if (old @post).has_received(message.from, message.sequence) {
     identical(self, old self) and if succeeds { result is none }
   }
@@ -319,6 +330,7 @@ pub fn Node.receive(edit self, message: Message) -> Ref? fails Rejected {
       if not @books.try_mark_all_back(batch) { fail :unknown_weight }
       receipts.add(message.sequence)
       for at, one in batch {
+        invariant @post.has_only_received(old @post, message)
         invariant every account: Account {
           @balance(account) == (old self).balance(account) - weight_in(batch[..at], account)
         }
@@ -333,6 +345,7 @@ pub fn Node.receive(edit self, message: Message) -> Ref? fails Rejected {
 
 // Closes the batches that aren't full yet, so that `next_batch` hands them over.
 pub fn Node.flush(edit self) {
+  claim @post.has_no_traffic_since(old @post)
   claim every account: Account {
     @balance(account) == (old self).balance(account) and @post.unflushed(account) == 0
   }
@@ -345,6 +358,12 @@ pub fn Node.waiting_returns(self) -> Size { @post.waiting }
 
 // Hands over the next batch of returns, for the caller to deliver to `message.to`.
 pub fn Node.next_batch(edit self) -> Message? {
+  claim if result is some(batch) {
+    batch.from == @id and @post.has_only_sent(old @post, batch)
+  } else {
+    identical(self, old self)
+  }
+
   claim every account: Account {
     @balance(account)
       == (old self).balance(account)

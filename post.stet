@@ -234,6 +234,17 @@ pub spec fn Post.has_only_sent(self, before: Post, message: Message) -> Bool {
   }
 }
 
+// Whether this message has been taken in, and no other has been handed over or taken in.
+pub spec fn Post.has_only_received(self, before: Post, message: Message) -> Bool {
+  (every id: MessageId { @times_sent(id) == before.times_sent(id) }) and every from: NodeId {
+    every sequence: Sequence {
+      @has_received(from, sequence)
+        == (before.has_received(from, sequence)
+          or (from == message.from and sequence == message.sequence))
+    }
+  }
+}
+
 spec fn Post.has_same_receipts(self, before: Post) -> Bool {
   every from: NodeId {
     every sequence: Sequence {

@@ -1,0 +1,110 @@
+// The rules that are about all the nodes at once. This file is only here for its proofs, and the
+// package's users can't import it.
+//
+// A System is any number of real nodes, with all that they have handed out. Its methods make each
+// call that a user can, and choose nothing, so its claims hold after any calls in any order.
+
+import ./node { Node, Options, Ref }
+import ./post { Message, MessageId }
+import ./shares { Account, NodeId }
+
+pub unique type System {
+  nodes: List<Node<Int>> = [],
+  held: List<Ref> = [],
+
+  // Every message that was ever sent is in one of these, and either kind can be delivered.
+  in_transit: List<Message> = [],
+  delivered: List<Message> = [],
+}
+  claim every id, node in @nodes { node.id == id }
+  claim every ref in @held { ref.holder < @nodes.size }
+
+  // An object's or a forwarder's weight equals the shares of it that are held, waiting or in
+  // transit.
+  claim every account: Account {
+    issued(@nodes, account)
+      == in_references(@held, account)
+        + @nodes.sum(node => node.forwarded(account) + node.post.owed(account))
+        + in_messages(@in_transit, account)
+  }
+
+  // A message that was sent is either in transit or received, so it's never taken for a repeat of
+  // another, and its own repeats are always known.
+  claim every id: MessageId {
+    @in_transit.count(message => message.id() == id) + Int(is_received(@nodes, id))
+      == times_sent(@nodes, id)
+  }
+  claim every message in @delivered { is_received(@nodes, message.id()) }
+
+spec fn issued(nodes: [Node<Int>], account: Account) -> Int {
+  if account.node < nodes.size { nodes[account.node].issued(account) } else { 0 }
+}
+
+spec fn in_references(refs: [Ref], account: Account) -> Int {
+  refs.sum(ref => ref.share.weight_from(account))
+}
+
+spec fn in_messages(messages: [Message], account: Account) -> Int {
+  messages.sum(message => message.weight_from(account))
+}
+
+spec fn is_received(nodes: [Node<Int>], id: MessageId) -> Bool {
+  id.to < nodes.size and nodes[id.to].post.has_received(id.from, id.sequence)
+}
+
+spec fn times_sent(nodes: [Node<Int>], id: MessageId) -> Int {
+  if id.from < nodes.size { nodes[id.from].post.times_sent(id) } else { 0 }
+}
+
+pub fn System.new() -> System { System {} }
+
+// A node can join at any time, with options of its own.
+pub fn System.add_node(edit self, options: Options) {
+  @nodes.push(Node<Int>.new(u32(@nodes.size), options))
+}
+
+pub fn System.create(edit self, on: NodeId, value: Int) { @held.push(@nodes[on].create(value)) }
+
+pub fn System.split(edit self, at: Size) {
+  var ref = @held.remove(at)
+  holder = ref.holder
+  @held.push(@nodes[holder].split(edit ref))
+  @held.push(ref)
+}
+
+pub fn System.release(edit self, at: Size) {
+  ref = @held.remove(at)
+  holder = ref.holder
+  @nodes[holder].release(ref)
+}
+
+pub fn System.pack(edit self, at: Size, to: NodeId) {
+  ref = @held.remove(at)
+  holder = ref.holder
+  @in_transit.push(@nodes[holder].pack(ref, to))
+}
+
+pub fn System.flush(edit self, on: NodeId) { @nodes[on].flush() }
+
+pub fn System.send_batch(edit self, from: NodeId) {
+  if @nodes[from].next_batch() is some(batch) { @in_transit.push(batch) }
+}
+
+// Delivers a message for the first time, perhaps to the wrong node. Returns whether it's accepted.
+pub fn System.deliver(edit self, at: Size, to: NodeId) -> Bool {
+  message = @in_transit[at]
+  prove @in_transit.count(other => other.id() == message.id()) >= 1
+  prove not is_received(@nodes, message.id())
+
+  arrived = @nodes[to].receive(message) catch _ { return false }
+  if take arrived is some(ref) { @held.push(ref) }
+  @delivered.push(@in_transit.remove(at))
+  true
+}
+
+pub fn System.repeat(edit self, at: Size, to: NodeId) {
+  arrived = @nodes[to].receive(@delivered[at]) catch _ { return }
+  if take arrived is some(ref) { @held.push(ref) }
+}
+
+pub fn System.take_freed(edit self, on: NodeId) { _ = @nodes[on].next_freed() }

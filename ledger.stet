@@ -124,6 +124,7 @@ spec fn Ledger.leaves_others_alone(self, before: Ledger<T>, changed: Handle) -> 
   every other: Handle {
     other == changed
       or (@weight_of(other) == before.weight_of(other)
+        and @weight_away(other) == before.weight_away(other)
         and identical(@get(other), before.get(other)))
   }
 }

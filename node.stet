@@ -2,7 +2,7 @@
 // does no input or output, so its caller carries the messages.
 
 import ./ledger { Amount, Ledger }
-import ./post { BatchSize, Message, Post, Return, weight_in }
+import ./post { BatchSize, Message, Post, Return, is_all_for, weight_in }
 import ./shares { Account, FreshWeight, NodeId, ObjectId, Share }
 
 pub data Options {
@@ -51,6 +51,13 @@ spec fn Books.weight_of(self, account: Account) -> Int {
   }
 }
 
+spec fn Books.away(self, account: Account) -> Int {
+  match account.kind {
+    :object => @objects.weight_away(account.handle)
+    :forwarder => @forwarders.weight_away(account.handle)
+  }
+}
+
 spec fn held_in(forwarders: Ledger<Share>, account: Account) -> Int {
   claim result >= 0
 
@@ -67,6 +74,11 @@ spec fn Books.has_same_weights(self, before: Books<T>) -> Bool {
 
 fn Books.mark_away(edit self, account: Account, amount: Amount) {
   claim @has_same_weights(old self)
+  claim every other: Account {
+    if other.node == account.node {
+      @away(other) == (old self).away(other) + if other == account { amount } else { 0 }
+    }
+  }
 
   match account.kind {
     :object => @objects.mark_away(account.handle, amount)
@@ -76,6 +88,12 @@ fn Books.mark_away(edit self, account: Account, amount: Amount) {
 
 fn Books.try_mark_back(edit self, account: Account, amount: Amount) -> Bool {
   claim @has_same_weights(old self)
+  claim result == (amount <= (old self).away(account))
+  claim every other: Account {
+    if other.node == account.node {
+      @away(other) == (old self).away(other) - if result and other == account { amount } else { 0 }
+    }
+  }
 
   match account.kind {
     :object => @objects.try_mark_back(account.handle, amount)
@@ -86,10 +104,41 @@ fn Books.try_mark_back(edit self, account: Account, amount: Amount) -> Bool {
 // Marks all of a batch's weight as back, or else none of it.
 fn Books.try_mark_all_back(edit self, batch: [Return]) -> Bool {
   claim @has_same_weights(old self)
+  claim every account: Account {
+    if is_all_for(batch, account.node) {
+      @away(account)
+        == (old self).away(account) - if result { weight_in(batch, account) } else { 0 }
+    }
+  }
+
+  // It's only refused if it has more of some account's weight than is away.
+  claim result or any one in batch {
+    not is_all_for(batch, one.account.node)
+      or weight_in(batch, one.account) > (old self).away(one.account)
+  }
 
   for at, one in batch {
+    invariant every account: Account {
+      if is_all_for(batch, account.node) {
+        @away(account) == (old self).away(account) - weight_in(batch[..at], account)
+      }
+    }
+
     if not @try_mark_back(one.account, one.amount) {
-      for earlier in batch[..at] { @mark_away(earlier.account, earlier.amount) }
+      prove weight_in(batch, one.account) >= weight_in(batch[..at], one.account) + one.amount
+      for undone, earlier in batch[..at] {
+        invariant every account: Account {
+          if is_all_for(batch, account.node) {
+            @away(account)
+              == (old self).away(account)
+                - weight_in(batch[..at], account)
+                + weight_in(batch[..undone], account)
+          }
+        }
+
+        @mark_away(earlier.account, earlier.amount)
+      }
+
       return false
     }
   }
@@ -120,10 +169,31 @@ internal spec fn Node.forwarded(self, account: Account) -> Int {
   held_in(@books.forwarders, account)
 }
 
+// The part of the weight issued here that has left this node.
+internal spec fn Node.away(self, account: Account) -> Int {
+  if account.node == @id { @books.away(account) } else { 0 }
+}
+
+// The part of it that the books take to be in this node's own references.
+internal spec fn Node.at_home(self, account: Account) -> Int {
+  if account.node == @id { @issued(account) - @away(account) - @forwarded(account) } else { 0 }
+}
+
 // What this node has issued from an account, less what its forwarders and batches have of it. Each
 // call changes this by just the weight that it hands out or takes in.
 internal spec fn Node.balance(self, account: Account) -> Int {
   @issued(account) - @forwarded(account) - @post.owed(account)
+}
+
+// Whether this much more of each account's weight is in this node's references, and the books say
+// so. It's negative for weight that has been dropped.
+spec fn Node.has_handed_out(self, before: Node<T>, weight_from: fn(Account) -> Int) -> Bool {
+  every account: Account {
+    @balance(account) == before.balance(account) + weight_from(account)
+      and if account.node == @id {
+        @at_home(account) == before.at_home(account) + weight_from(account)
+      }
+  }
 }
 
 pub fn Node.new(id: NodeId, options: Options = Options {}) -> Node<T> {
@@ -140,9 +210,7 @@ pub fn Node.new(id: NodeId, options: Options = Options {}) -> Node<T> {
 pub fn Node.create(edit self, take value: T) -> Ref {
   claim identical(@post, old @post)
   claim result.holder == @id and result.weight() == @options.fresh_weight
-  claim every account: Account {
-    @balance(account) == (old self).balance(account) + result.share.weight_from(account)
-  }
+  claim @has_handed_out(old self, account => result.share.weight_from(account))
 
   weight = @options.fresh_weight
   handle = @books.objects.open(value, weight)
@@ -189,12 +257,11 @@ pub fn Node.split(edit self, edit ref: Ref) -> Ref {
       and ref.share.account.node == @id
   }
 
-  claim every account: Account {
-    @balance(account) - (old self).balance(account)
-      == result.share.weight_from(account)
-        + ref.share.weight_from(account)
-        - (old ref.share).weight_from(account)
-  }
+  claim @has_handed_out(old self, account => {
+    result.share.weight_from(account)
+      + ref.share.weight_from(account)
+      - (old ref.share).weight_from(account)
+  })
 
   if ref.share.weight == 1 {
     ref.share = refreshed(edit @books.forwarders, @id, ref.share, @options.fresh_weight)
@@ -228,9 +295,7 @@ pub fn Node.release(edit self, take ref: Ref) {
   require ref.holder == @id
 
   claim @post.has_no_traffic_since(old @post)
-  claim every account: Account {
-    @balance(account) == (old self).balance(account) - ref.share.weight_from(account)
-  }
+  claim @has_handed_out(old self, account => -ref.share.weight_from(account))
 
   @give_back(ref.share.account, ref.share.weight)
 }
@@ -238,18 +303,14 @@ pub fn Node.release(edit self, take ref: Ref) {
 // Returns weight to its account. If that frees a forwarder, the share that it held is returned too.
 fn Node.give_back(edit self, first_account: Account, first_amount: Amount) {
   claim @post.has_no_traffic_since(old @post)
-  claim every other: Account {
-    @balance(other)
-      == (old self).balance(other) - if other == first_account { first_amount } else { 0 }
-  }
+  claim @has_handed_out(old self, other => -first_amount * Int(other == first_account))
 
   var account = first_account, amount = first_amount
   while account.node == @id and account.kind == :forwarder {
     decreases @books.forwarders.size
-    invariant every other: Account {
-      @balance(other) - (if other == account { amount } else { 0 })
-        == (old self).balance(other) - if other == first_account { first_amount } else { 0 }
-    }
+    invariant @has_handed_out(old self, other => {
+      amount * Int(other == account) - first_amount * Int(other == first_account)
+    })
 
     held = @books.forwarders.credit(account.handle, amount) else return
     account = held.account
@@ -274,6 +335,11 @@ pub fn Node.pack(edit self, take ref: Ref, to: NodeId) -> Message {
   // The message has the whole reference, and none of its weight stays behind.
   claim result.from == @id and result.to == to and result.body == :reference(ref.object, ref.share)
   claim every account: Account { @balance(account) == (old self).balance(account) }
+  claim every account: Account {
+    if account.node == @id {
+      @at_home(account) == (old self).at_home(account) - ref.share.weight_from(account)
+    }
+  }
 
   if ref.share.account.node == @id { @books.mark_away(ref.share.account, ref.share.weight) }
   @post.pack(to, ref.object, ref.share)
@@ -283,15 +349,17 @@ pub fn Node.pack(edit self, take ref: Ref, to: NodeId) -> Message {
 // nor does a message that's rejected. Returns may free objects, and may leave this node with
 // returns of its own to send.
 pub fn Node.receive(edit self, message: Message) -> Ref? fails Rejected {
+  claim if message.to != @id { fails :wrong_node and identical(self, old self) }
+
   // Only an accepted message is remembered.
   claim if succeeds {
-    message.to == @id and @post.has_only_received(old @post, message)
+    @post.has_only_received(old @post, message)
   } else {
     @post.has_no_traffic_since(old @post)
   }
 
   claim if (old @post).has_received(message.from, message.sequence) {
-    identical(self, old self) and if succeeds { result is none }
+    identical(self, old self) and succeeds == (message.to == @id) and if succeeds { result is none }
   }
 
   // Only a repeat is ignored.
@@ -313,6 +381,25 @@ pub fn Node.receive(edit self, message: Message) -> Ref? fails Rejected {
       == (old self).balance(account) - if is_counted { message.weight_from(account) } else { 0 }
   }
 
+  claim every account: Account {
+    if account.node == @id {
+      @at_home(account)
+        == (old self).at_home(account)
+          + if succeeds and result is some(ref) { ref.share.weight_from(account) } else { 0 }
+    }
+  }
+
+  claim if fails {
+    @books.has_same_weights(old @books) and identical(@freed, old @freed)
+  }
+
+  // A message for this node is accepted, so long as the weight that it brings back is away.
+  claim if message.to == @id and message.is_well_formed() and every account: Account {
+    if account.node == @id { message.weight_from(account) <= (old self).away(account) }
+  } {
+    succeeds
+  }
+
   if message.to != @id { fail :wrong_node }
 
   edit receipts = @post.receipts_from(message.from)
@@ -331,6 +418,15 @@ pub fn Node.receive(edit self, message: Message) -> Ref? fails Rejected {
       receipts.add(message.sequence)
       for at, one in batch {
         invariant @post.has_only_received(old @post, message)
+        invariant every account: Account {
+          if account.node == @id {
+            @at_home(account)
+              == (old self).at_home(account)
+                + weight_in(batch, account)
+                - weight_in(batch[..at], account)
+          }
+        }
+
         invariant every account: Account {
           @balance(account) == (old self).balance(account) - weight_in(batch[..at], account)
         }
@@ -359,7 +455,7 @@ pub fn Node.waiting_returns(self) -> Size { @post.waiting }
 // Hands over the next batch of returns, for the caller to deliver to `message.to`.
 pub fn Node.next_batch(edit self) -> Message? {
   claim if result is some(batch) {
-    batch.from == @id and @post.has_only_sent(old @post, batch)
+    batch.from == @id and batch.is_batch() and @post.has_only_sent(old @post, batch)
   } else {
     identical(self, old self)
   }

@@ -16,6 +16,10 @@ internal spec fn weight_in(batch: [Return], account: Account) -> Int {
   batch.sum(one => if one.account == account { one.amount } else { 0 })
 }
 
+internal spec fn is_all_for(batch: [Return], node: NodeId) -> Bool {
+  every one in batch { one.account.node == node }
+}
+
 internal type Body = reference(ObjectId, Share) | returns(List<Return>)
 
 // A reference or a batch of returns. It may be delivered in any order, and more than once.
@@ -53,8 +57,11 @@ internal spec fn Message.id(self) -> MessageId {
 
 // Whether this is a batch whose returns are all for the node that it's addressed to.
 internal spec fn Message.is_batch(self) -> Bool {
-  @body is :returns(batch) and every one in batch { one.account.node == @to }
+  @body is :returns(batch) and is_all_for(batch, @to)
 }
+
+// Whether this is a message that a node could have made.
+internal spec fn Message.is_well_formed(self) -> Bool { @body is :reference(_, _) or @is_batch() }
 
 pub fn Message.encode(self) -> List<u8> { bytes.encode(self) }
 

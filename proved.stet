@@ -28,6 +28,14 @@ pub unique type System {
         + in_messages(@in_transit, account)
   }
 
+  // A node knows just how much of its weight is in its own references, and so how much is away.
+  claim every account: Account {
+    if account.node < @nodes.size {
+      @nodes[account.node].at_home(account) == in_own_references(@held, account)
+    }
+  }
+  claim every message in @in_transit { message.is_well_formed() }
+
   // A message that was sent is either in transit or received, so it's never taken for a repeat of
   // another, and its own repeats are always known.
   claim every id: MessageId {
@@ -42,6 +50,10 @@ spec fn issued(nodes: [Node<Int>], account: Account) -> Int {
 
 spec fn in_references(refs: [Ref], account: Account) -> Int {
   refs.sum(ref => ref.share.weight_from(account))
+}
+
+spec fn in_own_references(refs: [Ref], account: Account) -> Int {
+  refs.sum(ref => if ref.holder == account.node { ref.share.weight_from(account) } else { 0 })
 }
 
 spec fn in_messages(messages: [Message], account: Account) -> Int {
@@ -92,7 +104,21 @@ pub fn System.send_batch(edit self, from: NodeId) {
 
 // Delivers a message for the first time, perhaps to the wrong node. Returns whether it's accepted.
 pub fn System.deliver(edit self, at: Size, to: NodeId) -> Bool {
+  // The node that it's for always accepts it, and no other does.
+  claim result == (to == (old @in_transit)[at].to)
+
   message = @in_transit[at]
+  prove every account: Account {
+    if account.node == to and to < @nodes.size {
+      message.weight_from(account) <= @nodes[to].away(account)
+    }
+  } by {
+    prove in_own_references(@held, account) <= in_references(@held, account)
+    prove message.weight_from(account) <= in_messages(@in_transit, account)
+    prove @nodes[to].forwarded(account)
+      <= @nodes.sum(node => node.forwarded(account) + node.post.owed(account))
+  }
+
   prove @in_transit.count(other => other.id() == message.id()) >= 1
   prove not is_received(@nodes, message.id())
 
@@ -103,7 +129,13 @@ pub fn System.deliver(edit self, at: Size, to: NodeId) -> Bool {
 }
 
 pub fn System.repeat(edit self, at: Size, to: NodeId) {
-  arrived = @nodes[to].receive(@delivered[at]) catch _ { return }
+  // Delivering a message again, to any node and at any time, changes nothing.
+  claim identical(self, old self)
+
+  message = @delivered[at]
+  prove is_received(@nodes, message.id())
+
+  arrived = @nodes[to].receive(message) catch _ { return }
   if take arrived is some(ref) { @held.push(ref) }
 }
 

@@ -52,6 +52,20 @@ pub spec fn Ledger.sum(self, f: fn(T) -> Int) -> Int {
   @slots.sum(slot => if slot.value is some(value) { f(value) } else { 0 })
 }
 
+// A value counts toward a sum.
+pub proof fn is_in_sum<T: Owned>(ledger: Ledger<T>, handle: Handle, f: fn(T) -> Int) {
+  require every value: T { f(value) >= 0 }
+
+  claim if ledger.get(handle) is some(value) { f(value) <= ledger.sum(f) }
+}
+
+// Whether every value that's here was here before, under the same handle.
+pub spec fn Ledger.has_nothing_new(self, before: Ledger<T>) -> Bool {
+  every handle: Handle {
+    @get(handle) is none or identical(@get(handle), before.get(handle))
+  }
+}
+
 // Stores a value whose references carry this much weight.
 pub fn Ledger.open(edit self, take value: T, weight: Amount) -> Handle {
   claim (old self).weight_of(result) == 0 and @weight_of(result) == weight

@@ -69,6 +69,7 @@ spec fn Books.has_same_weights(self, before: Books<T>) -> Bool {
   every account: Account {
     @weight_of(account) == before.weight_of(account)
       and held_in(@forwarders, account) == held_in(before.forwarders, account)
+      and @forwarders.get(account.handle) == before.forwarders.get(account.handle)
   }
 }
 
@@ -159,6 +160,11 @@ pub unique type Node<T: Owned> {
   // A message that has counted is never forgotten, so a repeat is known however late it comes.
   claim every pub method except [get] { @post.remembers(old @post) }
 
+  // Only a copy makes a forwarder, and what a forwarder holds never changes.
+  claim every method except [get, split] {
+    @books.forwarders.has_nothing_new(old @books.forwarders)
+  }
+
 // The weight that this node has issued from an account, and that hasn't come home.
 internal spec fn Node.issued(self, account: Account) -> Int {
   if account.node == @id { @books.weight_of(account) } else { 0 }
@@ -167,6 +173,18 @@ internal spec fn Node.issued(self, account: Account) -> Int {
 // How much of an account's weight this node's forwarders hold.
 internal spec fn Node.forwarded(self, account: Account) -> Int {
   held_in(@books.forwarders, account)
+}
+
+// The share that a forwarder holds, if it's one of this node's and hasn't been freed.
+internal spec fn Node.share_in(self, forwarder: Account) -> Share? {
+  claim (result is not none) == (forwarder.kind == :forwarder and @issued(forwarder) > 0)
+  claim if result is some(share) { share.weight <= @forwarded(share.account) }
+
+  if forwarder.node == @id and forwarder.kind == :forwarder {
+    @books.forwarders.get(forwarder.handle)
+  } else {
+    none
+  }
 }
 
 // The part of the weight issued here that has left this node.
@@ -210,6 +228,7 @@ pub fn Node.new(id: NodeId, options: Options = Options {}) -> Node<T> {
 pub fn Node.create(edit self, take value: T) -> Ref {
   claim identical(@post, old @post)
   claim result.holder == @id and result.weight() == @options.fresh_weight
+  claim result.share.account == result.object.account()
   claim @has_handed_out(old self, account => result.share.weight_from(account))
 
   weight = @options.fresh_weight
@@ -262,6 +281,14 @@ pub fn Node.split(edit self, edit ref: Ref) -> Ref {
       + ref.share.weight_from(account)
       - (old ref.share).weight_from(account)
   })
+
+  // If the account changes, it's to a new forwarder, which holds the share that the one had.
+  claim ref.share.account == old ref.share.account
+    or ((old self).issued(ref.share.account) == 0 and @share_in(ref.share.account) == old ref.share)
+  claim every other: Account {
+    (other == ref.share.account and other != old ref.share.account)
+      or @share_in(other) == (old self).share_in(other)
+  }
 
   if ref.share.weight == 1 {
     ref.share = refreshed(edit @books.forwarders, @id, ref.share, @options.fresh_weight)

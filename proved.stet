@@ -6,7 +6,27 @@
 
 import ./node { Node, Options, Ref }
 import ./post { Message, MessageId }
-import ./shares { Account, NodeId }
+import ./shares { Account, NodeId, ObjectId, Share }
+
+// The object that an account's weight stands for, and when the account was opened. An object's own
+// account counts as older than any forwarder.
+spec data Origin { object: ObjectId, opened: Int }
+
+// The origin of each forwarder that there has been, and how many there have been.
+spec data Origins {
+  forwarders: SpecMap<Account, Origin> = SpecMap<Account, Origin>(),
+  count: Int = 0,
+}
+
+spec fn Origins.of(self, account: Account) -> Origin {
+  if account.kind == :forwarder and @forwarders.get(account) is some(origin) { return origin }
+  Origin { object: ObjectId { owner: account.node, handle: account.handle }, opened: 0 }
+}
+
+spec fn Origins.with_forwarder(self, forwarder: Account, object: ObjectId) -> Origins {
+  origin = Origin { object, opened: @count + 1 }
+  Origins { forwarders: @forwarders.with_entry(forwarder, origin), count: @count + 1 }
+}
 
 pub unique type System {
   nodes: List<Node<Int>> = [],
@@ -15,6 +35,7 @@ pub unique type System {
   // Every message that was ever sent is in one of these, and either kind can be delivered.
   in_transit: List<Message> = [],
   delivered: List<Message> = [],
+  origins: ProofOnly<Origins> = proof_only(Origins {}),
 }
   claim every id, node in @nodes { node.id == id }
   claim every ref in @held { ref.holder < @nodes.size }
@@ -36,6 +57,21 @@ pub unique type System {
   }
   claim every message in @in_transit { message.is_well_formed() }
 
+  // A reference's weight stands for the object that it names. A forwarder's stands for the same
+  // object as the share that it holds, which is from an older account, so no chain is a cycle.
+  claim every ref in @held { @origins.of(ref.share.account).object == ref.object }
+  claim every message in @in_transit {
+    if message.body is :reference(object, share) { @origins.of(share.account).object == object }
+  }
+  claim every forwarder: Account {
+    if share_in(@nodes, forwarder) is some(share) {
+      @origins.of(share.account).object == @origins.of(forwarder).object
+        and @origins.of(share.account).opened < @origins.of(forwarder).opened
+    }
+  }
+  claim @origins.count >= 0
+    and every account: Account { 0 <= @origins.of(account).opened <= @origins.count }
+
   // A message that was sent is either in transit or received, so it's never taken for a repeat of
   // another, and its own repeats are always known.
   claim every id: MessageId {
@@ -46,6 +82,10 @@ pub unique type System {
 
 spec fn issued(nodes: [Node<Int>], account: Account) -> Int {
   if account.node < nodes.size { nodes[account.node].issued(account) } else { 0 }
+}
+
+spec fn share_in(nodes: [Node<Int>], forwarder: Account) -> Share? {
+  if forwarder.node < nodes.size { nodes[forwarder.node].share_in(forwarder) } else { none }
 }
 
 spec fn in_references(refs: [Ref], account: Account) -> Int {
@@ -78,9 +118,19 @@ pub fn System.add_node(edit self, options: Options) {
 pub fn System.create(edit self, on: NodeId, value: Int) { @held.push(@nodes[on].create(value)) }
 
 pub fn System.split(edit self, at: Size) {
+  proof every_share_is_issued(self)
+
   var ref = @held.remove(at)
   holder = ref.holder
+  spec account = ref.share.account
   @held.push(@nodes[holder].split(edit ref))
+  @origins = proof_only(
+    if ref.share.account == account {
+      @origins
+    } else {
+      @origins.with_forwarder(ref.share.account, ref.object)
+    }
+  )
   @held.push(ref)
 }
 
@@ -140,3 +190,49 @@ pub fn System.repeat(edit self, at: Size, to: NodeId) {
 }
 
 pub fn System.take_freed(edit self, on: NodeId) { _ = @nodes[on].next_freed() }
+
+// Whether a node holds a reference to the object, or one is on its way.
+spec fn System.can_reach(self, object: ObjectId) -> Bool {
+  (any ref in @held { ref.object == object })
+    or any message in @in_transit { message.body is :reference(named, _) and named == object }
+}
+
+spec fn System.is_alive(self, object: ObjectId) -> Bool {
+  object.owner < @nodes.size and @nodes[object.owner].get(object) is not none
+}
+
+// An object is never freed while it can be reached, through however many forwarders.
+pub proof fn what_can_be_reached_is_alive(system: System, object: ObjectId) {
+  claim if system.can_reach(object) { system.is_alive(object) }
+
+  every_share_is_issued(system)
+  prove every account: Account {
+    if issued(system.nodes, account) > 0 { system.is_alive(system.origins.of(account).object) }
+  } by {
+    weight_keeps_its_object_alive(system, account)
+  }
+}
+
+proof fn weight_keeps_its_object_alive(system: System, account: Account) {
+  require issued(system.nodes, account) > 0
+  decreases system.origins.of(account).opened
+
+  claim system.is_alive(system.origins.of(account).object)
+
+  every_share_is_issued(system)
+  if share_in(system.nodes, account) is some(share) {
+    weight_keeps_its_object_alive(system, share.account)
+  }
+}
+
+// No share outlives the object or the forwarder that issued it.
+proof fn every_share_is_issued(system: System) {
+  claim every ref in system.held { issued(system.nodes, ref.share.account) > 0 }
+  claim every message in system.in_transit {
+    if message.body is :reference(_, share) { issued(system.nodes, share.account) > 0 }
+  }
+
+  claim every forwarder: Account {
+    if share_in(system.nodes, forwarder) is some(share) { issued(system.nodes, share.account) > 0 }
+  }
+}

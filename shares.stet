@@ -19,6 +19,10 @@ pub type Kind = object | forwarder
 // The object or forwarder that issued some weight, and that it has to be returned to.
 pub data Account { node: NodeId, kind: Kind, handle: Handle }
 
+internal spec fn ObjectId.account(self) -> Account {
+  Account { node: @owner, kind: :object, handle: @handle }
+}
+
 pub type Weight = u32 where it >= 1
 
 // A weight that's heavy enough to be halved.

@@ -23,6 +23,9 @@ pub type Ledger<T: Owned> { slots: List<Slot<T>>, vacant: List<u32>, pub readonl
     every j in 0..i { @vacant[i] != @vacant[j] }
   }
 
+  // Every slot can be named by a handle.
+  claim @slots.size <= 1 << 32
+
   // A value is kept for just as long as it has weight.
   claim every slot in @slots {
     0 <= slot.away <= slot.weight and (slot.weight > 0) == (slot.value is not none)
@@ -47,16 +50,41 @@ pub fn Ledger.weight_away(self, handle: Handle) -> Int {
   if slot.generation == handle.generation { slot.away } else { 0 }
 }
 
+// Whether a value had this handle, and has left.
+pub spec fn Ledger.has_left(self, handle: Handle) -> Bool {
+  claim if result { @weight_of(handle) == 0 }
+
+  @slots.get(handle.slot) is some(slot) and handle.generation < slot.generation
+}
+
 // Adds up a number for each of the values.
 pub spec fn Ledger.sum(self, f: fn(T) -> Int) -> Int {
   @slots.sum(slot => if slot.value is some(value) { f(value) } else { 0 })
 }
 
-// A value counts toward a sum.
-pub proof fn is_in_sum<T: Owned>(ledger: Ledger<T>, handle: Handle, f: fn(T) -> Int) {
-  require every value: T { f(value) >= 0 }
+// A sum is 0 if it's 0 for each value that has a handle.
+pub proof fn sum_is_zero<T: Owned>(ledger: Ledger<T>, f: fn(T) -> Int) {
+  require every handle: Handle {
+    if ledger.weight_of(handle) > 0 and ledger.get(handle) is some(value) { f(value) == 0 }
+  }
 
-  claim if ledger.get(handle) is some(value) { f(value) <= ledger.sum(f) }
+  claim ledger.sum(f) == 0
+
+  prove every at, slot in ledger.slots {
+    if slot.value is some(value) { f(value) == 0 }
+  } by {
+    handle = Handle { slot: u32(at), generation: slot.generation }
+    prove ledger.weight_of(handle) > 0 and identical(ledger.get(handle), slot.value)
+  }
+}
+
+// Whether the two have the same values with the same weights, though more or less may be away.
+pub spec fn Ledger.has_same_values(self, before: Ledger<T>) -> Bool {
+  every handle: Handle {
+    @weight_of(handle) == before.weight_of(handle)
+      and @has_left(handle) == before.has_left(handle)
+      and identical(@get(handle), before.get(handle))
+  }
 }
 
 // Whether every value that's here was here before, under the same handle.
@@ -68,6 +96,7 @@ pub spec fn Ledger.has_nothing_new(self, before: Ledger<T>) -> Bool {
 
 // Stores a value whose references carry this much weight.
 pub fn Ledger.open(edit self, take value: T, weight: Amount) -> Handle {
+  claim not (old self).has_left(result) and not @has_left(result)
   claim (old self).weight_of(result) == 0 and @weight_of(result) == weight
   claim identical(@get(result), some(old value))
   claim @leaves_others_alone(old self, result)
@@ -120,6 +149,7 @@ pub fn Ledger.credit(edit self, handle: Handle, amount: Amount) -> T? {
 
   claim @weight_of(handle) == (old self).weight_of(handle) - amount
   claim (result is not none) == (@weight_of(handle) == 0)
+  claim (result is not none) == @has_left(handle)
   claim identical(if result is none { @get(handle) } else { result }, (old self).get(handle))
   claim @leaves_others_alone(old self, handle)
 
@@ -139,6 +169,7 @@ spec fn Ledger.leaves_others_alone(self, before: Ledger<T>, changed: Handle) -> 
     other == changed
       or (@weight_of(other) == before.weight_of(other)
         and @weight_away(other) == before.weight_away(other)
+        and @has_left(other) == before.has_left(other)
         and identical(@get(other), before.get(other)))
   }
 }

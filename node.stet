@@ -1,7 +1,7 @@
 // One node's part in the protocol: the objects that it owns and the references that it holds. It
 // does no input or output, so its caller carries the messages.
 
-import ./ledger { Amount, Ledger }
+import ./ledger { Amount, Handle, Ledger, sum_is_zero }
 import ./post { BatchSize, Message, Post, Return, is_all_for, weight_in }
 import ./shares { Account, FreshWeight, NodeId, ObjectId, Share }
 
@@ -66,11 +66,11 @@ spec fn held_in(forwarders: Ledger<Share>, account: Account) -> Int {
 
 // Whether the two differ at most in how much weight is away.
 spec fn Books.has_same_weights(self, before: Books<T>) -> Bool {
-  every account: Account {
-    @weight_of(account) == before.weight_of(account)
-      and held_in(@forwarders, account) == held_in(before.forwarders, account)
-      and @forwarders.get(account.handle) == before.forwarders.get(account.handle)
-  }
+  @objects.has_same_values(before.objects)
+    and @forwarders.has_same_values(before.forwarders)
+    and every account: Account {
+      held_in(@forwarders, account) == held_in(before.forwarders, account)
+    }
 }
 
 fn Books.mark_away(edit self, account: Account, amount: Amount) {
@@ -160,6 +160,10 @@ pub unique type Node<T: Owned> {
   // A message that has counted is never forgotten, so a repeat is known however late it comes.
   claim every pub method except [get] { @post.remembers(old @post) }
 
+  // An object's id is never forgotten, and each object that's freed is queued just once.
+  claim every method except [get, create] { @has_same_objects(old self) }
+  claim every method except [get, next_freed] { @has_same_reports(old self) }
+
   // Only a copy makes a forwarder, and what a forwarder holds never changes.
   claim every method except [get, split] {
     @books.forwarders.has_nothing_new(old @books.forwarders)
@@ -203,6 +207,47 @@ internal spec fn Node.balance(self, account: Account) -> Int {
   @issued(account) - @forwarded(account) - @post.owed(account)
 }
 
+// Whether this node has ever made an object with this id.
+internal spec fn Node.has_made(self, object: ObjectId) -> Bool {
+  @weight_of(object) > 0 or @has_freed(object)
+}
+
+internal spec fn Node.has_freed(self, object: ObjectId) -> Bool {
+  object.owner == @id and @books.objects.has_left(object.handle)
+}
+
+// How many times an object is in the queue that `next_freed` takes from.
+internal spec fn Node.times_queued(self, object: ObjectId) -> Int {
+  @freed.items().count(freed => freed.object == object)
+}
+
+// How many times `next_freed` has handed an object over.
+internal spec fn Node.times_reported(self, object: ObjectId) -> Int {
+  Int(@has_freed(object)) - @times_queued(object)
+}
+
+spec fn Node.has_same_objects(self, before: Node<T>) -> Bool {
+  every object: ObjectId { @has_made(object) == before.has_made(object) }
+}
+
+spec fn Node.has_same_reports(self, before: Node<T>) -> Bool {
+  every object: ObjectId { @times_reported(object) == before.times_reported(object) }
+}
+
+// A node forwards none of an account's weight unless one of its forwarders holds a share of it.
+internal proof fn only_forwarders_forward<T: Owned>(node: Node<T>, account: Account) {
+  require every forwarder: Account { node.share_in(forwarder)?.account != account }
+
+  claim node.forwarded(account) == 0
+
+  prove every handle: Handle {
+    node.share_in(Account { node: node.id, kind: :forwarder, handle })
+      == node.books.forwarders.get(handle)
+  }
+
+  sum_is_zero(node.books.forwarders, share => share.weight_from(account))
+}
+
 // Whether this much more of each account's weight is in this node's references, and the books say
 // so. It's negative for weight that has been dropped.
 spec fn Node.has_handed_out(self, before: Node<T>, weight_from: fn(Account) -> Int) -> Bool {
@@ -229,6 +274,11 @@ pub fn Node.create(edit self, take value: T) -> Ref {
   claim identical(@post, old @post)
   claim result.holder == @id and result.weight() == @options.fresh_weight
   claim result.share.account == result.object.account()
+  claim result.object.owner == @id and not (old self).has_made(result.object)
+  claim every object: ObjectId {
+    @has_made(object) == (object == result.object or (old self).has_made(object))
+  }
+
   claim @has_handed_out(old self, account => result.share.weight_from(account))
 
   weight = @options.fresh_weight
@@ -445,6 +495,7 @@ pub fn Node.receive(edit self, message: Message) -> Ref? fails Rejected {
       receipts.add(message.sequence)
       for at, one in batch {
         invariant @post.has_only_received(old @post, message)
+        invariant @has_same_objects(old self) and @has_same_reports(old self)
         invariant every account: Account {
           if account.node == @id {
             @at_home(account)
@@ -498,4 +549,11 @@ pub fn Node.next_batch(edit self) -> Message? {
 
 // Hands over the next object that has been freed, oldest first. If its value holds references,
 // release them now.
-pub fn Node.next_freed(edit self) -> Freed<T>? { @freed.pop_front() }
+pub fn Node.next_freed(edit self) -> Freed<T>? {
+  claim (result is none) == (old @freed).is_empty()
+  claim every object: ObjectId {
+    @times_reported(object) == (old self).times_reported(object) + Int(result?.object == object)
+  }
+
+  @freed.pop_front()
+}

@@ -4,7 +4,7 @@
 // A System is any number of real nodes, with all that they have handed out. Its methods make each
 // call that a user can, and choose nothing, so its claims hold after any calls in any order.
 
-import ./node { Node, Options, Ref }
+import ./node { Node, Options, Ref, only_forwarders_forward }
 import ./post { Message, MessageId }
 import ./shares { Account, NodeId, ObjectId, Share }
 
@@ -35,6 +35,10 @@ pub unique type System {
   // Every message that was ever sent is in one of these, and either kind can be delivered.
   in_transit: List<Message> = [],
   delivered: List<Message> = [],
+
+  // The objects that `create` has made, and those that `next_freed` has handed over.
+  created: List<ObjectId> = [],
+  reported: List<ObjectId> = [],
   origins: ProofOnly<Origins> = proof_only(Origins {}),
 }
   claim every id, node in @nodes { node.id == id }
@@ -72,6 +76,14 @@ pub unique type System {
   claim @origins.count >= 0
     and every account: Account { 0 <= @origins.of(account).opened <= @origins.count }
 
+  claim every object in @created {
+    object.owner < @nodes.size and @nodes[object.owner].has_made(object)
+  }
+  claim every object: ObjectId { @reported.count_of(object) == times_reported(@nodes, object) }
+  claim every node in @nodes {
+    every object: ObjectId { object.owner == node.id or node.times_queued(object) == 0 }
+  }
+
   // A message that was sent is either in transit or received, so it's never taken for a repeat of
   // another, and its own repeats are always known.
   claim every id: MessageId {
@@ -108,6 +120,10 @@ spec fn times_sent(nodes: [Node<Int>], id: MessageId) -> Int {
   if id.from < nodes.size { nodes[id.from].post.times_sent(id) } else { 0 }
 }
 
+spec fn times_reported(nodes: [Node<Int>], object: ObjectId) -> Int {
+  if object.owner < nodes.size { nodes[object.owner].times_reported(object) } else { 0 }
+}
+
 pub fn System.new() -> System { System {} }
 
 // A node can join at any time, with options of its own.
@@ -115,7 +131,14 @@ pub fn System.add_node(edit self, options: Options) {
   @nodes.push(Node<Int>.new(u32(@nodes.size), options))
 }
 
-pub fn System.create(edit self, on: NodeId, value: Int) { @held.push(@nodes[on].create(value)) }
+pub fn System.create(edit self, on: NodeId, value: Int) {
+  // No earlier object had its id, even one that has been freed.
+  claim not (old @created).has(@created[@created.size - 1])
+
+  ref = @nodes[on].create(value)
+  @created.push(ref.object)
+  @held.push(ref)
+}
 
 pub fn System.split(edit self, at: Size) {
   proof every_share_is_issued(self)
@@ -189,7 +212,9 @@ pub fn System.repeat(edit self, at: Size, to: NodeId) {
   if take arrived is some(ref) { @held.push(ref) }
 }
 
-pub fn System.take_freed(edit self, on: NodeId) { _ = @nodes[on].next_freed() }
+pub fn System.take_freed(edit self, on: NodeId) {
+  if @nodes[on].next_freed() is some(freed) { @reported.push(freed.object) }
+}
 
 // Whether a node holds a reference to the object, or one is on its way.
 spec fn System.can_reach(self, object: ObjectId) -> Bool {
@@ -211,6 +236,58 @@ pub proof fn what_can_be_reached_is_alive(system: System, object: ObjectId) {
   } by {
     weight_keeps_its_object_alive(system, account)
   }
+}
+
+// Whether every message has arrived, and no return is waiting.
+spec fn System.is_quiet(self) -> Bool {
+  @in_transit.is_empty() and every node in @nodes {
+    every account: Account { node.post.owed(account) == 0 }
+  }
+}
+
+// Once an object's references have all been dropped and the messages have arrived, it has been
+// freed, and so have its forwarders.
+pub proof fn what_cannot_be_reached_is_freed(system: System, object: ObjectId) {
+  require system.is_quiet() and not system.can_reach(object)
+
+  claim not system.is_alive(object)
+  claim every account: Account {
+    if system.origins.of(account).object == object { issued(system.nodes, account) == 0 }
+  }
+
+  weight_has_come_home(system, object, 0)
+  prove system.origins.of(object.account()).object == object
+}
+
+// An object is reported, or queued to be, exactly once if it has been freed, and otherwise never.
+pub proof fn what_is_freed_is_reported_once(system: System, object: ObjectId) {
+  require system.created.has(object)
+
+  claim system.reported.count_of(object) + system.nodes[object.owner].times_queued(object)
+    == Int(not system.is_alive(object))
+}
+
+// The newest account has only references to wait for, and each older one has newer forwarders too.
+proof fn weight_has_come_home(system: System, object: ObjectId, oldest: Int) {
+  require system.is_quiet() and not system.can_reach(object)
+  decreases system.origins.count + 1 - oldest
+
+  claim every account: Account {
+    origin = system.origins.of(account)
+    if origin.object == object and origin.opened >= oldest { issued(system.nodes, account) == 0 }
+  } by {
+    prove in_references(system.held, account) == 0
+    prove every node in system.nodes { node.forwarded(account) == 0 } by {
+      prove every forwarder: Account {
+        node.share_in(forwarder) is none
+          or node.share_in(forwarder) == share_in(system.nodes, forwarder)
+      }
+
+      only_forwarders_forward(node, account)
+    }
+  }
+
+  if oldest <= system.origins.count { weight_has_come_home(system, object, oldest + 1) }
 }
 
 proof fn weight_keeps_its_object_alive(system: System, account: Account) {

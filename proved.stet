@@ -140,6 +140,10 @@ pub fn System.create(edit self, on: NodeId, value: Int) {
   @held.push(ref)
 }
 
+pub fn System.change_value(edit self, on: NodeId, object: ObjectId, value: Int) {
+  if edit @nodes[on].get(object) is some(stored) { stored = value }
+}
+
 pub fn System.split(edit self, at: Size) {
   proof every_share_is_issued(self)
 

@@ -1,0 +1,32 @@
+// A claim says nothing about a call that panics, so this shows that a System's calls do return, and
+// that they lead to the states which its lemmas are about.
+test "a system carries an object through a forwarder, a repeat and its freeing" {
+  var system = System.new()
+  for _ in 0..3 { system.add_node(Options { fresh_weight: 2 }) }
+  system.create(0, 7)
+  object = system.created[0]
+  system.change_value(0, object, 8)
+
+  // Node 1 gets a light reference, and gives node 2 a copy that has a forwarder's weight.
+  system.split(0)
+  system.release(0)
+  system.pack(0, 1)
+  expect not system.deliver(0, 2) and system.deliver(0, 1)
+  system.split(0)
+  system.release(0)
+  system.pack(0, 2)
+  expect system.deliver(0, 2)
+  system.repeat(0, 1)
+  expect system.held.size == 1 and system.held[0].is_forwarded()
+
+  system.release(0)
+  for from in [u32(2), 1] {
+    expect system.nodes[0].get(object) == 8
+    system.flush(from)
+    system.send_batch(from)
+    expect system.deliver(0, from - 1)
+  }
+
+  for _ in 0..2 { system.take_freed(0) }
+  expect system.reported == [object] and system.in_transit.is_empty() and system.held.is_empty()
+}

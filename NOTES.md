@@ -3,6 +3,7 @@
 ## Open questions
 - **May a light reference reuse a forwarding object?** SPEC.md says that a reference too light to split "gets a small forwarding object with fresh weight". If it already points at a forwarder on its own node, that forwarder is given the fresh weight, and no second one is made. Otherwise a long-lived reference that's copied and dropped in a loop would build a chain without end.
 - **Can messages be lost?** SPEC.md names delayed, reordered and repeated messages, but not lost ones. Every message is taken to arrive at least once. One that never does keeps its objects alive, and frees nothing early.
+- **Can messages be damaged?** SPEC.md doesn't name that either. The transport is taken to carry the bytes intact, so a message has no checksum. A damaged one may be accepted, and can free an object early.
 
 ## Rules that must always hold
 1. An object's weight always equals the shares held by nodes plus those in transit. The same goes for a forwarder.
@@ -18,6 +19,7 @@
 - Weight that's dropped on the node that issued it is home at once, with no message.
 - A batch is for one node. Returns to the same object or forwarder are added together, and count as one toward `batch_size` and in the report.
 - `receive` fails with `wrong_node` for another node's message, and with `unknown_weight` for weight that isn't away. A rejected message isn't remembered, so an intact copy of it still counts.
+- Freed objects, and a cluster's arrivals, are handed over oldest first.
 - An object's id is never given to a later object. A node has room for 2^32 objects and as many forwarders, and panics beyond that.
 - In a cluster, a reference that a node sends to itself goes through the network like any other. Naming a node that doesn't exist panics.
 - A cluster's `batch_wait` runs from the first return that a node queues, and then all of that node's batches go.

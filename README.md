@@ -47,7 +47,8 @@ fn main() {
   var owner = Node<Text>.new(0), other = Node<Text>.new(1)
   wire = owner.pack(owner.create("a shared map"), other.id).encode()
 
-  message = Message.decode(wire) else panic("the bytes were damaged")
+  // Carry `wire` over something that keeps it intact, since `decode` doesn't check for damage.
+  message = Message.decode(wire) else panic("these bytes aren't a message")
   if other.receive(message) is some(ref) { other.release(ref) }
 
   other.flush()  // Call this on a timer. A full batch doesn't wait for it.
@@ -61,6 +62,7 @@ Both `release` and `receive` can free objects and queue returns. Deliver each me
 - **Release or send every `Ref`,** including those inside a freed value. The compiler refuses to copy one or to use it twice, but one that you forget keeps its object alive. So does a cycle, as with any reference count.
 - **Use a `Ref` only in the cluster or set of nodes that it came from.** That isn't checked.
 - **Give each node its own id, and a new one if it restarts.** The weight that a dead node held never comes home.
+- **Carry a message's bytes intact.** They have no checksum, and `decode` only refuses bytes that aren't any message. One changed bit can give another valid message, such as the same batch under a new number, and that can free an object which a node still holds. So use a transport that detects damage, such as TLS, or add a checksum, and send a damaged message again.
 - **Trust your peers.** `receive` rejects weight that never left its node, but can't tell who really holds the rest.
 
 ## Speed

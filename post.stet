@@ -63,9 +63,14 @@ internal spec fn Message.is_batch(self) -> Bool {
 // Whether this is a message that a node could have made.
 internal spec fn Message.is_well_formed(self) -> Bool { @body is :reference(_, _) or @is_batch() }
 
-pub fn Message.encode(self) -> List<u8> { bytes.encode(self) }
+pub fn Message.encode(self) -> List<u8> {
+  claim Message.decode(result) == self
 
-// Returns none if the bytes aren't a message.
+  bytes.encode(self)
+}
+
+// Returns none if the bytes aren't a message. There's no checksum, so damaged bytes may read as
+// another message, which can free an object too early. The transport has to carry them intact.
 pub fn Message.decode(encoded: [u8]) -> Message? { bytes.try_decode<Message>(encoded) }
 
 pub type BatchSize = Int where it >= 1

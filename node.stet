@@ -126,7 +126,6 @@ fn Books.try_mark_all_back(edit self, batch: [Return]) -> Bool {
     }
 
     if not @try_mark_back(one.account, one.amount) {
-      prove weight_in(batch, one.account) >= weight_in(batch[..at], one.account) + one.amount
       for undone, earlier in batch[..at] {
         invariant every account: Account {
           if is_all_for(batch, account.node) {

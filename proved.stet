@@ -185,17 +185,19 @@ pub fn System.deliver(edit self, at: Size, to: NodeId) -> Bool {
   claim result == (to == (old @in_transit)[at].to)
 
   message = @in_transit[at]
+
+  // All the weight that isn't on its own node is away, and this message has only part of that.
   prove every account: Account {
     if account.node == to and to < @nodes.size {
       message.weight_from(account) <= @nodes[to].away(account)
     }
   } by {
     prove in_own_references(@held, account) <= in_references(@held, account)
-    prove message.weight_from(account) <= in_messages(@in_transit, account)
     prove @nodes[to].forwarded(account)
       <= @nodes.sum(node => node.forwarded(account) + node.post.owed(account))
   }
 
+  // An id is sent at most once, and this message is that one, so it isn't taken for a repeat.
   prove @in_transit.count(other => other.id() == message.id()) >= 1
   prove not is_received(@nodes, message.id())
 
@@ -282,11 +284,6 @@ proof fn weight_has_come_home(system: System, object: ObjectId, oldest: Int) {
   } by {
     prove in_references(system.held, account) == 0
     prove every node in system.nodes { node.forwarded(account) == 0 } by {
-      prove every forwarder: Account {
-        node.share_in(forwarder) is none
-          or node.share_in(forwarder) == share_in(system.nodes, forwarder)
-      }
-
       only_forwarders_forward(node, account)
     }
   }

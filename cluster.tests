@@ -92,6 +92,81 @@ test "the report accounts for every delivery" (seed: Int) {
   expect deliveries == 28 + report.repeats
 }
 
+test "the report counts the messages that were really on the network" (seed: Int) {
+  var rng = random.new(seed), held = List<Ref>(), seen = Map<(Int, Int, Int), Message>()
+  simulation = Simulation { seed, max_delay: 1, repeat_percent: 30, batch_wait: 8 }
+  options = Options { fresh_weight: 2, batch_size: rng.between(1, 12) }
+  var cluster = Cluster<Int>.new(3, simulation, options), deliveries = 0
+  while cluster.now() < 30 or not cluster.is_quiet() {
+    for _ in 0..if cluster.now() < 30 { 10 } else { 0 } {
+      var ref = held.pop() else cluster.create(u32(rng.below(3)), 0)
+      cluster.send(cluster.split(edit ref), u32(rng.below(3)))
+      cluster.release(ref)
+    }
+
+    // With no longer delay, all of these are due at the next tick.
+    for message in cluster.network.wheel.flat_map(due => due) {
+      seen[(message.from, message.to, message.sequence)] = message
+      deliveries += 1
+    }
+
+    cluster.tick()
+    while cluster.next_arrival() is some(ref) {
+      if rng.chance(0.3) { held.push(ref) } else { cluster.release(ref) }
+    }
+  }
+
+  report = cluster.report
+  messages = seen.values()
+  expect report.reference_messages == messages.count(one => one.body is :reference(_, _))
+  expect report.return_messages == messages.count(one => one.body is :returns(_))
+  expect report.returns == messages.sum(one => one.return_count())
+  expect report.repeats == deliveries - messages.size
+}
+
+test "a report prints each count in its place" {
+  report = Report {
+    objects_created: 1,
+    objects_freed: 2,
+    forwarders_created: 3,
+    forwarders_freed: 4,
+    copies: 5,
+    drops: 6,
+    reference_messages: 7,
+    return_messages: 8,
+    returns: 9,
+    repeats: 10,
+  }
+
+  expect "{report}".lines() == [
+    "objects:    1 created, 2 freed",
+    "forwarders: 3 created, 4 freed",
+    "references: 5 copied, 6 dropped",
+    "messages:   7 for references, 8 for 9 returns",
+    "repeats:    10",
+  ]
+}
+
+test "a reference that a node sends to itself goes through the network" {
+  var cluster = Cluster<Text>.new(2, Simulation { max_delay: 1 }, Options { fresh_weight: 8 })
+  cluster.send(cluster.create(1, "map"), 1)
+  expect cluster.next_arrival() is none and cluster.report.reference_messages == 1
+
+  cluster.tick()
+  ref = cluster.next_arrival() else panic("it arrives in one tick")
+  expect ref.holder == 1 and cluster.weight_of(ref.object) == 8
+  cluster.release(ref)
+  expect cluster.next_freed()?.value == "map" and cluster.is_quiet()
+}
+
+test "nodes whose waits end at the same tick all send their batches then" {
+  var cluster = Cluster<Int>.new(3, Simulation { max_delay: 1, batch_wait: 1 })
+  refs = List.filled_by(2, n => cluster.move_to(cluster.create(0, n), u32(n + 1)))
+  for ref in take refs { cluster.release(ref) }
+  cluster.tick()
+  expect cluster.report.return_messages == 2
+}
+
 // Ticks until the cluster is quiet, and lists each object's value with the tick at which its
 // reference arrived, or at which it was freed.
 fn timeline(edit cluster: Cluster<Int>, edit held: List<Ref>) -> List<(Int, Int)> {

@@ -292,3 +292,9 @@ test "no message frees an object that its owner still refers to" (forgeries: Lis
 
 expect "{ObjectId { owner: 2, handle: Handle { slot: 5, generation: 1 } }}" == "2:5.1"
 expect "{Rejected.wrong_node}" == "the message is for another node"
+
+expect "{Rejected.unknown_weight}"
+  == "the message brings back weight that this node hasn't sent out"
+
+// README.md gives these defaults.
+expect Options {} == Options { fresh_weight: 1 << 31, batch_size: 64 }

@@ -24,6 +24,7 @@ test "a flush makes one message for each node that's owed weight" {
 
   post.flush()
   expect post.drain() == [(1, 0, [8, 2]), (2, 0, [4])]
+  expect post.to_flush.is_empty()  // Or each flush would take longer than the last.
   post.flush()
   expect post.waiting == 0 and post.drain().is_empty()
 }

@@ -121,6 +121,8 @@ fn World.compare(self) {
   }
 
   for node in @nodes {
+    objects = @objects.count((number, object) => object.owner == node.id and not @freed.has(number))
+    expect node.live_objects() == objects
     forwarders = @plain.issuers.count(issuer => issuer.node == node.id and issuer.holds is not none)
     expect node.live_forwarders() == forwarders
     batches = @plain.open_batches.filter(batch => batch.from == node.id)

@@ -297,6 +297,8 @@ pub fn Node.get(self, object: ObjectId) -> edit T? {
 
 // Returns the weight of one of this node's objects that hasn't come home, or 0 if it's not here.
 pub fn Node.weight_of(self, object: ObjectId) -> Int {
+  claim result == @issued(object.account())
+
   if object.owner == @id { @books.objects.weight_of(object.handle) } else { 0 }
 }
 

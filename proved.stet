@@ -4,6 +4,7 @@
 // A System is any number of real nodes, with all that they have handed out. Its methods make each
 // call that a user can, and choose nothing, so its claims hold after any calls in any order.
 
+import ./cluster { Cluster }
 import ./node { Node, Options, Ref, only_forwarders_forward }
 import ./post { Message, MessageId }
 import ./shares { Account, NodeId, ObjectId, Share }
@@ -76,8 +77,9 @@ pub unique type System {
   claim @origins.count >= 0
     and every account: Account { 0 <= @origins.of(account).opened <= @origins.count }
 
-  claim every object in @created {
-    object.owner < @nodes.size and @nodes[object.owner].has_made(object)
+  // The nodes know just the objects that were made, and which of those they have reported.
+  claim every object: ObjectId {
+    @created.has(object) == (object.owner < @nodes.size and @nodes[object.owner].has_made(object))
   }
   claim every object: ObjectId { @reported.count_of(object) == times_reported(@nodes, object) }
   claim every node in @nodes {
@@ -267,10 +269,10 @@ pub proof fn what_cannot_be_reached_is_freed(system: System, object: ObjectId) {
 
 // An object is reported, or queued to be, exactly once if it has been freed, and otherwise never.
 pub proof fn what_is_freed_is_reported_once(system: System, object: ObjectId) {
-  require system.created.has(object)
+  spec queued = system.nodes.get(object.owner)?.times_queued(object) else 0
 
-  claim system.reported.count_of(object) + system.nodes[object.owner].times_queued(object)
-    == Int(not system.is_alive(object))
+  claim system.reported.count_of(object) + queued
+    == Int(system.created.has(object) and not system.is_alive(object))
 }
 
 // The newest account has only references to wait for, and each older one has newer forwarders too.
@@ -313,4 +315,9 @@ proof fn every_share_is_issued(system: System) {
   claim every forwarder: Account {
     if share_in(system.nodes, forwarder) is some(share) { issued(system.nodes, share.account) > 0 }
   }
+}
+
+// A generic function is only proved for the types that it's called with.
+pub fn split_in_cluster(edit cluster: Cluster<Int>, edit ref: Ref) -> Ref {
+  cluster.split(edit ref)
 }

@@ -79,14 +79,29 @@ test/large.stet runs and times these loads. On one core of a development machine
 A node keeps a small record for each node that it has exchanged a message with. A reference that's copied anew at every hop gains a forwarder about every 31 hops, and those last until it's dropped.
 
 ## What's proved, and what's tested
-These are proved, for nodes whose values are Ints:
-- Copying a reference on a node sends and queues nothing, and changes no object's weight. The two references share exactly what the one had, or else a forwarder's fresh weight.
-- The table that holds a node's objects keeps a value for just as long as it has weight. Crediting a return there takes off exactly its amount, frees the value exactly when none is left, and leaves the other values alone. A new value never replaces a live one.
-- Once a node has accepted a message, a repeat of it changes nothing and yields no reference, whatever happened in between.
+proved.stet runs any number of real `Node`s through any calls in any order. A message may arrive late, out of order, many times, at the wrong node or never. These are proved of every such run:
+- An object's weight equals the shares of it that are in references, forwarders, waiting batches and messages in transit. The same goes for a forwarder.
+- An object is never freed while a node holds a reference to it or one is on its way, through however many forwarders.
+- If an object has no references left, no return is waiting and every message has arrived, then it has been freed, and so have its forwarders.
+- A freed object's id comes out of `next_freed` exactly once, and no other id does. No later object gets the same one.
+- A message is accepted by the node that it's for, and by no other. A repeat of it changes nothing and yields no reference, whatever happened in between.
+
+These are proved of each call:
+- Copying a reference sends and queues nothing, on a `Node` or in a `Cluster`. On a `Node`, it changes no object's weight, and the two references share exactly what the one had, or else a forwarder's fresh weight.
+- A rejected message, even a made-up one, changes no weight, frees nothing and isn't remembered.
+- `flush` leaves no return in an open batch.
+- The bytes from `encode` decode to the same message.
+
+Where the proofs stop:
+- They're for nodes whose values are Ints, so references inside objects are only tested.
+- They cover calls that return. That correct use never panics is only tested.
+- The runs keep to "What you have to do": each node has its own id, no reference is forgotten or comes from elsewhere, and no message is damaged or forged.
 
 These are only tested:
-- An object's weight equals the shares that are held, waiting or in transit across all the nodes. So it's never freed while it can be reached, and is freed once after its last drop. Nodes are compared after every step with a plain version that adds up the shares, while messages are delivered in any order and any number of times.
-- A good message is accepted the first time, and one that's rejected changes no weight.
-- Batching, the bytes of a message, the simulated network and the report's counts.
+- The rest of `Cluster`: that it carries every message between its nodes, and delays, reorders, repeats and waits as its `Simulation` says. Also that `settle` ends, and that the report's counts are right.
+- When a batch is full, that returns to one account are merged, and that a light reference reuses a forwarder on its own node. Nodes are compared after every step with a plain version that adds up the shares.
+- That `get` and `next_freed` give the value that was stored, and that arrivals and freed objects come oldest first.
+- `live_objects`, `live_forwarders` and `waiting_returns`.
+- That a forged message can't free an object that its owner still refers to.
 
-It's checked at run time that a node is only given references that it holds, and that no more weight is credited than is out.
+It's checked at run time that a node is only given references that it holds, that no more weight is credited than is out, and that a cluster has the node that you name. The compiler refuses to copy a `Ref`, a `Node` or a `Cluster`, or to change a `Ref`'s fields. tests/misuse.tests and test/misuse.sh try those.

@@ -263,6 +263,19 @@ test "a rejected reference isn't remembered, so an intact copy of it still arriv
   expect owner.next_freed()?.value == "map"
 }
 
+test "a rejected message leaves no record of its sender" {
+  var owner = Node<Text>.new(0)
+  kept = owner.create("map")
+  never_left = Return { account: kept.share.account, amount: 1 }
+  elsewhere = Return { ..never_left, account: Account { ..never_left.account, node: 2 } }
+  body: Body =
+    each(:reference(kept.object, kept.share), :returns([never_left]), :returns([elsewhere]))
+
+  before = copy owner.post
+  expect owner.receive(forged(0, body)) fails _
+  expect owner.post == before
+}
+
 // Small numbers, so that a made-up message often names an account that exists.
 type Small = u32 where it < 3
 data Forgery { is_reference: Bool, entries: List<(Kind, Small, Small)> }

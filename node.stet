@@ -429,11 +429,11 @@ pub fn Node.pack(edit self, take ref: Ref, to: NodeId) -> Message {
 pub fn Node.receive(edit self, message: Message) -> Ref? fails Rejected {
   claim if message.to != @id { fails :wrong_node and identical(self, old self) }
 
-  // Only an accepted message is remembered.
+  // An accepted message is remembered, and nothing is kept of one that's rejected.
   claim if succeeds {
     @post.has_only_received(old @post, message)
   } else {
-    @post.has_no_traffic_since(old @post)
+    identical(@post, old @post)
   }
 
   claim if (old @post).has_received(message.from, message.sequence) {

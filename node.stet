@@ -479,21 +479,19 @@ pub fn Node.receive(edit self, message: Message) -> Ref? fails Rejected {
   }
 
   if message.to != @id { fail :wrong_node }
-
-  edit receipts = @post.receipts_from(message.from)
-  if receipts.has(message.sequence) { return none }
+  if @post.has_received(message.from, message.sequence) { return none }
 
   match message.body {
     :reference(object, share) => {
       is_ours = share.account.node == @id
       if is_ours and not @books.try_mark_back(share.account, share.weight) { fail :unknown_weight }
-      receipts.add(message.sequence)
+      @post.mark_received(message)
       Ref { object, holder: @id, share }
     }
     :returns(batch) => {
       if batch.any(one => one.account.node != @id) { fail :wrong_node }
       if not @books.try_mark_all_back(batch) { fail :unknown_weight }
-      receipts.add(message.sequence)
+      @post.mark_received(message)
       for at, one in batch {
         invariant @post.has_only_received(old @post, message)
         invariant @has_same_objects(old self) and @has_same_reports(old self)

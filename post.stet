@@ -211,8 +211,15 @@ pub fn Post.next_batch(edit self) -> Message? {
   @closed_batches.pop_front()
 }
 
-pub spec fn Post.has_received(self, from: NodeId, sequence: Sequence) -> Bool {
+pub fn Post.has_received(self, from: NodeId, sequence: Sequence) -> Bool {
   @links.get(from) is some(link) and link.received.has(sequence)
+}
+
+pub fn Post.mark_received(edit self, message: Message) {
+  claim @has_only_received(old self, message)
+  claim every account: Account { @owed(account) == (old self).owed(account) }
+
+  @links.get_or_insert_by(message.from, () => Link {}).received.add(message.sequence)
 }
 
 // Whether every message that had been received before is still known to have been.
@@ -263,9 +270,4 @@ spec fn Post.has_same_receipts(self, before: Post) -> Bool {
       @has_received(from, sequence) == before.has_received(from, sequence)
     }
   }
-}
-
-// Returns the record of what has arrived from a node.
-pub fn Post.receipts_from(edit self, from: NodeId) -> edit Receipts {
-  @links.get_or_insert_by(from, () => Link {}).received
 }

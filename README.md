@@ -82,14 +82,14 @@ A node keeps a small record for each node that it has exchanged a message with. 
 proved.stet runs any number of real `Node`s through any calls in any order. A message may arrive late, out of order, many times, at the wrong node or never. These are proved of every such run:
 - An object's weight equals the shares of it that are in references, forwarders, waiting batches and messages in transit. The same goes for a forwarder.
 - An object is never freed while a node holds a reference to it or one is on its way, through however many forwarders.
-- If an object has no references left, no return is waiting and every message has arrived, then it has been freed, and so have its forwarders.
+- If an object has no references left, every node has handed over its returns and every message has arrived, then it has been freed, and so have its forwarders.
 - A freed object's id comes out of `next_freed` exactly once, and no other id does. No later object gets the same one.
 - A message is accepted by the node that it's for, and by no other. A repeat of it changes nothing and yields no reference, whatever happened in between.
 
 These are proved of each call:
 - Copying a reference sends and queues nothing, on a `Node` or in a `Cluster`. On a `Node`, it changes no object's weight, and the two references share exactly what the one had, or else a forwarder's fresh weight.
 - A rejected message, even a made-up one, changes no weight, frees nothing and isn't remembered.
-- `flush` leaves no return in an open batch.
+- After `flush`, `next_batch` gives none only when it has handed over every return.
 - The bytes from `encode` decode to the same message.
 
 Where the proofs stop:

@@ -537,6 +537,11 @@ pub fn Node.next_batch(edit self) -> Message? {
     identical(self, old self)
   }
 
+  // No closed batch is held back.
+  claim if result is none {
+    every account: Account { @post.owed(account) == @post.unflushed(account) }
+  }
+
   claim every account: Account {
     @balance(account)
       == (old self).balance(account)

@@ -181,6 +181,22 @@ pub fn System.send_batch(edit self, from: NodeId) {
   if @nodes[from].next_batch() is some(batch) { @in_transit.push(batch) }
 }
 
+// Flushes a node, and takes its batches until it has no more, as README.md tells a user to.
+pub fn System.send_all_returns(edit self, from: NodeId) {
+  claim has_sent_all_returns(@nodes[from])
+
+  @flush(from)
+  while @nodes[from].next_batch() is some(batch) {
+    invariant every account: Account { @nodes[from].post.unflushed(account) == 0 }
+
+    @in_transit.push(batch)
+  }
+}
+
+spec fn has_sent_all_returns(node: Node<Int>) -> Bool {
+  every account: Account { node.post.owed(account) == 0 }
+}
+
 // Delivers a message for the first time, perhaps to the wrong node. Returns whether it's accepted.
 pub fn System.deliver(edit self, at: Size, to: NodeId) -> Bool {
   // The node that it's for always accepts it, and no other does.
@@ -248,9 +264,7 @@ pub proof fn what_can_be_reached_is_alive(system: System, object: ObjectId) {
 
 // Whether every message has arrived, and no return is waiting.
 spec fn System.is_quiet(self) -> Bool {
-  @in_transit.is_empty() and every node in @nodes {
-    every account: Account { node.post.owed(account) == 0 }
-  }
+  @in_transit.is_empty() and every node in @nodes { has_sent_all_returns(node) }
 }
 
 // Once an object's references have all been dropped and the messages have arrived, it has been

@@ -20,12 +20,11 @@ test "a system carries an object through a forwarder, a repeat and its freeing" 
   expect system.held.size == 1 and system.held[0].is_forwarded()
 
   system.release(0)
-  for from in [u32(2), 1] {
-    expect system.nodes[0].get(object) == 8
-    system.flush(from)
-    system.send_batch(from)
-    expect system.deliver(0, from - 1)
-  }
+  system.flush(2)
+  system.send_batch(2)
+  expect system.nodes[0].get(object) == 8 and system.deliver(0, 1)
+  system.send_all_returns(1)
+  expect system.nodes[0].get(object) == 8 and system.deliver(0, 0)
 
   for _ in 0..2 { system.take_freed(0) }
   expect system.reported == [object] and system.in_transit.is_empty() and system.held.is_empty()

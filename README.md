@@ -63,7 +63,7 @@ Both `release` and `receive` can free objects and queue returns. Deliver each me
 - **Use a `Ref` only in the cluster or set of nodes that it came from.** That isn't checked.
 - **Give each node its own id, and a new one if it restarts.** The weight that a dead node held never comes home.
 - **Carry a message's bytes intact.** They have no checksum, and `decode` only refuses bytes that aren't any message. One changed bit can give another valid message, such as the same batch under a new number, and that can free an object which a node still holds. So use a transport that detects damage, such as TLS, or add a checksum, and send a damaged message again.
-- **Trust your peers.** `receive` rejects weight that never left its node, but can't tell who really holds the rest.
+- **Trust your peers.** `receive` rejects weight that never left its node, but can't tell who really holds the rest. So a forged message can free an object that's in use, even one that its owner refers to through another node's forwarder.
 
 ## Speed
 test/large.stet runs and times these loads. On one core of a development machine:
@@ -102,6 +102,6 @@ These are only tested:
 - When a batch is full, that returns to one account are merged, and that a light reference reuses a forwarder on its own node. Nodes are compared after every step with a plain version that adds up the shares.
 - That `get` and `next_freed` give the value that was stored, and that arrivals and freed objects come oldest first.
 - `live_objects`, `live_forwarders` and `waiting_returns`.
-- That a forged message can't free an object that its owner still refers to.
+- That a forged message can't free an object while its owner keeps the reference that `create` gave it.
 
 It's checked at run time that a node is only given references that it holds, that no more weight is credited than is out, and that a cluster has the node that you name. The compiler refuses to copy a `Ref`, a `Node` or a `Cluster`, or to change a `Ref`'s fields. tests/misuse.tests and test/misuse.sh try those.

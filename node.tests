@@ -280,7 +280,7 @@ test "a rejected message leaves no record of its sender" {
 type Small = u32 where it < 3
 data Forgery { is_reference: Bool, entries: List<(Kind, Small, Small)> }
 
-test "no message frees an object that its owner still refers to" (forgeries: List<Forgery>) {
+test "no message frees an object whose owner kept its first reference" (forgeries: List<Forgery>) {
   var owner = Node<Text>.new(0, Options { fresh_weight: 2 })
   var kept = owner.create("map")
   for _ in 0..3 { _ = owner.pack(owner.split(edit kept), 1) }
@@ -301,6 +301,21 @@ test "no message frees an object that its owner still refers to" (forgeries: Lis
     if take arrived is some(ref) { owner.release(ref) }
     expect owner.get(kept.object) == "map"
   }
+}
+
+// This is why README.md asks for peers that can be trusted.
+test "a forged batch can free an object that its owner reaches through another node's forwarder" {
+  options = Options { fresh_weight: 2 }
+  var owner = Node<Text>.new(0, options), other = Node<Text>.new(2, options)
+  var first = owner.create("map")
+  var light = owner.hand_to(owner.split(edit first), edit other)
+  owner.release(first)
+  in_forwarder = Return { account: light.share.account, amount: 1 }
+  kept = other.hand_to(other.split(edit light), edit owner)
+  expect kept.holder == owner.id and owner.get(kept.object) == "map"
+
+  _ = owner.receive(forged(0, :returns([in_forwarder])))
+  expect owner.get(kept.object) is none
 }
 
 expect "{ObjectId { owner: 2, handle: Handle { slot: 5, generation: 1 } }}" == "2:5.1"

@@ -102,6 +102,7 @@ These are only tested:
 - When a batch is full, that returns to one account are merged, and that a light reference reuses a forwarder on its own node. Nodes are compared after every step with a plain version that adds up the shares.
 - That `get` and `next_freed` give the value that was stored, and that arrivals and freed objects come oldest first.
 - `live_objects`, `live_forwarders` and `waiting_returns`.
+- That saved samples of each kind of message still read, and that no one changed bit in them makes a node panic.
 - That a forged message can't free an object while its owner keeps the reference that `create` gave it.
 
 It's checked at run time that a node is only given references that it holds, that no more weight is credited than is out, and that a cluster has the node that you name. The compiler refuses to copy a `Ref`, a `Node` or a `Cluster`, or to change a `Ref`'s fields. tests/misuse.tests and test/misuse.sh try those.

@@ -1,0 +1,76 @@
+// Real messages, as nodes already send them. A round trip can't tell if the format has changed, but
+// a node that hasn't been upgraded can.
+
+import codec
+import weighted { Message, Node, Options }
+
+// Node 3 sends node 5 two references, the first with a forwarder's weight, and gets one batch back.
+const forwarded_reference = "84610ab815dfa22bd30503c21ba982b3b9ace503823604e43701008219ce"
+  + "13ee0183503bace5ccffc0cb49823604e43700000300"
+
+const direct_reference = "84610ab815dfa22bd30503c21ba982b3b9ace503823604e43700018219ce"
+  + "13ee0283503bace5ccffc07cb4823604e43700010301"
+
+const both_returns = "84610ab815dfa22bd30305c12574a202cc3913ee0183503bace5ccffc0cb"
+  + "49823604e4370000030283503bace5ccffc07cb4823604e43700010300"
+
+fn bytes_of(hex: Str) -> List<u8> { codec.from_hex(hex) else panic("a sample is hex") }
+
+fn message_in(hex: Str) -> Message { Message.decode(bytes_of(hex)) else panic("a sample decodes") }
+
+// Makes node 3 as it was after it sent the two references, and returns it with those messages.
+fn owner_and_messages() -> (Node<Text>, List<Message>) {
+  var owner = Node<Text>.new(3, Options { fresh_weight: 2 })
+  owner.release(owner.create("gone"))
+  _ = owner.next_freed()
+
+  var map = owner.create("map")
+  key = owner.create("key")
+  for _ in 0..2 { owner.release(owner.split(edit map)) }
+  messages: List<Message> = [owner.pack(map, 5), owner.pack(key, 5)]
+  (owner, messages)
+}
+
+test "the samples read as the messages that nodes make now" {
+  (sender, messages) = owner_and_messages()
+  var owner = take sender, other = Node<Text>.new(5)
+  expect messages == [message_in(forwarded_reference), message_in(direct_reference)]
+
+  for message in messages {
+    other.release(other.receive(message) else panic("it arrives"))
+  }
+
+  other.flush()
+  expect other.next_batch() == message_in(both_returns)
+
+  _ = owner.receive(message_in(both_returns))
+  expect owner.next_freed()?.value == "map" and owner.next_freed()?.value == "key"
+}
+
+// Gives a node a message, and copies and drops any reference in it. Returns whether it was
+// accepted.
+fn use_up(edit node: Node<Text>, message: Message) -> Bool {
+  arrived = node.receive(message) catch _ { return false }
+  var ref = take arrived else return true
+  for _ in 0..3 { node.release(node.split(edit ref)) }
+  node.release(ref)
+  node.flush()
+  true
+}
+
+test "no changed bit makes a node panic" {
+  sample = bytes_of(each(forwarded_reference, direct_reference, both_returns))
+  var accepted = 0
+  for bit in 0..sample.size * 8 {
+    var damaged = copy sample
+    damaged[bit / 8] ^= u8(1) << (bit % 8)
+    message = Message.decode(damaged) else continue
+
+    (sender, _) = owner_and_messages()
+    var owner = take sender, other = Node<Text>.new(5)
+    accepted += Int(use_up(edit owner, message)) + Int(use_up(edit other, message))
+    while other.next_batch() is some(batch) { _ = use_up(edit owner, batch) }
+  }
+
+  expect accepted > 0
+}

@@ -105,4 +105,4 @@ These are only tested:
 - That saved samples of each kind of message still read, and that no one changed bit in them makes a node panic.
 - That a forged message can't free an object while its owner keeps the reference that `create` gave it.
 
-It's checked at run time that a node is only given references that it holds, that no more weight is credited than is out, and that a cluster has the node that you name. The compiler refuses to copy a `Ref`, a `Node` or a `Cluster`, or to change a `Ref`'s fields. tests/misuse.tests and test/misuse.sh try those.
+It's checked at run time that a node is only given references that it holds, that no more weight is credited than is out, and that a cluster has the node that you name. The compiler refuses to copy a `Ref`, a `Node` or a `Cluster`, or to change the fields of a `Ref` or a `Message`. tests/misuse.tests and test/misuse.sh try those.

@@ -12,7 +12,9 @@ import weighted { Cluster, Node }
 
 fn main() {
   var node = Node<Int>.new(0), cluster = Cluster<Int>.new(1), ref = node.create(7)
+  var message = node.pack(node.create(8), 1)
   $1
+  _ = message.encode()
   node.release(node.split(edit ref))
   node.release(ref)
   cluster.release(cluster.create(0, 7))
@@ -39,5 +41,8 @@ refused 'var twin = copy cluster; twin.tick()' unmet-trait
 refused 'ref.holder = 1' private-field
 refused 'ref.object = node.create(8).object' private-field
 refused 'ref.share.weight = 9' private-field
+refused 'message.from = 2' private-field
+refused 'message.to = 2' private-field
+refused 'message.sequence = 2' private-field
 refused 'node.id = 1' private-field
 refused 'node.post.flush()' private-field

@@ -90,6 +90,7 @@ These are proved of each call:
 - Copying a reference sends and queues nothing, on a `Node` or in a `Cluster`. On a `Node`, it changes no object's weight, and the two references share exactly what the one had, or else a forwarder's fresh weight.
 - A rejected message, even a made-up one, changes no weight, frees nothing and isn't remembered.
 - After `flush`, `next_batch` gives none only when it has handed over every return.
+- In a `Cluster`'s report, the forwarders created less those freed is the sum of its nodes' `live_forwarders`.
 - The bytes from `encode` decode to the same message.
 
 Where the proofs stop:
@@ -98,7 +99,7 @@ Where the proofs stop:
 - The runs keep to "What you have to do": each node has its own id, no reference is forgotten or comes from elsewhere, and no message is damaged or forged.
 
 These are only tested:
-- The rest of `Cluster`: that it carries every message between its nodes, and delays, reorders, repeats and waits as its `Simulation` says. Also that `settle` ends, and that the report's counts are right.
+- The rest of `Cluster`: that it carries every message between its nodes, and delays, reorders, repeats and waits as its `Simulation` says. Also that `settle` ends, and that the report's counts are otherwise right.
 - When a batch is full, that returns to one account are merged, and that a light reference reuses a forwarder on its own node. Nodes are compared after every step with a plain version that adds up the shares.
 - That `get` and `next_freed` give the value that was stored, and that arrivals and freed objects come oldest first.
 - `live_objects`, `live_forwarders` and `waiting_returns`.

@@ -64,6 +64,9 @@ pub unique type Cluster<T: Owned> {
   freed: Deque<Freed<T>> = Deque(),
   pub readonly report: Report = Report {},
 }
+  // The report accounts for every forwarder, however many one call frees.
+  claim @report.forwarders_created - @report.forwarders_freed
+    == @members.sum(member => member.node.live_forwarders())
 
 // Makes nodes with the ids from 0 to node_count - 1.
 pub fn Cluster.new(
@@ -112,9 +115,15 @@ pub fn Cluster.split(edit self, edit ref: Ref) -> Ref {
   claim every id, member in @members { identical(member.node.post, (old @members)[id].node.post) }
   claim @report == Report {
     ..old @report,
-    copies: @report.copies,
+    copies: old @report.copies + 1,
     forwarders_created: @report.forwarders_created,
   }
+
+  // The two are for the same object on the same node, and share the weight that the one had unless
+  // it was too light.
+  claim result.object == old ref.object and ref.object == old ref.object
+  claim result.holder == old ref.holder and ref.holder == old ref.holder
+  claim old ref.share.weight == 1 or result.weight() + ref.weight() == old ref.share.weight
 
   edit node = @members[ref.holder].node
   forwarders_before = node.live_forwarders()

@@ -120,6 +120,7 @@ fn add_slot<T: Owned>(edit slots: List<Slot<T>>) -> u32 {
 pub fn Ledger.try_add_weight(edit self, handle: Handle, amount: Amount) -> Bool {
   require @weight_of(handle) > 0
 
+  claim result == ((old self).weight_of(handle) + amount <= Int.max_value())
   claim @weight_of(handle) == (old self).weight_of(handle) + if result { amount } else { 0 }
   claim @leaves_others_alone(old self, handle)
 

@@ -21,5 +21,5 @@
 - `receive` fails with `wrong_node` for another node's message, and with `unknown_weight` for weight that isn't away. A rejected message isn't remembered, so an intact copy of it still counts.
 - Freed objects, and a cluster's arrivals, are handed over oldest first.
 - An object's id is never given to a later object. A node has room for 2^32 objects and as many forwarders, and panics beyond that.
-- In a cluster, a reference that a node sends to itself goes through the network like any other. Naming a node that doesn't exist panics.
+- In a cluster, a reference that a node sends to itself goes through the network like any other. Sending to a node that doesn't exist, or creating on one, panics. An id with such an owner has no value and no weight.
 - A cluster's `batch_wait` runs from the first return that a node queues, and then all of that node's batches go.

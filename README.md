@@ -36,7 +36,7 @@ fn main() {
 | `get(ref.object)`, `weight_of(ref.object)` | Looks at an object's value, and at its weight that isn't home |
 | `report` | Counts objects, forwarders, copies, drops and messages |
 
-`Simulation` sets the `seed`, `max_delay`, `repeat_percent` and `batch_wait`. `Options`, the third argument, sets the `fresh_weight` (2^31) and the `batch_size` (64). demo/main.stet is a longer example, which `stet build demo/main.stet -o tmp/demo` builds.
+`Simulation` sets the `seed` (0), `max_delay` (10 ticks), `repeat_percent` (0) and `batch_wait` (5 ticks). `Options`, the third argument, sets the `fresh_weight` (2^31) and the `batch_size` (64). demo/main.stet is a longer example, which `stet build demo/main.stet -o tmp/demo` builds.
 
 ## Your own transport
 A `Node` is one participant, and does no input or output. It has the same `create`, `split`, `release`, `get` and `next_freed`, and you carry its messages.
@@ -106,4 +106,4 @@ These are only tested:
 - That saved samples of each kind of message still read, and that no one changed bit in them makes a node panic.
 - That a forged message can't free an object while its owner keeps the reference that `create` gave it.
 
-It's checked at run time that a node is only given references that it holds, that no more weight is credited than is out, and that a cluster has the node that you name. The compiler refuses to copy a `Ref`, a `Node` or a `Cluster`, or to change the fields of a `Ref` or a `Message`. tests/misuse.tests and test/misuse.sh try those.
+It's checked at run time that a node is only given references that it holds, that no more weight is credited than is out, and that a cluster has the node that you send to or create on. The compiler refuses to copy a `Ref`, a `Node` or a `Cluster`, or to change the fields of a `Ref` or a `Message`. tests/misuse.tests and test/misuse.sh try those.

@@ -265,6 +265,15 @@ test "objects that one batch frees are handed over in the order that they were d
   for value in 0..3 { expect cluster.next_freed()?.value == value }
 }
 
+test "an id whose owner isn't in the cluster has no value and no weight" {
+  var cluster = Cluster<Text>.new(2)
+  stranger = ObjectId { ..cluster.create(1, "map").object, owner: 2 }
+  expect cluster.get(stranger) is none and cluster.weight_of(stranger) == 0
+}
+
+// README.md gives these defaults.
+expect Simulation {} == Simulation { seed: 0, max_delay: 10, repeat_percent: 0, batch_wait: 5 }
+
 type Cell { next: Ref? }
 
 test "an object can hold references, which its freeing hands back" {

@@ -55,3 +55,20 @@ test "naming a node that a cluster doesn't have panics at once" {
   expect not panics(() => create_and_send(1, 1))
   expect panics(() => create_and_send(2, 1)) and panics(() => create_and_send(1, 2))
 }
+
+// Drops a reference on node 1, either in the cluster that it came from or in one with no objects.
+fn return_weight(is_in_own_cluster: Bool) {
+  var own = Cluster<Int>.new(2), other = Cluster<Int>.new(2)
+  own.send(own.create(0, 7), 1)
+  own.settle()
+
+  ref = own.next_arrival() else return
+  edit cluster = if is_in_own_cluster { own } else { other }
+  cluster.release(ref)
+  cluster.settle()
+}
+
+test "a cluster panics if a node rejects a message, and doesn't just lose it" {
+  expect not panics(() => return_weight(true))
+  expect panics(() => return_weight(false))
+}

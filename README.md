@@ -60,8 +60,8 @@ Both `release` and `receive` can free objects and queue returns. Deliver each me
 
 ## What you have to do
 - **Release or send every `Ref`,** including those inside a freed value. The compiler refuses to copy one or to use it twice, but one that you forget keeps its object alive. So does a cycle, as with any reference count.
-- **Use a `Ref` only in the cluster or set of nodes that it came from.** That isn't checked.
-- **Give each node its own id, and a new one if it restarts.** The weight that a dead node held never comes home.
+- **Use a `Ref` or a `Message` only in the cluster or set of nodes that it came from.** That isn't checked, and a stray one can free a different object that's in use.
+- **Give each node its own id, and a new one if it restarts.** Under its old id, its messages would be taken for repeats, and late returns would free its new objects. The weight that a dead node held never comes home.
 - **Carry a message's bytes intact.** They have no checksum, and `decode` only refuses bytes that aren't any message. One changed bit can give another valid message, such as the same batch under a new number, and that can free an object which a node still holds. So use a transport that detects damage, such as TLS, or add a checksum, and send a damaged message again.
 - **Trust your peers.** `receive` rejects weight that never left its node, but can't tell who really holds the rest. So a forged message can free an object that's in use, even one that its owner refers to through another node's forwarder.
 

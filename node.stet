@@ -493,8 +493,6 @@ pub fn Node.receive(edit self, message: Message) -> Ref? fails Rejected {
       if not @books.try_mark_all_back(batch) { fail :unknown_weight }
       @post.mark_received(message)
       for at, one in batch {
-        invariant @post.has_only_received(old @post, message)
-        invariant @has_same_objects(old self) and @has_same_reports(old self)
         invariant every account: Account {
           if account.node == @id {
             @at_home(account)

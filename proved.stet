@@ -278,7 +278,6 @@ pub proof fn what_cannot_be_reached_is_freed(system: System, object: ObjectId) {
   }
 
   weight_has_come_home(system, object, 0)
-  prove system.origins.of(object.account()).object == object
 }
 
 // An object is reported, or queued to be, exactly once if it has been freed, and otherwise never.

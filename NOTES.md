@@ -1,12 +1,8 @@
 # Notes
 
 ## Open questions
-- **May a light reference reuse a forwarding object?** SPEC.md says that a reference too light to split "gets a small forwarding object with fresh weight". If it already points at a forwarder on its own node, that forwarder is given the fresh weight, and no second one is made. Otherwise a long-lived reference that's copied and dropped in a loop would build a chain without end.
-- **Can messages be lost?** SPEC.md names delayed, reordered and repeated messages, but not lost ones. Every message is taken to arrive at least once. One that never does keeps its objects alive, and frees nothing early.
 - **Can messages be damaged or forged?** SPEC.md doesn't name that either. The transport is taken to carry the bytes intact between trusted peers, so a message has no checksum. A damaged one may be accepted, and can free an object early. A damaged reference can also get the whole batch that returns it rejected, which leaks the other objects in that batch. A checksum would stop damage, though not forgery, and would change the format.
-- **Should forgetting a reference be a compile error?** Today a `Ref` that goes out of scope keeps its object alive for good, and rule 1 no longer adds up. `must finish` on `Ref` would refuse that. But every `Cluster`, and every list of references, would then have to be emptied and closed by hand, so existing callers would stop compiling.
 - **Should a reference or a message from another cluster, or from before a restart, be refused?** Today it's the caller's job to keep them apart. Ids start from the same numbers everywhere, so a stray one can free a different object that's in use, and a node that restarts under its old id has its first messages ignored as repeats. The alternative is for the caller to give each cluster or run a number, which every reference and message would carry.
-- **May a chain of forwarders grow without limit?** One reference that's copied at every hop gains a forwarder about every 31 hops, and freeing the chain takes a message for each. To shorten it, a node would have to ask the owner for weight, and SPEC.md says that copying sends the owner nothing.
 
 ## Rules that must always hold
 1. An object's weight always equals the shares held by nodes plus those in transit. The same goes for a forwarder.
@@ -18,9 +14,11 @@
 
 ## Other rules
 - When an odd weight is split, the original keeps the larger half. Sending a reference moves all its weight, and splits nothing.
+- A light reference that already points at a forwarder on its own node gets its fresh weight from that forwarder, and no second one is made.
 - A forwarder only stands between a reference and the weight. The reference still names the object itself, so finding the owner never follows a chain.
 - Weight that's dropped on the node that issued it is home at once, with no message.
 - A batch is for one node. Returns to the same object or forwarder are added together, and count as one toward `batch_size` and in the report.
+- The transport delivers each message at least once. One that's lost keeps its objects alive, and frees nothing early.
 - `receive` fails with `wrong_node` for another node's message, and with `unknown_weight` for weight that isn't away. A rejected message isn't remembered, so an intact copy of it still counts.
 - Freed objects, and a cluster's arrivals, are handed over oldest first.
 - An object's id is never given to a later object. A node has room for 2^32 objects and as many forwarders, and panics beyond that.

@@ -1,0 +1,76 @@
+// Messages whose bytes are damaged on the way.
+
+import weighted { Message, Node }
+
+fn with_bit_changed(intact: [u8], bit: Size) -> List<u8> {
+  var damaged = copy intact
+  damaged[bit / 8] ^= u8(1) << (bit % 8)
+  damaged
+}
+
+fn bits_that_get_through(intact: [u8]) -> Size {
+  bits = List.filled_by(intact.size * 8, bit => bit)
+  bits.count(bit => Message.decode(with_bit_changed(intact, bit)) is not none)
+}
+
+fn decoded(intact: [u8]) -> Message { Message.decode(intact) else panic("intact bytes decode") }
+
+fn flushed(edit node: Node<Text>) -> List<u8> {
+  node.flush()
+  (node.next_batch() else panic("there's a batch")).encode()
+}
+
+// Returns the bytes that give nodes 1 and 2 half of a new object's weight each.
+fn share_out(edit owner: Node<Text>) -> (List<u8>, List<u8>) {
+  var ref = owner.create("map")
+  second = owner.split(edit ref)
+  (owner.pack(ref, 1).encode(), owner.pack(second, 2).encode())
+}
+
+test "a batch with a changed bit doesn't decode, and its intact copy counts once" {
+  var owner = Node<Text>.new(0), ann = Node<Text>.new(1), bo = Node<Text>.new(2)
+  (for_ann, for_bo) = share_out(edit owner)
+  held = bo.receive(decoded(for_bo)) else panic("it arrives")
+  ann.release(ann.receive(decoded(for_ann)) else panic("it arrives"))
+  batch = flushed(edit ann)
+  expect bits_that_get_through(batch) == 0
+
+  for _ in 0..2 { _ = owner.receive(decoded(batch)) }
+  expect owner.get(held.object) == "map" and owner.weight_of(held.object) == 1 << 30
+
+  bo.release(held)
+  _ = owner.receive(decoded(flushed(edit bo)))
+  expect owner.next_freed()?.value == "map" and owner.next_freed() is none
+}
+
+test "a reference that's changed, cut short or added to doesn't decode" {
+  var owner = Node<Text>.new(0), ann = Node<Text>.new(1)
+  (intact, _) = share_out(edit owner)
+  expect bits_that_get_through(intact) == 0
+  for size in 0..intact.size { expect Message.decode(intact[..size]) is none }
+  expect Message.decode(intact + [0]) is none and Message.decode(intact + intact) is none
+
+  expect ann.receive(decoded(intact))?.weight() == 1 << 30
+  expect ann.receive(decoded(intact)) is none
+}
+
+test "a full batch doesn't decode with any one byte replaced" {
+  var owner = Node<Text>.new(0), ann = Node<Text>.new(1)
+  for n in 0..64 {
+    ann.release(ann.receive(owner.pack(owner.create("map {n}"), 1)) else panic("it arrives"))
+  }
+
+  intact = (ann.next_batch() else panic("a full batch needs no flush")).encode()
+  var damaged = copy intact
+  for at, byte in intact {
+    for change in 1..256 {
+      damaged[at] = byte ^ u8(change)
+      expect Message.decode(damaged) is none
+    }
+
+    damaged[at] = byte
+  }
+
+  _ = owner.receive(decoded(intact))
+  for n in 0..64 { expect owner.next_freed()?.value == "map {n}" }
+}

@@ -73,6 +73,22 @@ pub fn Message.encode(self) -> List<u8> {
 // another message, which can free an object too early. The transport has to carry them intact.
 pub fn Message.decode(encoded: [u8]) -> Message? { bytes.try_decode<Message>(encoded) }
 
+// No message's bytes decode if any one of them is changed.
+pub proof fn changed_byte_is_refused(message: Message, intact: [u8], at: Size, byte: u8) {
+  require intact == message.encode() and at < intact.size and byte != intact[at]
+
+  claim every damaged: List<u8> {
+    if damaged == intact.with_item_at(at, byte) { Message.decode(damaged) is none }
+  }
+}
+
+// Nor do they with anything added at the end.
+pub proof fn added_bytes_are_refused(message: Message, longer: [u8]) {
+  require longer.starts_with(message.encode()) and longer != message.encode()
+
+  claim Message.decode(longer) is none
+}
+
 pub type BatchSize = Int where it >= 1
 
 // The traffic with one other node.

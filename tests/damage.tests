@@ -1,6 +1,6 @@
 // Messages whose bytes are damaged on the way.
 
-import weighted { Message, Node }
+import weighted { FreshWeight, Message, Node, Options }
 
 fn with_bit_changed(intact: [u8], bit: Size) -> List<u8> {
   var damaged = copy intact
@@ -73,4 +73,44 @@ test "a full batch doesn't decode with any one byte replaced" {
 
   _ = owner.receive(decoded(intact))
   for n in 0..64 { expect owner.next_freed()?.value == "map {n}" }
+}
+
+// The bytes of a reference, or of a batch with up to 256 returns.
+fn any_message(from: u32, to: u32, weight: FreshWeight, extra_returns: u8?) -> List<u8> {
+  var sender = Node<Text>.new(from, Options { fresh_weight: weight, batch_size: 1000 })
+  extra = extra_returns else return sender.pack(sender.create("map"), to).encode()
+
+  var owner = Node<Text>.new(if to == from { ~to } else { to }, Options { fresh_weight: weight })
+  for _ in 0..=extra {
+    sender.release(sender.receive(owner.pack(owner.create("map"), from)) else panic("it arrives"))
+  }
+
+  flushed(edit sender)
+}
+
+// A position wraps around at the end of the bytes.
+type Damage = cut(Size) | add(List<u8>) | overwrite(Size, u8) | swap(Size, Size) | remove(Size)
+
+test "no bytes decode but those that were sent" (
+  from: u32,
+  to: u32,
+  weight: FreshWeight,
+  extra_returns: u8?,
+  damages: List<Damage>,
+) {
+  intact = any_message(from, to, weight, extra_returns)
+  var arrived = copy intact
+  for damage in damages {
+    size = arrived.size
+    match damage {
+      :add(more) => arrived.extend(more)
+      _ if size == 0 => {}
+      :cut(at) => arrived.truncate(at % size)
+      :overwrite(at, byte) => arrived[at % size] = byte
+      :swap(first, second) => arrived.swap(first % size, second % size)
+      :remove(at) => _ = arrived.remove(at % size)
+    }
+
+    expect (Message.decode(arrived) is not none) == (arrived == intact)
+  }
 }

@@ -1,7 +1,6 @@
 # Notes
 
 ## Open questions
-- **Can messages be damaged or forged?** SPEC.md doesn't name that either. The transport is taken to carry the bytes intact between trusted peers, so a message has no checksum. A damaged one may be accepted, and can free an object early. A damaged reference can also get the whole batch that returns it rejected, which leaks the other objects in that batch. A checksum would stop damage, though not forgery, and would change the format.
 - **Should a reference or a message from another cluster, or from before a restart, be refused?** Today it's the caller's job to keep them apart. Ids start from the same numbers everywhere, so a stray one can free a different object that's in use, and a node that restarts under its old id has its first messages ignored as repeats. The alternative is for the caller to give each cluster or run a number, which every reference and message would carry.
 
 ## Rules that must always hold
@@ -11,6 +10,7 @@
 4. A repeated return counts once, and a repeated reference arrives once.
 5. Once I've dropped every reference to an object and the messages have arrived, it's freed and reported exactly once, and its forwarders are gone too.
 6. The reported message counts are those of the messages that were really sent.
+7. A damaged message, within the limit that README.md gives, changes nothing, and its intact copy still counts exactly once.
 
 ## Other rules
 - When an odd weight is split, the original keeps the larger half. Sending a reference moves all its weight, and splits nothing.

@@ -47,7 +47,7 @@ fn main() {
   var owner = Node<Text>.new(0), other = Node<Text>.new(1)
   wire = owner.pack(owner.create("a shared map"), other.id).encode()
 
-  // Carry `wire` over something that keeps it intact, since `decode` doesn't check for damage.
+  // `decode` gives none for bytes that were damaged on the way. Have the sender try again then.
   message = Message.decode(wire) else panic("these bytes aren't a message")
   if other.receive(message) is some(ref) { other.release(ref) }
 
@@ -58,12 +58,14 @@ fn main() {
 ```
 Both `release` and `receive` can free objects and queue returns. Deliver each message at least once, in any order, and if in doubt send it again.
 
+A message's bytes end in a checksum (CRC-32C). `decode` gives none if they were cut short, added to at the end, or changed within any one byte. Other accidental damage gets through no more than about once in four billion times. It also gives none for the old format, which had no checksum, so upgrade all your nodes together.
+
 ## What you have to do
 - **Release or send every `Ref`,** including those inside a freed value. The compiler refuses to copy one or to use it twice, but one that you forget keeps its object alive. So does a cycle, as with any reference count.
 - **Use a `Ref` or a `Message` only in the cluster or set of nodes that it came from.** That isn't checked, and a stray one can free a different object that's in use.
 - **Give each node its own id, and a new one if it restarts.** Under its old id, its messages would be taken for repeats, and late returns would free its new objects. The weight that a dead node held never comes home.
-- **Carry a message's bytes intact.** They have no checksum, and `decode` only refuses bytes that aren't any message. One changed bit can give another valid message, such as the same batch under a new number, and that can free an object which a node still holds. So use a transport that detects damage, such as TLS, or add a checksum, and send a damaged message again.
-- **Trust your peers.** `receive` rejects weight that never left its node, but can't tell who really holds the rest. So a forged message can free an object that's in use, even one that its owner refers to through another node's forwarder.
+- **Send a damaged message again.** Until an intact copy arrives, its weight is still away, and its objects stay alive.
+- **Trust your peers.** A checksum doesn't stop a forger, who can work it out too. `receive` rejects weight that never left its node, but can't tell who really holds the rest. So a forged message can free an object that's in use, even one that its owner refers to through another node's forwarder.
 
 ## Speed
 test/large.stet runs and times these loads. On one core of a development machine:
@@ -91,19 +93,20 @@ These are proved of each call:
 - A rejected message, even a made-up one, changes no weight, frees nothing and isn't remembered.
 - After `flush`, `next_batch` gives none only when it has handed over every return.
 - In a `Cluster`'s report, the forwarders created less those freed is the sum of its nodes' `live_forwarders`.
-- The bytes from `encode` decode to the same message.
+- The bytes from `encode` decode to the same message. With any one byte changed, or anything added at the end, they don't decode.
 
 Where the proofs stop:
 - They're for nodes whose values are Ints, so references inside objects are only tested.
 - They cover calls that return. That correct use never panics is only tested.
-- The runs keep to "What you have to do": each node has its own id, no reference is forgotten or comes from elsewhere, and no message is damaged or forged.
+- The runs keep to "What you have to do": each node has its own id, no reference is forgotten or comes from elsewhere, and no message is forged, or damaged in a way that `decode` misses.
 
 These are only tested:
 - The rest of `Cluster`: that it carries every message between its nodes, and delays, reorders, repeats and waits as its `Simulation` says. Also that `settle` ends, and that the report's counts are otherwise right.
 - When a batch is full, that returns to one account are merged, and that a light reference reuses a forwarder on its own node. Nodes are compared after every step with a plain version that adds up the shares.
 - That `get` and `next_freed` give the value that was stored, and that arrivals and freed objects come oldest first.
 - `live_objects`, `live_forwarders` and `waiting_returns`.
-- That saved samples of each kind of message still read, and that no one changed bit in them makes a node panic.
+- That bytes which were cut short, damaged in several places or written in the old format don't decode. The figure of once in four billion is that of any 32-bit CRC, and isn't measured.
+- That saved samples of each kind of message still read, and that no one changed bit in them makes a node panic, even under a checksum that matches.
 - That a forged message can't free an object while its owner keeps the reference that `create` gave it.
 
 It's checked at run time that a node is only given references that it holds, that no more weight is credited than is out, and that a cluster has the node that you send to or create on. The compiler refuses to copy a `Ref`, a `Node` or a `Cluster`, or to change the fields of a `Ref` or a `Message`. tests/misuse.tests and test/misuse.sh try those.

@@ -172,34 +172,6 @@ test "a message can be carried as bytes" {
   expect owner.next_freed()?.value == "map"
 }
 
-// Returns half of an object's weight in a batch that arrives twice, first with one bit changed.
-// Returns whether that freed the object, or none if the batch has no such bit.
-fn is_freed_by_damage(bit: Size) -> Bool? {
-  var owner = Node<Text>.new(0, Options { fresh_weight: 8 }), other = Node<Text>.new(1)
-  var held = owner.hand_to(owner.create("map"), edit other)
-  other.release(other.split(edit held))
-  intact = other.only_batch()
-
-  var encoded = intact.encode()
-  if bit >= encoded.size * 8 { return none }
-  encoded[bit / 8] ^= u8(1) << (bit % 8)
-  damaged = Message.decode(encoded) else return false
-  _ = owner.receive(damaged) catch _ { return false }
-  _ = owner.receive(intact) catch _ { return false }
-  owner.get(held.object) is none
-}
-
-// This is why README.md asks for a transport that carries the bytes intact.
-test "decode doesn't find all damage, and a damaged batch can free an object that's held" {
-  var bit = 0, freed_early = 0
-  while is_freed_by_damage(bit) is some(is_freed) {
-    freed_early += Int(is_freed)
-    bit += 1
-  }
-
-  expect freed_early > 0
-}
-
 test "a message for another node is rejected, and can still be delivered" {
   var owner = Node<Text>.new(0), other = Node<Text>.new(1)
   message = owner.pack(owner.create("map"), other.id)

@@ -2,6 +2,7 @@
 // batches, and remembers which messages have come in.
 
 import bytes { Bytes }
+import crc
 import ./ledger { Amount }
 import ./receipts { Receipts, Sequence }
 import ./shares { Account, NodeId, ObjectId, Share }
@@ -63,15 +64,28 @@ internal spec fn Message.is_batch(self) -> Bool {
 // Whether this is a message that a node could have made.
 internal spec fn Message.is_well_formed(self) -> Bool { @body is :reference(_, _) or @is_batch() }
 
+const checksum_size = 4
+
+// Returns the message's fields, followed by their CRC-32C.
 pub fn Message.encode(self) -> List<u8> {
   claim Message.decode(result) == self
 
-  bytes.encode(self)
+  var encoded = bytes.encode(self)
+  encoded.put_le32(crc.crc32c(0, encoded))
+  encoded
 }
 
-// Returns none if the bytes aren't a message. There's no checksum, so damaged bytes may read as
-// another message, which can free an object too early. The transport has to carry them intact.
-pub fn Message.decode(encoded: [u8]) -> Message? { bytes.try_decode<Message>(encoded) }
+// Returns none if the bytes aren't a message, or have been damaged. That doesn't stop a forger, who
+// can work out the checksum too.
+pub fn Message.decode(encoded: [u8]) -> Message? {
+  end = encoded.size - checksum_size
+  checksum = try encoded.le32(end)
+  if checksum != crc.crc32c(0, encoded[..end]) { return none }
+
+  // The fields say where they end, so this refuses bytes that were cut short or added to, even if
+  // their checksum happens to match.
+  bytes.try_decode<Message>(encoded[..end])
+}
 
 // No message's bytes decode if any one of them is changed.
 pub proof fn changed_byte_is_refused(message: Message, intact: [u8], at: Size, byte: u8) {
@@ -80,6 +94,9 @@ pub proof fn changed_byte_is_refused(message: Message, intact: [u8], at: Size, b
   claim every damaged: List<u8> {
     if damaged == intact.with_item_at(at, byte) { Message.decode(damaged) is none }
   }
+
+  end = intact.size - checksum_size
+  if at < end { crc.crc32c_shows_change(0, intact[..end], at, byte) }
 }
 
 // Nor do they with anything added at the end.

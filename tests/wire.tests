@@ -2,17 +2,18 @@
 // a node that hasn't been upgraded can.
 
 import codec
+import crc
 import weighted { Message, Node, Options }
 
 // Node 3 sends node 5 two references, the first with a forwarder's weight, and gets one batch back.
 const forwarded_reference = "84610ab815dfa22bd30503c21ba982b3b9ace503823604e43701008219ce"
-  + "13ee0183503bace5ccffc0cb49823604e43700000300"
+  + "13ee0183503bace5ccffc0cb49823604e43700000300efa2b614"
 
 const direct_reference = "84610ab815dfa22bd30503c21ba982b3b9ace503823604e43700018219ce"
-  + "13ee0283503bace5ccffc07cb4823604e43700010301"
+  + "13ee0283503bace5ccffc07cb4823604e43700010301f01786f8"
 
 const both_returns = "84610ab815dfa22bd30305c12574a202cc3913ee0183503bace5ccffc0cb"
-  + "49823604e4370000030283503bace5ccffc07cb4823604e43700010300"
+  + "49823604e4370000030283503bace5ccffc07cb4823604e43700010300bd5f878e"
 
 fn bytes_of(hex: Str) -> List<u8> { codec.from_hex(hex) else panic("a sample is hex") }
 
@@ -47,6 +48,26 @@ test "the samples read as the messages that nodes make now" {
   expect owner.next_freed()?.value == "map" and owner.next_freed()?.value == "key"
 }
 
+test "a batch in the old format, which had no checksum, doesn't decode" {
+  hex = "84610ab815dfa22bd30001c12574a102cc3913ee1b0000004083503bace5ccffc07cb4823604e43700000000"
+  expect Message.decode(bytes_of(hex)) is none
+}
+
+fn without_checksum(encoded: [u8]) -> [u8] { encoded[..encoded.size - 4] }
+
+// A forger can do this, and so can bad luck, once in 2^32 times.
+fn with_checksum(fields: [u8]) -> List<u8> { concat([fields, crc.crc32c(0, fields).le_bytes()]) }
+
+test "bytes that are cut short or added to don't decode, even if their checksum matches" {
+  sample = bytes_of(each(forwarded_reference, direct_reference, both_returns))
+  fields = without_checksum(sample)
+  expect with_checksum(fields) == sample
+  for size in 0..fields.size { expect Message.decode(with_checksum(fields[..size])) is none }
+  for byte in 0..256 {
+    expect Message.decode(with_checksum(fields + [u8(byte)])) is none
+  }
+}
+
 // Gives a node a message, and copies and drops any reference in it. Returns whether it was
 // accepted.
 fn use_up(edit node: Node<Text>, message: Message) -> Bool {
@@ -58,13 +79,14 @@ fn use_up(edit node: Node<Text>, message: Message) -> Bool {
   true
 }
 
-test "no changed bit makes a node panic" {
+test "no changed bit makes a node panic, even if the checksum matches" {
   sample = bytes_of(each(forwarded_reference, direct_reference, both_returns))
+  fields = without_checksum(sample)
   var accepted = 0
-  for bit in 0..sample.size * 8 {
-    var damaged = copy sample
+  for bit in 0..fields.size * 8 {
+    var damaged = copy fields
     damaged[bit / 8] ^= u8(1) << (bit % 8)
-    message = Message.decode(damaged) else continue
+    message = Message.decode(with_checksum(damaged)) else continue
 
     (sender, _) = owner_and_messages()
     var owner = take sender, other = Node<Text>.new(5)

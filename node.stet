@@ -3,7 +3,7 @@
 
 import ./ledger { Amount, Handle, Ledger, sum_is_zero }
 import ./post { BatchSize, Message, Post, Return, is_all_for, weight_in }
-import ./shares { Account, FreshWeight, NodeId, ObjectId, Share }
+import ./shares { Account, FreshWeight, NodeId, ObjectId, RunNumber, Share }
 
 pub data Options {
   // The weight of a new object or forwarder. The default can be halved 31 times.
@@ -11,6 +11,9 @@ pub data Options {
 
   // The most returns in one message. With 1, each return goes at once in a message of its own.
   batch_size: BatchSize = 64,
+
+  // Nodes that work together have the same number, and refuse what comes from a run with another.
+  run: RunNumber = 0,
 }
 
 // A reference to an object. It's unique, so the compiler refuses to copy one without splitting its
@@ -29,14 +32,16 @@ pub fn Ref.is_forwarded(self) -> Bool { @share.account.kind == :forwarder }
 // An object whose weight has all come home.
 pub data Freed<T: Owned> { object: ObjectId, value: T }
 
-// Why a message was refused. Neither happens to one that a node made and that was carried intact.
-pub type Rejected = wrong_node | unknown_weight
+// Why a message was refused. None happens to one that reaches the node and run that it was made
+// for.
+pub type Rejected = wrong_node | unknown_weight | wrong_run
 
 Rejected is Shown {
   fn text(self) -> Text {
     match self {
       :wrong_node => "the message is for another node"
       :unknown_weight => "the message brings back weight that this node hasn't sent out"
+      :wrong_run => "the message is from another run"
     }
   }
 }

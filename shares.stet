@@ -5,6 +5,9 @@ import ./ledger { Handle }
 
 pub type NodeId = u32
 
+// Tells one run of a job, or one cluster, from another that has the same node ids.
+pub type RunNumber = u32
+
 // Names one object among all the nodes. No later object gets the same id.
 pub data ObjectId { owner: NodeId, handle: Handle }
 

@@ -21,6 +21,7 @@ pub type RepeatPercent = network.RepeatPercent
 pub type Node<T: Owned> = node.Node<T>
 pub type NodeId = shares.NodeId
 pub type Options = node.Options
+pub type RunNumber = shares.RunNumber
 pub type FreshWeight = shares.FreshWeight
 pub type BatchSize = post.BatchSize
 pub type Message = post.Message

@@ -31,6 +31,24 @@ test "a node only takes a reference that it holds" {
   expect panics(() => call_on(id, call)) == (id != 1)
 }
 
+// Gives a reference from a cluster in run 0 to a second cluster, which has an object like it.
+fn call_in_run(run: u32, call: Call) {
+  var first = Cluster<Int>.new(2), second = Cluster<Int>.new(2, options: Options { run })
+  var ref = first.create(0, 7)
+  _ = second.create(0, 8)
+  match call {
+    :split => _ = second.split(edit ref)
+    :release => second.release(ref)
+    :pack => second.send(ref, 1)
+  }
+}
+
+test "a cluster only takes a reference from a run with its own number" {
+  run: u32 = each(0, 1, 4_294_967_295)
+  call = each(Call.all)
+  expect panics(() => call_in_run(run, call)) == (run != 0)
+}
+
 // Two nodes with one id give their first objects the same name.
 fn release_on_twin(twin_weight: u32, is_twins_weight_away: Bool) {
   var node = Node<Int>.new(0, Options { fresh_weight: 8 })

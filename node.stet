@@ -173,6 +173,8 @@ pub unique type Node<T: Owned> {
     @books.forwarders.has_nothing_new(old @books.forwarders)
   }
 
+internal spec fn Node.run(self) -> RunNumber { @options.run }
+
 // The weight that this node has issued from an account, and that hasn't come home.
 internal spec fn Node.issued(self, account: Account) -> Int {
   if account.node == @id { @books.weight_of(account) } else { 0 }

@@ -5,7 +5,7 @@
 // call that a user can, and choose nothing, so its claims hold after any calls in any order.
 
 import ./cluster { Cluster }
-import ./node { Node, Options, Ref, only_forwarders_forward }
+import ./node { Node, Options, Ref, Rejected, only_forwarders_forward }
 import ./post { Message, MessageId }
 import ./shares { Account, NodeId, ObjectId, Share }
 
@@ -328,6 +328,39 @@ proof fn every_share_is_issued(system: System) {
   claim every forwarder: Account {
     if share_in(system.nodes, forwarder) is some(share) { issued(system.nodes, share.account) > 0 }
   }
+}
+
+// The next three take any two nodes, whatever their ids and whatever they have done so far.
+
+// A reference is refused as another run's just if it is, and then it changes nothing.
+pub fn pass_reference(edit sender: Node<Int>, edit receiver: Node<Int>, take ref: Ref, to: NodeId)
+    fails Rejected {
+  claim (fails :wrong_run) == (sender.run() != receiver.run())
+  claim if sender.run() != receiver.run() { identical(receiver, old receiver) }
+
+  _ = receiver.receive(sender.pack(ref, to))
+}
+
+// The same goes for a batch. Returns whether there was one.
+pub fn pass_batch(edit sender: Node<Int>, edit receiver: Node<Int>) -> Bool fails Rejected {
+  claim if sender.run() == receiver.run() {
+    never fails :wrong_run
+  } else {
+    identical(receiver, old receiver) and if succeeds { not result } else { fails :wrong_run }
+  }
+
+  batch = sender.next_batch() else return false
+  _ = receiver.receive(batch)
+  true
+}
+
+// An object's id is never that of an object in another run, and has no value or weight there.
+pub fn create_elsewhere(edit owner: Node<Int>, other: Node<Int>, value: Int) -> ObjectId {
+  claim if owner.run() != other.run() {
+    not other.has_made(result) and other.get(result) is none and other.weight_of(result) == 0
+  }
+
+  owner.create(value).object
 }
 
 // A generic function is only proved for the types that it's called with.

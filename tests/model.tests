@@ -175,3 +175,37 @@ test "they agree through a long run with light weights" (seed: u32) {
   for _ in 0..250 { world.run(random_step(edit rng)) }
   world.wind_down()
 }
+
+// Gives every node all of another run's messages and ids.
+fn World.meet_strays(edit self, other: World) {
+  for edit node in @nodes {
+    for message in other.messages { expect node.receive(message) fails :wrong_run }
+    for _, stray in other.objects {
+      expect node.get(stray) is none and node.weight_of(stray) == 0
+      expect not @objects.values().has(stray)
+    }
+  }
+
+  @collect()
+  @compare()
+}
+
+// Both runs take the same steps, so each stray has a twin here that it could be taken for. The
+// plain version never hears of the strays.
+test "they agree among the strays of another run" (seed: u32, run: u32, other_run: u32) {
+  if run == other_run { return }
+
+  var rng = random.new(seed)
+  options = Options { fresh_weight: u32(rng.between(2, 5)), batch_size: rng.between(1, 4), run }
+  var world = World.new(options), other = World.new(Options { ..options, run: other_run })
+  for at in 0..60 {
+    step: Step = if at < 3 { :create(u32(at)) } else { random_step(edit rng) }
+    other.run(step)
+    world.meet_strays(other)
+    world.run(step)
+  }
+
+  other.wind_down()
+  world.meet_strays(other)
+  world.wind_down()
+}

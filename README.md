@@ -36,7 +36,7 @@ fn main() {
 | `get(ref.object)`, `weight_of(ref.object)` | Looks at an object's value, and at its weight that isn't home |
 | `report` | Counts objects, forwarders, copies, drops and messages |
 
-`Simulation` sets the `seed` (0), `max_delay` (10 ticks), `repeat_percent` (0) and `batch_wait` (5 ticks). `Options`, the third argument, sets the `fresh_weight` (2^31) and the `batch_size` (64). demo/main.stet is a longer example, which `stet build demo/main.stet -o tmp/demo` builds.
+`Simulation` sets the `seed` (0), `max_delay` (10 ticks), `repeat_percent` (0) and `batch_wait` (5 ticks). `Options`, the third argument, sets the `fresh_weight` (2^31), the `batch_size` (64) and the `run` number (0). demo/main.stet is a longer example, which `stet build demo/main.stet -o tmp/demo` builds.
 
 ## Your own transport
 A `Node` is one participant, and does no input or output. It has the same `create`, `split`, `release`, `get` and `next_freed`, and you carry its messages.
@@ -60,10 +60,16 @@ Both `release` and `receive` can free objects and queue returns. Deliver each me
 
 A message's bytes end in a checksum (CRC-32C). `decode` gives none if they were cut short, added to at the end, or changed within any one byte. Other accidental damage gets through no more than about once in four billion times. It also gives none for the old format, which had no checksum, so upgrade all your nodes together.
 
+## Runs
+A job that's started again, or a second cluster, has the same node ids as the first. To keep them apart, give each a run number from 0 to 2^32 - 1, as in `Node<Text>.new(0, Options { run: 2 })`. Nodes that work together have the same one.
+- `receive` rejects another run's message with `wrong_run`. That comes before any other reason, even if the message looks like a repeat. The message changes nothing, and isn't remembered.
+- Copying, sending or releasing another run's reference panics.
+- Ids from different runs are never equal, and another run's id has no value and no weight.
+
 ## What you have to do
 - **Release or send every `Ref`,** including those inside a freed value. The compiler refuses to copy one or to use it twice, but one that you forget keeps its object alive. So does a cycle, as with any reference count.
-- **Use a `Ref` or a `Message` only in the cluster or set of nodes that it came from.** That isn't checked, and a stray one can free a different object that's in use.
-- **Give each node its own id, and a new one if it restarts.** Under its old id, its messages would be taken for repeats, and late returns would free its new objects. The weight that a dead node held never comes home.
+- **Choose a different number for each run or cluster.** Two with the same number, such as the default, can't be told apart, and a stray `Ref` or `Message` from one can free a different object that's in use in the other.
+- **Give each node its own id, and a new one if it restarts within a run.** Under its old id, its messages would be taken for repeats, and late returns would free its new objects. The weight that a dead node held never comes home.
 - **Send a damaged message again.** Until an intact copy arrives, its weight is still away, and its objects stay alive.
 - **Trust your peers.** A checksum doesn't stop a forger, who can work it out too. `receive` rejects weight that never left its node, but can't tell who really holds the rest. So a forged message can free an object that's in use, even one that its owner refers to through another node's forwarder.
 
@@ -81,7 +87,7 @@ test/large.stet runs and times these loads. On one core of a development machine
 A node keeps a small record for each node that it has exchanged a message with. A reference that's copied anew at every hop gains a forwarder about every 31 hops, and those last until it's dropped.
 
 ## What's proved, and what's tested
-proved.stet runs any number of real `Node`s through any calls in any order. A message may arrive late, out of order, many times, at the wrong node or never. These are proved of every such run:
+proved.stet runs any number of real `Node`s through any calls in any order. A message may arrive late, out of order, many times, at the wrong node or never, and among any messages from other runs. These always hold:
 - An object's weight equals the shares of it that are in references, forwarders, waiting batches and messages in transit. The same goes for a forwarder.
 - An object is never freed while a node holds a reference to it or one is on its way, through however many forwarders.
 - If an object has no references left, every node has handed over its returns and every message has arrived, then it has been freed, and so have its forwarders.
@@ -91,6 +97,8 @@ proved.stet runs any number of real `Node`s through any calls in any order. A me
 These are proved of each call:
 - Copying a reference sends and queues nothing, on a `Node` or in a `Cluster`. On a `Node`, it changes no object's weight, and the two references share exactly what the one had, or else a forwarder's fresh weight.
 - A rejected message, even a made-up one, changes no weight, frees nothing and isn't remembered.
+- A message that one node makes is rejected by another as `wrong_run` just if their run numbers differ, and then it changes nothing.
+- An object's id is never that of an object in another run, and a `Node` there gives it no value and no weight.
 - After `flush`, `next_batch` gives none only when it has handed over every return.
 - In a `Cluster`'s report, the forwarders created less those freed is the sum of its nodes' `live_forwarders`.
 - The bytes from `encode` decode to the same message. With any one byte changed, or anything added at the end, they don't decode.
@@ -98,10 +106,10 @@ These are proved of each call:
 Where the proofs stop:
 - They're for nodes whose values are Ints, so references inside objects are only tested.
 - They cover calls that return. That correct use never panics is only tested.
-- The runs keep to "What you have to do": each node has its own id, no reference is forgotten or comes from elsewhere, and no message is forged, or damaged in a way that `decode` misses.
+- The calls keep to "What you have to do": each node has its own id, no reference is forgotten, nothing comes from another run with the same number, and no message is forged, or damaged in a way that `decode` misses.
 
 These are only tested:
-- The rest of `Cluster`: that it carries every message between its nodes, and delays, reorders, repeats and waits as its `Simulation` says. Also that `settle` ends, and that the report's counts are otherwise right.
+- The rest of `Cluster`: that it carries every message between its nodes, and delays, reorders, repeats and waits as its `Simulation` says. Also that its nodes get its run number, that `settle` ends, and that the report's counts are otherwise right.
 - When a batch is full, that returns to one account are merged, and that a light reference reuses a forwarder on its own node. Nodes are compared after every step with a plain version that adds up the shares.
 - That `get` and `next_freed` give the value that was stored, and that arrivals and freed objects come oldest first.
 - `live_objects`, `live_forwarders` and `waiting_returns`.
@@ -109,4 +117,4 @@ These are only tested:
 - That saved samples of each kind of message still read, and that no one changed bit in them makes a node panic, even under a checksum that matches.
 - That a forged message can't free an object while its owner keeps the reference that `create` gave it.
 
-It's checked at run time that a node is only given references that it holds, that no more weight is credited than is out, and that a cluster has the node that you send to or create on. The compiler refuses to copy a `Ref`, a `Node` or a `Cluster`, or to change the fields of a `Ref` or a `Message`. tests/misuse.tests and test/misuse.sh try those.
+It's checked at run time that a node is only given references that it holds and that are from its own run, that no more weight is credited than is out, and that a cluster has the node that you send to or create on. The compiler refuses to copy a `Ref`, a `Node` or a `Cluster`, or to change the fields of a `Ref` or a `Message`. tests/misuse.tests and test/misuse.sh try those.

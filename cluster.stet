@@ -175,7 +175,10 @@ pub fn Cluster.tick(edit self) {
 fn Cluster.deliver(edit self, message: Message) {
   edit node = @members[message.to].node
   forwarders_before = node.live_forwarders()
-  arrived = node.receive(message) catch _ { panic("a reference came from another cluster") }
+  arrived = node.receive(message) catch _ {
+    panic("a reference came from another cluster with the same run number")
+  }
+
   @report.forwarders_freed += forwarders_before - node.live_forwarders()
   if take arrived is some(ref) { @arrivals.push_back(ref) } else { @collect_from(message.to) }
 }

@@ -16,6 +16,14 @@ pub data Options {
   run: RunNumber = 0,
 }
 
+// The run is left out if it's 0, as it is in an ObjectId.
+Options is Shown {
+  fn text(self) -> Text {
+    run = if @run == 0 { "" } else { ", run: {@run}" }
+    "Options \{ fresh_weight: {@fresh_weight}, batch_size: {@batch_size}{run} }"
+  }
+}
+
 // A reference to an object. It's unique, so the compiler refuses to copy one without splitting its
 // weight, or to use one that has been given up. One that's forgotten keeps its object alive.
 pub unique type Ref {
@@ -159,7 +167,7 @@ pub unique type Node<T: Owned> {
   freed: Deque<Freed<T>>,
   internal readonly post: Post,
 }
-  claim @post.node == @id
+  claim @post.node == @id and @post.run == @options.run
 
   // A message that has counted is never forgotten, so a repeat is known however late it comes.
   claim every pub method except [get] { @post.remembers(old @post) }
@@ -173,7 +181,11 @@ pub unique type Node<T: Owned> {
     @books.forwarders.has_nothing_new(old @books.forwarders)
   }
 
-internal spec fn Node.run(self) -> RunNumber { @options.run }
+internal fn Node.run(self) -> RunNumber { @options.run }
+
+// Another run has nodes with the same ids, so a node's id alone doesn't settle these two.
+fn Node.owns(self, object: ObjectId) -> Bool { object.owner == @id and object.run == @run() }
+fn Node.holds(self, ref: Ref) -> Bool { ref.holder == @id and ref.object.run == @run() }
 
 // The weight that this node has issued from an account, and that hasn't come home.
 internal spec fn Node.issued(self, account: Account) -> Int {
@@ -219,7 +231,7 @@ internal spec fn Node.has_made(self, object: ObjectId) -> Bool {
 }
 
 internal spec fn Node.has_freed(self, object: ObjectId) -> Bool {
-  object.owner == @id and @books.objects.has_left(object.handle)
+  @owns(object) and @books.objects.has_left(object.handle)
 }
 
 // How many times an object is in the queue that `next_freed` takes from.
@@ -271,7 +283,7 @@ pub fn Node.new(id: NodeId, options: Options = Options {}) -> Node<T> {
     options,
     books: Books { objects: Ledger.new(), forwarders: Ledger.new() },
     freed: Deque(),
-    post: Post.new(id, options.batch_size),
+    post: Post.new(id, options.run, options.batch_size),
   }
 }
 
@@ -280,7 +292,9 @@ pub fn Node.create(edit self, take value: T) -> Ref {
   claim identical(@post, old @post)
   claim result.holder == @id and result.weight() == @options.fresh_weight
   claim result.share.account == result.object.account()
-  claim result.object.owner == @id and not (old self).has_made(result.object)
+  claim result.object.owner == @id
+    and result.object.run == @run()
+    and not (old self).has_made(result.object)
   claim every object: ObjectId {
     @has_made(object) == (object == result.object or (old self).has_made(object))
   }
@@ -290,23 +304,23 @@ pub fn Node.create(edit self, take value: T) -> Ref {
   weight = @options.fresh_weight
   handle = @books.objects.open(value, weight)
   Ref {
-    object: ObjectId { owner: @id, handle },
+    object: ObjectId { owner: @id, handle, run: @run() },
     holder: @id,
     share: Share { account: Account { node: @id, kind: :object, handle }, weight },
   }
 }
 
 // Returns the object's value, which can be changed in place. It's none if the object has been
-// freed, or if another node owns it.
+// freed, or if it's another node's or another run's.
 pub fn Node.get(self, object: ObjectId) -> edit T? {
-  if object.owner == @id { try @books.objects.get(object.handle) } else { none }
+  if @owns(object) { try @books.objects.get(object.handle) } else { none }
 }
 
 // Returns the weight of one of this node's objects that hasn't come home, or 0 if it's not here.
 pub fn Node.weight_of(self, object: ObjectId) -> Int {
-  claim result == @issued(object.account())
+  claim result == if object.run == @run() { @issued(object.account()) } else { 0 }
 
-  if object.owner == @id { @books.objects.weight_of(object.handle) } else { 0 }
+  if @owns(object) { @books.objects.weight_of(object.handle) } else { 0 }
 }
 
 // The objects that this node owns and hasn't freed.
@@ -316,7 +330,7 @@ pub fn Node.live_forwarders(self) -> Size { @books.forwarders.size }
 
 // Copies a reference, by giving the copy half of its weight.
 pub fn Node.split(edit self, edit ref: Ref) -> Ref {
-  require ref.holder == @id
+  require @holds(ref)
 
   // No message is sent or queued, and no object's weight changes.
   claim identical(@post, old @post) and identical(@books.objects, old @books.objects)
@@ -377,7 +391,7 @@ fn refreshed(
 // Drops a reference. If its weight belongs to another node, that waits in a batch until the batch
 // is full or `flush` is called.
 pub fn Node.release(edit self, take ref: Ref) {
-  require ref.holder == @id
+  require @holds(ref)
 
   claim @post.has_no_traffic_since(old @post)
   claim @has_handed_out(old self, account => -ref.share.weight_from(account))
@@ -408,12 +422,13 @@ fn Node.give_back(edit self, first_account: Account, first_amount: Amount) {
   }
 
   value = @books.objects.credit(account.handle, amount) else return
-  @freed.push_back(Freed { object: ObjectId { owner: @id, handle: account.handle }, value })
+  object = ObjectId { owner: @id, handle: account.handle, run: @run() }
+  @freed.push_back(Freed { object, value })
 }
 
 // Gives up a reference, and returns the message that carries it and all its weight to a node.
 pub fn Node.pack(edit self, take ref: Ref, to: NodeId) -> Message {
-  require ref.holder == @id
+  require @holds(ref)
 
   claim @post.has_only_sent(old @post, result)
 
@@ -434,7 +449,12 @@ pub fn Node.pack(edit self, take ref: Ref, to: NodeId) -> Message {
 // nor does a message that's rejected. Returns may free objects, and may leave this node with
 // returns of its own to send.
 pub fn Node.receive(edit self, message: Message) -> Ref? fails Rejected {
-  claim if message.to != @id { fails :wrong_node and identical(self, old self) }
+  spec is_for_here = message.run == old @options.run and message.to == old @id
+
+  // Another run's message gets that reason, whatever else is true of it.
+  claim (fails :wrong_run) == (message.run != @run())
+  claim if message.run == @run() and message.to != @id { fails :wrong_node }
+  claim is_for_here or identical(self, old self)
 
   // An accepted message is remembered, and nothing is kept of one that's rejected.
   claim if succeeds {
@@ -444,7 +464,7 @@ pub fn Node.receive(edit self, message: Message) -> Ref? fails Rejected {
   }
 
   claim if (old @post).has_received(message.from, message.sequence) {
-    identical(self, old self) and succeeds == (message.to == @id) and if succeeds { result is none }
+    identical(self, old self) and succeeds == is_for_here and if succeeds { result is none }
   }
 
   // Only a repeat is ignored.
@@ -479,12 +499,13 @@ pub fn Node.receive(edit self, message: Message) -> Ref? fails Rejected {
   }
 
   // A message for this node is accepted, so long as the weight that it brings back is away.
-  claim if message.to == @id and message.is_well_formed() and every account: Account {
+  claim if is_for_here and message.is_well_formed() and every account: Account {
     if account.node == @id { message.weight_from(account) <= (old self).away(account) }
   } {
     succeeds
   }
 
+  if message.run != @run() { fail :wrong_run }
   if message.to != @id { fail :wrong_node }
   if @post.has_received(message.from, message.sequence) { return none }
 
@@ -537,7 +558,10 @@ pub fn Node.waiting_returns(self) -> Size { @post.waiting }
 // Hands over the next batch of returns, for the caller to deliver to `message.to`.
 pub fn Node.next_batch(edit self) -> Message? {
   claim if result is some(batch) {
-    batch.from == @id and batch.is_batch() and @post.has_only_sent(old @post, batch)
+    batch.from == @id
+      and batch.run == @run()
+      and batch.is_batch()
+      and @post.has_only_sent(old @post, batch)
   } else {
     identical(self, old self)
   }

@@ -5,7 +5,7 @@ import bytes { Bytes }
 import crc
 import ./ledger { Amount }
 import ./receipts { Receipts, Sequence }
-import ./shares { Account, NodeId, ObjectId, Share }
+import ./shares { Account, NodeId, ObjectId, RunNumber, Share }
 
 // Weight on its way back to the account that issued it.
 internal data Return { account: Account, amount: Amount }
@@ -23,13 +23,18 @@ internal spec fn is_all_for(batch: [Return], node: NodeId) -> Bool {
 
 internal type Body = reference(ObjectId, Share) | returns(List<Return>)
 
+fn Body.is_in_run(self, run: RunNumber) -> Bool {
+  if self is :reference(object, _) { object.run == run } else { true }
+}
+
 // A reference or a batch of returns. It may be delivered in any order, and more than once.
 pub type Message {
   pub readonly from: NodeId,
   pub readonly to: NodeId,
+  internal run: RunNumber,
   internal sequence: Sequence,
   internal body: Body,
-}
+} where body.is_in_run(run)
 
 Message is Equal
 Message is Bytes
@@ -118,6 +123,7 @@ type Link {
 
 pub type Post {
   pub readonly node: NodeId,
+  pub readonly run: RunNumber,
   batch_size: BatchSize,
   links: Map<NodeId, Link> = Map(),
 
@@ -132,7 +138,9 @@ pub type Post {
   claim every to, link in @links {
     every account, _ in link.batch { account.node == to }
   }
-  claim every batch in @closed_batches.items() { batch.from == @node and batch.is_batch() }
+  claim every batch in @closed_batches.items() {
+    batch.from == @node and batch.run == @run and batch.is_batch()
+  }
 
   // A flush overlooks no batch.
   claim every to, link in @links {
@@ -151,16 +159,19 @@ pub spec fn Post.owed(self, account: Account) -> Int {
   @unflushed(account) + @closed_batches.items().sum(batch => batch.weight_from(account))
 }
 
-pub fn Post.new(node: NodeId, batch_size: BatchSize) -> Post { Post { node, batch_size } }
-
-fn Link.number(edit self, from: NodeId, to: NodeId, take body: Body) -> Message {
-  sequence = @next_sequence
-  @next_sequence += 1
-  Message { from, to, sequence, body }
+pub fn Post.new(node: NodeId, run: RunNumber, batch_size: BatchSize) -> Post {
+  Post { node, run, batch_size }
 }
 
-fn Link.close_batch(edit self, from: NodeId, to: NodeId) -> Message {
+fn Link.number(edit self, run: RunNumber, from: NodeId, to: NodeId, take body: Body) -> Message {
+  sequence = @next_sequence
+  @next_sequence += 1
+  Message { from, to, run, sequence, body }
+}
+
+fn Link.close_batch(edit self, run: RunNumber, from: NodeId, to: NodeId) -> Message {
   claim result.from == from and result.to == to and result.sequence == old @next_sequence
+  claim result.run == run
   claim every account: Account {
     result.weight_from(account) == ((old @batch).get(account) else 0)
   }
@@ -171,15 +182,17 @@ fn Link.close_batch(edit self, from: NodeId, to: NodeId) -> Message {
 
   returns = @batch.map((account, amount) => Return { account, amount })
   @batch.clear()
-  @number(from, to, :returns(returns))
+  @number(run, from, to, :returns(returns))
 }
 
 pub fn Post.pack(edit self, to: NodeId, object: ObjectId, share: Share) -> Message {
+  require object.run == @run
+
   claim result.from == @node and result.to == to and result.body == :reference(object, share)
   claim every account: Account { @owed(account) == (old self).owed(account) }
   claim @has_only_sent(old self, result)
 
-  @links.get_or_insert_by(to, () => Link {}).number(@node, to, :reference(object, share))
+  @links.get_or_insert_by(to, () => Link {}).number(@run, @node, to, :reference(object, share))
 }
 
 // Adds weight to the batch for its account's node, and closes that batch if it's then full. Weight
@@ -201,7 +214,7 @@ pub fn Post.queue_return(edit self, account: Account, amount: Amount) {
   @waiting += 1
   if link.batch.size >= @batch_size {
     @waiting -= link.batch.size
-    @closed_batches.push_back(link.close_batch(@node, account.node))
+    @closed_batches.push_back(link.close_batch(@run, @node, account.node))
   } else if not link.is_listed {
     link.is_listed = true
     @to_flush.push(account.node)
@@ -224,7 +237,7 @@ pub fn Post.flush(edit self) {
 
     edit link = @links[to]
     link.is_listed = false
-    if not link.batch.is_empty() { @closed_batches.push_back(link.close_batch(@node, to)) }
+    if not link.batch.is_empty() { @closed_batches.push_back(link.close_batch(@run, @node, to)) }
   }
 
   @to_flush.clear()
@@ -234,7 +247,7 @@ pub fn Post.flush(edit self) {
 pub fn Post.next_batch(edit self) -> Message? {
   claim if result is some(batch) { @has_only_sent(old self, batch) }
   claim if result is some(batch) {
-    batch.from == @node and batch.is_batch() and every account: Account {
+    batch.from == @node and batch.run == @run and batch.is_batch() and every account: Account {
       @owed(account) == (old self).owed(account) - batch.weight_from(account)
     }
   } else {

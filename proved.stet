@@ -1,35 +1,38 @@
 // The rules that are about all the nodes at once. This file is only here for its proofs, and the
 // package's users can't import it.
 //
-// A System is any number of real nodes, with all that they have handed out. Its methods make each
-// call that a user can, and choose nothing, so its claims hold after any calls in any order.
+// A System is any number of real nodes in one run, with all that they have handed out. Its methods
+// make each call that a user can, and choose nothing, so its claims hold after any calls in any
+// order.
 
 import ./cluster { Cluster }
 import ./node { Node, Options, Ref, Rejected, only_forwarders_forward }
 import ./post { Message, MessageId }
-import ./shares { Account, NodeId, ObjectId, Share }
+import ./shares { Account, NodeId, ObjectId, RunNumber, Share }
 
 // The object that an account's weight stands for, and when the account was opened. An object's own
 // account counts as older than any forwarder.
 spec data Origin { object: ObjectId, opened: Int }
 
-// The origin of each forwarder that there has been, and how many there have been.
+// The origin of each forwarder that there has been in a run, and how many there have been.
 spec data Origins {
+  run: RunNumber,
   forwarders: SpecMap<Account, Origin> = SpecMap<Account, Origin>(),
   count: Int = 0,
 }
 
 spec fn Origins.of(self, account: Account) -> Origin {
   if account.kind == :forwarder and @forwarders.get(account) is some(origin) { return origin }
-  Origin { object: ObjectId { owner: account.node, handle: account.handle }, opened: 0 }
+  Origin { object: ObjectId { owner: account.node, handle: account.handle, run: @run }, opened: 0 }
 }
 
 spec fn Origins.with_forwarder(self, forwarder: Account, object: ObjectId) -> Origins {
   origin = Origin { object, opened: @count + 1 }
-  Origins { forwarders: @forwarders.with_entry(forwarder, origin), count: @count + 1 }
+  Origins { ..self, forwarders: @forwarders.with_entry(forwarder, origin), count: @count + 1 }
 }
 
 pub unique type System {
+  run: RunNumber,
   nodes: List<Node<Int>> = [],
   held: List<Ref> = [],
 
@@ -40,9 +43,10 @@ pub unique type System {
   // The objects that `create` has made, and those that `next_freed` has handed over.
   created: List<ObjectId> = [],
   reported: List<ObjectId> = [],
-  origins: ProofOnly<Origins> = proof_only(Origins {}),
+  origins: ProofOnly<Origins>,
 }
-  claim every id, node in @nodes { node.id == id }
+  claim every id, node in @nodes { node.id == id and node.run() == @run }
+  claim @origins.run == @run
   claim every ref in @held { ref.holder < @nodes.size }
 
   // An object's or a forwarder's weight equals the shares of it that are held, waiting or in
@@ -60,7 +64,7 @@ pub unique type System {
       @nodes[account.node].at_home(account) == in_own_references(@held, account)
     }
   }
-  claim every message in @in_transit { message.is_well_formed() }
+  claim every message in @in_transit { message.run == @run and message.is_well_formed() }
 
   // A reference's weight stands for the object that it names. A forwarder's stands for the same
   // object as the share that it holds, which is from an older account, so no chain is a cycle.
@@ -126,11 +130,11 @@ spec fn times_reported(nodes: [Node<Int>], object: ObjectId) -> Int {
   if object.owner < nodes.size { nodes[object.owner].times_reported(object) } else { 0 }
 }
 
-pub fn System.new() -> System { System {} }
+pub fn System.new(run: RunNumber) -> System { System { run, origins: proof_only(Origins { run }) } }
 
-// A node can join at any time, with options of its own.
+// A node can join at any time, with options of its own apart from the run.
 pub fn System.add_node(edit self, options: Options) {
-  @nodes.push(Node<Int>.new(u32(@nodes.size), options))
+  @nodes.push(Node<Int>.new(u32(@nodes.size), Options { ..options, run: @run }))
 }
 
 pub fn System.create(edit self, on: NodeId, value: Int) {
@@ -231,6 +235,16 @@ pub fn System.repeat(edit self, at: Size, to: NodeId) {
 
   message = @delivered[at]
   prove is_received(@nodes, message.id())
+
+  arrived = @nodes[to].receive(message) catch _ { return }
+  if take arrived is some(ref) { @held.push(ref) }
+}
+
+// Delivers any message at all from a run with another number.
+pub fn System.deliver_stray(edit self, message: Message, to: NodeId) {
+  require message.run != @run
+
+  claim identical(self, old self)
 
   arrived = @nodes[to].receive(message) catch _ { return }
   if take arrived is some(ref) { @held.push(ref) }

@@ -1,7 +1,7 @@
 // A claim says nothing about a call that panics, so this shows that a System's calls do return, and
 // that they lead to the states which its lemmas are about.
 test "a system carries an object through a forwarder, a repeat and its freeing" {
-  var system = System.new()
+  var system = System.new(4)
   for _ in 0..3 { system.add_node(Options { fresh_weight: 2 }) }
   system.create(0, 7)
   object = system.created[0]
@@ -17,6 +17,8 @@ test "a system carries an object through a forwarder, a repeat and its freeing" 
   system.pack(0, 2)
   expect system.deliver(0, 2)
   system.repeat(0, 1)
+  var stranger = Node<Int>.new(0)
+  system.deliver_stray(stranger.pack(stranger.create(9), 1), 1)
   expect system.held.size == 1 and system.held[0].is_forwarded()
 
   system.release(0)

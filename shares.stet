@@ -8,18 +8,23 @@ pub type NodeId = u32
 // Tells one run of a job, or one cluster, from another that has the same node ids.
 pub type RunNumber = u32
 
-// Names one object among all the nodes. No later object gets the same id.
-pub data ObjectId { owner: NodeId, handle: Handle }
+// Names one object among all the nodes. No later object gets the same id, and nor does one in a run
+// with another number.
+pub data ObjectId { owner: NodeId, handle: Handle, run: RunNumber = 0 }
 
 pub ObjectId is Bytes
 
 ObjectId is Shown {
-  fn text(self) -> Text { "{@owner}:{@handle.slot}.{@handle.generation}" }
+  fn text(self) -> Text {
+    name = "{@owner}:{@handle.slot}.{@handle.generation}"
+    if @run == 0 { name } else { "{name}@{@run}" }
+  }
 }
 
 pub type Kind = object | forwarder
 
-// The object or forwarder that issued some weight, and that it has to be returned to.
+// The object or forwarder that issued some weight, and that it has to be returned to. It's only
+// meaningful within a run, so it travels with an ObjectId or in a Message, which say which.
 pub data Account { node: NodeId, kind: Kind, handle: Handle }
 
 internal spec fn ObjectId.account(self) -> Account {

@@ -43,6 +43,8 @@ refused 'ref.object = node.create(8).object' private-field
 refused 'ref.share.weight = 9' private-field
 refused 'message.from = 2' private-field
 refused 'message.to = 2' private-field
+refused 'message.run = 2' private-field
+refused 'ref.object.run = 2' private-field
 refused 'message.sequence = 2' private-field
 refused 'node.id = 1' private-field
 refused 'node.post.flush()' private-field

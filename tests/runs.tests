@@ -1,6 +1,8 @@
 // Messages and ids that stray into another run, whose nodes have the same ids.
 
-import weighted { Cluster, Message, Node, Options }
+import bytes
+import codec
+import weighted { Cluster, Message, Node, ObjectId, Options }
 
 fn node_in(run: u32, id: u32) -> Node<Text> { Node<Text>.new(id, Options { run }) }
 
@@ -55,6 +57,18 @@ test "another run's id is a different id, with no value and no weight" {
   expect stray != own
   expect second.get(stray) is none and second.weight_of(stray) == 0
   expect second.get(own) == "new" and second.weight_of(own) == 1 << 31
+}
+
+test "an id's bytes keep its run" (run: u32) {
+  var node = node_in(run, 0)
+  object = node.create("map").object
+  expect bytes.try_decode<ObjectId>(bytes.encode(object)) == object
+}
+
+test "an id's bytes from before there were run numbers read as run 0's" {
+  var node = node_in(0, 3)
+  old_bytes = codec.from_hex("82b3b9ace503823604e4370000") else panic("it's hex")
+  expect bytes.try_decode<ObjectId>(old_bytes) == node.create("map").object
 }
 
 test "a node with no run number is in run 0" {

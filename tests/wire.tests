@@ -5,15 +5,17 @@ import codec
 import crc
 import weighted { Message, Node, Options }
 
+const options = Options { run: 7 }
+
 // Node 3 sends node 5 two references, the first with a forwarder's weight, and gets one batch back.
-const forwarded_reference = "84610ab815dfa22bd30503c21ba982b3b9ace503823604e43701008219ce"
-  + "13ee0183503bace5ccffc0cb49823604e43700000300efa2b614"
+const forwarded_reference = "85610ab8150764dfa22bd3050307c21ba9830764b3b9ace50703823604e43701"
+  + "008219ce13ee0183503bace5ccffc0cb49823604e43700000300096513e4"
 
-const direct_reference = "84610ab815dfa22bd30503c21ba982b3b9ace503823604e43700018219ce"
-  + "13ee0283503bace5ccffc07cb4823604e43700010301f01786f8"
+const direct_reference = "85610ab8150764dfa22bd3050307c21ba9830764b3b9ace50703823604e43700"
+  + "018219ce13ee0283503bace5ccffc07cb4823604e4370001030116d02308"
 
-const both_returns = "84610ab815dfa22bd30305c12574a202cc3913ee0183503bace5ccffc0cb"
-  + "49823604e4370000030283503bace5ccffc07cb4823604e43700010300bd5f878e"
+const both_returns = "85610ab8150764dfa22bd3030507c12574a202cc3913ee0183503bace5ccffc0"
+  + "cb49823604e4370000030283503bace5ccffc07cb4823604e437000103003c9b18d3"
 
 fn bytes_of(hex: Str) -> List<u8> { codec.from_hex(hex) else panic("a sample is hex") }
 
@@ -21,7 +23,7 @@ fn message_in(hex: Str) -> Message { Message.decode(bytes_of(hex)) else panic("a
 
 // Makes node 3 as it was after it sent the two references, and returns it with those messages.
 fn owner_and_messages() -> (Node<Text>, List<Message>) {
-  var owner = Node<Text>.new(3, Options { fresh_weight: 2 })
+  var owner = Node<Text>.new(3, Options { ..options, fresh_weight: 2 })
   owner.release(owner.create("gone"))
   _ = owner.next_freed()
 
@@ -34,7 +36,7 @@ fn owner_and_messages() -> (Node<Text>, List<Message>) {
 
 test "the samples read as the messages that nodes make now" {
   (sender, messages) = owner_and_messages()
-  var owner = take sender, other = Node<Text>.new(5)
+  var owner = take sender, other = Node<Text>.new(5, options)
   expect messages == [message_in(forwarded_reference), message_in(direct_reference)]
 
   for message in messages {
@@ -68,6 +70,13 @@ test "bytes that are cut short or added to don't decode, even if their checksum 
   }
 }
 
+test "a reference to another run's object doesn't decode, even if its checksum matches" {
+  // The message's run comes first, and then the object's.
+  var fields = copy without_checksum(bytes_of(direct_reference))
+  fields[fields.find_last(7) else panic("the sample has its run")] = 8
+  expect Message.decode(with_checksum(fields)) is none
+}
+
 // Gives a node a message, and copies and drops any reference in it. Returns whether it was
 // accepted.
 fn use_up(edit node: Node<Text>, message: Message) -> Bool {
@@ -89,7 +98,7 @@ test "no changed bit makes a node panic, even if the checksum matches" {
     message = Message.decode(with_checksum(damaged)) else continue
 
     (sender, _) = owner_and_messages()
-    var owner = take sender, other = Node<Text>.new(5)
+    var owner = take sender, other = Node<Text>.new(5, options)
     accepted += Int(use_up(edit owner, message)) + Int(use_up(edit other, message))
     while other.next_batch() is some(batch) { _ = use_up(edit owner, batch) }
   }

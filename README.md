@@ -79,10 +79,11 @@ test/large.stet runs and times these loads. On one core of a development machine
 | Load | Each |
 |-|-:|
 | 100 million copies and drops on one node | 7 ns |
-| 10 million references copied, sent, dropped and returned among 16 simulated nodes | 190 ns |
-| 2 million among 1,000 nodes that all talk to each other | 1.5 µs |
-| 2 million objects alive and in transit at once | 240 ns |
-| A chain of 1 million forwarders, built and freed | 220 ns |
+| 10 million references copied, sent, dropped and returned among 16 simulated nodes | 240 ns |
+| 2 million among 1,000 nodes that all talk to each other | 2 µs |
+| 2 million objects alive and in transit at once | 310 ns |
+| A chain of 1 million forwarders, built and freed | 310 ns |
+| 2 million references carried as bytes, and returned in one batch | 630 ns |
 
 A node keeps a small record for each node that it has exchanged a message with. A reference that's copied anew at every hop gains a forwarder about every 31 hops, and those last until it's dropped.
 

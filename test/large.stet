@@ -1,6 +1,6 @@
 // Runs large loads through the built package, checks that nothing is left over, and times them.
 import random
-import weighted { Cluster, Node, Options, Ref, Simulation }
+import weighted { Cluster, Message, Node, Options, Ref, Simulation }
 
 const bad_network = Simulation { seed: 1, max_delay: 50, repeat_percent: 10, batch_wait: 20 }
 
@@ -81,10 +81,34 @@ fn build_chain(count: Size) {
   wind_down(edit cluster)
 }
 
+fn carried(message: Message) -> Message {
+  Message.decode(message.encode()) else panic("intact bytes decode")
+}
+
+// Each reference goes as bytes, and all their weight comes back in the bytes of one batch.
+fn carry_as_bytes(count: Size) {
+  options = Options { batch_size: count + 1, run: u32.max_value() }
+  var owner = Node<Int>.new(0, options), other = Node<Int>.new(1, options)
+  for n in 0..count {
+    arrived = other.receive(carried(owner.pack(owner.create(n), 1))) catch _ { none }
+    other.release(take arrived else panic("the reference arrives"))
+  }
+
+  other.flush()
+  batch = other.next_batch() else panic("there's a batch")
+  var damaged = batch.encode()
+  damaged[damaged.size / 2] ^= 1
+  confirm(Message.decode(damaged) is none, "a changed bit is found")
+
+  _ = owner.receive(carried(batch)) catch e { panic("{e}") }
+  confirm(owner.live_objects() == 0, "one batch frees every object")
+}
+
 fn main() {
   timed("copies and drops on one node", 100_000_000, copy_locally)
   timed("references copied, sent and dropped among 16 nodes", 10_000_000, n => scatter(n, 16))
   timed("among 1,000 nodes", 2_000_000, n => scatter(n, 1000))
   timed("objects alive at once", 2_000_000, flood)
   timed("forwarders in one chain", 1_000_000, build_chain)
+  timed("references carried as bytes, and returned in one batch", 2_000_000, carry_as_bytes)
 }

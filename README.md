@@ -88,7 +88,7 @@ test/large.stet runs and times these loads. On one core of a development machine
 A node keeps a small record for each node that it has exchanged a message with. A reference that's copied anew at every hop gains a forwarder about every 31 hops, and those last until it's dropped.
 
 ## What's proved, and what's tested
-proved.stet runs any number of real `Node`s through any calls in any order. A message may arrive late, out of order, many times, at the wrong node or never, and among any messages from other runs. These always hold:
+proved.stet runs any number of real `Node`s through any calls in any order. A message may arrive late, out of order, many times, at the wrong node or never, and among any messages from other runs. These are proved, whatever the calls and their order:
 - An object's weight equals the shares of it that are in references, forwarders, waiting batches and messages in transit. The same goes for a forwarder.
 - An object is never freed while a node holds a reference to it or one is on its way, through however many forwarders.
 - If an object has no references left, every node has handed over its returns and every message has arrived, then it has been freed, and so have its forwarders.

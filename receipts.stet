@@ -1,6 +1,6 @@
 // Remembers which of one sender's messages have arrived, so that a repeat can be ignored however
 // late it comes. The memory that this takes depends on how far out of order they are, and not on
-// how many there have been.
+// how many there have been. A summary of them goes back to a sender that resends.
 
 // A sender numbers its messages to each node from 0.
 pub type Sequence = Size
@@ -45,4 +45,53 @@ fn Receipts.drop_full_words(edit self) {
     @first_open += 1
     @open_bits = @later.swap_remove(@first_open) else 0
   }
+}
+
+// Some words in a row that all have the same bits.
+pub data Span { first: Size, count: Size, bits: u64 }
+
+// Whether a summary says that a message has arrived.
+pub spec fn covers(summary: [Span], sequence: Sequence) -> Bool {
+  any span in summary {
+    span.first <= sequence / word_size < span.first + span.count
+      and (span.bits & bit_for(sequence)) != 0
+  }
+}
+
+// Describes every message that has arrived. Full words in a row make one span, so messages that
+// came in order take next to no room, even behind a gap.
+pub fn Receipts.summary(self) -> List<Span> {
+  var spans: List<Span> = [Span { first: 0, count: @first_open, bits: full_word }]
+  add_word(edit spans, @first_open, @open_bits)
+  for word in @later.keys().sorted() { add_word(edit spans, word, @bits_of(word)) }
+  spans
+}
+
+fn add_word(edit spans: List<Span>, word: Size, bits: u64) {
+  if edit spans.last() is some(last) and last.bits == bits and last.first + last.count == word {
+    last.count += 1
+  } else {
+    spans.push(Span { first: word, count: 1, bits })
+  }
+}
+
+// Lists the messages before `end` that a summary has and these receipts don't. Each summary repeats
+// the last, so this passes over what's known a word at a time, and skips the full words at the
+// start.
+pub fn Receipts.news_in(self, summary: [Span], end: Sequence) -> List<Sequence> {
+  var news = List<Sequence>()
+  for span in summary {
+    for word in max(span.first, @first_open)..min(
+      span.first + span.count,
+      end.ceil_div(word_size),
+    ) {
+      new_bits = span.bits & ~@bits_of(word)
+      if new_bits == 0 { continue }
+      for sequence in word * word_size..min((word + 1) * word_size, end) {
+        if (new_bits & bit_for(sequence)) != 0 { news.push(sequence) }
+      }
+    }
+  }
+
+  news
 }

@@ -30,3 +30,48 @@ test "what was kept behind a late message is let go when it arrives" {
   expect receipts.later.is_empty()
   expect receipts.has(0) and receipts.has(6399) and not receipts.has(6400)
 }
+
+fn receipts_for(sequences: [Sequence]) -> Receipts {
+  var receipts = Receipts.new()
+  for sequence in sequences { receipts.add(sequence) }
+  receipts
+}
+
+// Up to 1,000 messages in any order, with gaps that may be rare or common.
+fn some_of_a_thousand(edit rng: random.Rng) -> List<Sequence> {
+  loss = rng.float().powi(4)
+  var sequences = List<Sequence>()
+  for sequence in 0..rng.below(1000) {
+    if not rng.chance(loss) { sequences.push(sequence) }
+  }
+
+  rng.shuffle(edit sequences)
+  sequences
+}
+
+test "the news in a summary is what has arrived and wasn't known" (seed: u32) {
+  var rng = random.new(seed)
+  arrived = some_of_a_thousand(edit rng)
+  known = Set.of(some_of_a_thousand(edit rng))
+  end = rng.below(1100)
+  expect receipts_for(known.keys()).news_in(receipts_for(arrived).summary(), end)
+    == arrived.filter(sequence => sequence < end and not known.has(sequence)).sorted()
+}
+
+test "messages that came in order take one span on each side of a gap" {
+  var receipts = Receipts.new()
+  for sequence in 0..64_000 {
+    if sequence != 640 and sequence != 6400 { receipts.add(sequence) }
+  }
+
+  expect receipts.summary().map(span => span.count) == [10, 1, 89, 1, 899]
+
+  // This leaves the words that remain out of order in the map.
+  receipts.add(640)
+  expect receipts.summary().map(span => span.count) == [100, 1, 899]
+}
+
+test "a summary that claims every message takes no longer than those that were sent" {
+  everything = Span { first: 0, count: 1 << 56, bits: full_word }
+  expect Receipts.new().news_in([everything, Span { ..everything, first: 1 << 56 }], 3) == [0, 1, 2]
+}

@@ -2,6 +2,7 @@
 // does no input or output, so its caller carries the messages.
 
 import ./ledger { Amount, Handle, Ledger, sum_is_zero }
+import ./outbox { Outbox, ResendWait }
 import ./post { BatchSize, Message, Post, Return, is_all_for, weight_in }
 import ./shares { Account, FreshWeight, NodeId, ObjectId, RunNumber, Share }
 
@@ -14,13 +15,18 @@ pub data Options {
 
   // Nodes that work together have the same number, and refuse what comes from a run with another.
   run: RunNumber = 0,
+
+  // With a wait, a node keeps each message until it's acknowledged, and first resends it after this
+  // many ticks. With none, it never resends.
+  resend_wait: ResendWait? = none,
 }
 
-// The run is left out if it's 0, as it is in an ObjectId.
+// The run is left out if it's 0, as it is in an ObjectId, and so is a wait that's none.
 Options is Shown {
   fn text(self) -> Text {
     run = if @run == 0 { "" } else { ", run: {@run}" }
-    "Options \{ fresh_weight: {@fresh_weight}, batch_size: {@batch_size}{run} }"
+    wait = if @resend_wait is some(ticks) { ", resend_wait: {ticks}" } else { "" }
+    "Options \{ fresh_weight: {@fresh_weight}, batch_size: {@batch_size}{run}{wait} }"
   }
 }
 
@@ -166,6 +172,7 @@ pub unique type Node<T: Owned> {
   books: Books<T>,
   freed: Deque<Freed<T>>,
   internal readonly post: Post,
+  internal readonly outbox: Outbox,
 }
   claim @post.node == @id and @post.run == @options.run
 
@@ -284,6 +291,7 @@ pub fn Node.new(id: NodeId, options: Options = Options {}) -> Node<T> {
     books: Books { objects: Ledger.new(), forwarders: Ledger.new() },
     freed: Deque(),
     post: Post.new(id, options.run, options.batch_size),
+    outbox: Outbox.new(),
   }
 }
 
@@ -442,7 +450,9 @@ pub fn Node.pack(edit self, take ref: Ref, to: NodeId) -> Message {
   }
 
   if ref.share.account.node == @id { @books.mark_away(ref.share.account, ref.share.weight) }
-  @post.pack(to, ref.object, ref.share)
+  message = @post.pack(to, ref.object, ref.share)
+  if @options.resend_wait is some(wait) { @outbox.keep(message, wait) }
+  message
 }
 
 // Takes in a message, and returns the reference that it carried, if any. A repeat does nothing, and
@@ -577,8 +587,23 @@ pub fn Node.next_batch(edit self) -> Message? {
         + if result is some(batch) { batch.weight_from(account) } else { 0 }
   }
 
-  @post.next_batch()
+  batch = try @post.next_batch()
+  if @options.resend_wait is some(wait) { @outbox.keep(batch, wait) }
+  batch
 }
+
+// Tells the node that a tick has passed, after which `next_resend` may have messages.
+pub fn Node.tick(edit self) { @outbox.advance_to(@outbox.now + 1) }
+
+// Hands over the next unacknowledged message whose wait is up, for the caller to deliver again. Its
+// next wait runs from now.
+pub fn Node.next_resend(edit self) -> Message? { @outbox.next_resend(try @options.resend_wait) }
+
+// The number of messages that have been handed over, and are kept until they're acknowledged.
+pub fn Node.unacknowledged(self) -> Size { @outbox.size }
+
+// The number of those that are for one node.
+pub fn Node.unacknowledged_by(self, peer: NodeId) -> Size { @outbox.size_for(peer) }
 
 // Hands over the next object that has been freed, oldest first. If its value holds references,
 // release them now.

@@ -294,6 +294,10 @@ expect "{ObjectId { owner: 2, handle: Handle { slot: 5, generation: 1 } }}" == "
 expect "{ObjectId { owner: 2, handle: Handle { slot: 5, generation: 1 }, run: 7 }}" == "2:5.1@7"
 expect "{Options {}}" == "Options \{ fresh_weight: 2147483648, batch_size: 64 }"
 expect "{Options { run: 7 }}" == "Options \{ fresh_weight: 2147483648, batch_size: 64, run: 7 }"
+
+expect "{Options { resend_wait: 3 }}"
+  == "Options \{ fresh_weight: 2147483648, batch_size: 64, resend_wait: 3 }"
+
 expect "{Rejected.wrong_run}" == "the message is from another run"
 expect "{Rejected.wrong_node}" == "the message is for another node"
 
@@ -301,4 +305,4 @@ expect "{Rejected.unknown_weight}"
   == "the message brings back weight that this node hasn't sent out"
 
 // README.md gives these defaults.
-expect Options {} == Options { fresh_weight: 1 << 31, batch_size: 64, run: 0 }
+expect Options {} == Options { fresh_weight: 1 << 31, batch_size: 64, run: 0, resend_wait: none }

@@ -7,6 +7,7 @@ import ./cluster
 import ./ledger
 import ./network
 import ./node
+import ./outbox
 import ./post
 import ./shares
 
@@ -24,6 +25,7 @@ pub type Options = node.Options
 pub type RunNumber = shares.RunNumber
 pub type FreshWeight = shares.FreshWeight
 pub type BatchSize = post.BatchSize
+pub type ResendWait = outbox.ResendWait
 pub type Message = post.Message
 pub type Rejected = node.Rejected
 

@@ -3,7 +3,7 @@
 
 import ./ledger { Amount, Handle, Ledger, sum_is_zero }
 import ./outbox { Outbox, ResendWait }
-import ./post { BatchSize, Message, Post, Return, is_all_for, weight_in }
+import ./post { BatchSize, Message, Post, Return, Sender, is_all_for, weight_in }
 import ./shares { Account, FreshWeight, NodeId, ObjectId, RunNumber, Share }
 
 pub data Options {
@@ -28,6 +28,10 @@ Options is Shown {
     wait = if @resend_wait is some(ticks) { ", resend_wait: {ticks}" } else { "" }
     "Options \{ fresh_weight: {@fresh_weight}, batch_size: {@batch_size}{run}{wait} }"
   }
+}
+
+fn Options.sender(self, node: NodeId) -> Sender {
+  Sender { node, run: @run, resends: @resend_wait is not none }
 }
 
 // A reference to an object. It's unique, so the compiler refuses to copy one without splitting its
@@ -174,7 +178,7 @@ pub unique type Node<T: Owned> {
   internal readonly post: Post,
   internal readonly outbox: Outbox,
 }
-  claim @post.node == @id and @post.run == @options.run
+  claim @post.sender == @options.sender(@id)
 
   // A message that has counted is never forgotten, so a repeat is known however late it comes.
   claim every pub method except [get] { @post.remembers(old @post) }
@@ -290,7 +294,7 @@ pub fn Node.new(id: NodeId, options: Options = Options {}) -> Node<T> {
     options,
     books: Books { objects: Ledger.new(), forwarders: Ledger.new() },
     freed: Deque(),
-    post: Post.new(id, options.run, options.batch_size),
+    post: Post.new(options.sender(id), options.batch_size),
     outbox: Outbox.new(),
   }
 }
@@ -455,9 +459,10 @@ pub fn Node.pack(edit self, take ref: Ref, to: NodeId) -> Message {
   message
 }
 
-// Takes in a message, and returns the reference that it carried, if any. A repeat does nothing, and
-// nor does a message that's rejected. Returns may free objects, and may leave this node with
-// returns of its own to send.
+// Takes in a message, and returns the reference that it carried, if any. Returns may free objects,
+// and may leave this node with returns of its own to send. If the sender resends, it's then owed an
+// acknowledgement. A repeat does nothing more than that, and a rejected message does nothing at
+// all.
 pub fn Node.receive(edit self, message: Message) -> Ref? fails Rejected {
   spec is_for_here = message.run == old @options.run and message.to == old @id
 
@@ -517,9 +522,18 @@ pub fn Node.receive(edit self, message: Message) -> Ref? fails Rejected {
 
   if message.run != @run() { fail :wrong_run }
   if message.to != @id { fail :wrong_node }
-  if @post.has_received(message.from, message.sequence) { return none }
+
+  // The sender may have resent it because the last acknowledgement was lost.
+  if @post.is_repeat(message) {
+    @post.owe_acknowledgement(message)
+    return none
+  }
 
   match message.body {
+    :acknowledgement(summary) => {
+      @outbox.forget(message.from, summary)
+      none
+    }
     :reference(object, share) => {
       is_ours = share.account.node == @id
       if is_ours and not @books.try_mark_back(share.account, share.weight) { fail :unknown_weight }
@@ -552,7 +566,8 @@ pub fn Node.receive(edit self, message: Message) -> Ref? fails Rejected {
   }
 }
 
-// Closes the batches that aren't full yet, so that `next_batch` hands them over.
+// Closes the batches that aren't full yet, and makes one acknowledgement for each node that's owed
+// any, so that `next_batch` hands them over.
 pub fn Node.flush(edit self) {
   claim @post.has_no_traffic_since(old @post)
   claim every account: Account {
@@ -565,7 +580,11 @@ pub fn Node.flush(edit self) {
 // The number of returns that are waiting for a full batch or a flush.
 pub fn Node.waiting_returns(self) -> Size { @post.waiting }
 
-// Hands over the next batch of returns, for the caller to deliver to `message.to`.
+// Whether the next flush will make an acknowledgement.
+pub fn Node.owes_acknowledgement(self) -> Bool { not @post.to_acknowledge.is_empty() }
+
+// Hands over the next acknowledgement or batch of returns, for the caller to deliver to
+// `message.to`.
 pub fn Node.next_batch(edit self) -> Message? {
   claim if result is some(batch) {
     batch.from == @id
@@ -586,6 +605,8 @@ pub fn Node.next_batch(edit self) -> Message? {
       == (old self).balance(account)
         + if result is some(batch) { batch.weight_from(account) } else { 0 }
   }
+
+  if @post.next_acknowledgement() is some(acknowledgement) { return acknowledgement }
 
   batch = try @post.next_batch()
   if @options.resend_wait is some(wait) { @outbox.keep(batch, wait) }

@@ -1,5 +1,6 @@
 import ./ledger { Handle }
 import ./post { Body }
+import ./receipts { Span }
 import ./shares { Kind }
 
 test "a copy takes half of a reference's weight" {
@@ -246,6 +247,38 @@ test "a rejected message leaves no record of its sender" {
   before = copy owner.post
   expect owner.receive(forged(0, body)) fails _
   expect owner.post == before
+}
+
+test "a message whose weight is rejected isn't acknowledged, even with a later one" {
+  var owner = Node<Text>.new(0), other = Node<Text>.new(1, Options { resend_wait: 3 })
+  kept = owner.create("map")
+  var damaged = other.pack(other.create("a"), 0)
+  damaged.body = :reference(kept.object, kept.share)
+  expect owner.receive(damaged) fails :unknown_weight
+  expect not owner.owes_acknowledgement()
+
+  _ = owner.receive(other.pack(other.create("b"), 0))
+  _ = other.receive(owner.only_batch())
+  for _ in 0..3 { other.tick() }
+  expect other.next_resend()?.sequence == damaged.sequence and other.next_resend() is none
+}
+
+test "what an acknowledgement says of messages that haven't been handed over is ignored" {
+  var owner = Node<Text>.new(0, Options { resend_wait: 3 }), other = Node<Text>.new(1)
+  everything = forged(0, :acknowledgement([Span { first: 0, count: 1 << 56, bits: ~u64(0) }]))
+
+  // The batch has a lower number than the reference, but is handed over later.
+  owner.release(other.hand_to(other.create("key"), edit owner))
+  owner.flush()
+  _ = owner.pack(owner.create("a"), 1)
+  _ = owner.receive(everything)
+  expect owner.unacknowledged() == 0
+
+  messages: List<Message> = [owner.only_batch(), owner.pack(owner.create("b"), 1)]
+  expect owner.unacknowledged() == 2
+  for message in messages { _ = other.receive(message) }
+  _ = owner.receive(other.only_batch())
+  expect owner.unacknowledged() == 0
 }
 
 // Small numbers, so that a made-up message often names an account that exists.

@@ -1,10 +1,10 @@
 // A node's traffic with other nodes. It numbers the messages that go out, gathers returns into
-// batches, and remembers which messages have come in.
+// batches, and remembers and acknowledges the messages that have come in.
 
 import bytes { Bytes }
 import crc
 import ./ledger { Amount }
-import ./receipts { Receipts, Sequence }
+import ./receipts { Receipts, Sequence, Span }
 import ./shares { Account, NodeId, ObjectId, RunNumber, Share }
 
 // Weight on its way back to the account that issued it.
@@ -21,25 +21,72 @@ internal spec fn is_all_for(batch: [Return], node: NodeId) -> Bool {
   every one in batch { one.account.node == node }
 }
 
-internal type Body = reference(ObjectId, Share) | returns(List<Return>)
+internal type Body =
+  | reference(ObjectId, Share)
+  | returns(List<Return>)
+  | acknowledgement(List<Span>)
 
 fn Body.is_in_run(self, run: RunNumber) -> Bool {
   if self is :reference(object, _) { object.run == run } else { true }
 }
 
-// A reference or a batch of returns. It may be delivered in any order, and more than once.
+// A reference, a batch of returns or an acknowledgement. It may be delivered in any order, and more
+// than once.
 pub type Message {
   pub readonly from: NodeId,
   pub readonly to: NodeId,
   internal run: RunNumber,
+
+  // An acknowledgement takes no number, since a lost one would leave a gap forever. It has 0 here.
   internal sequence: Sequence,
   internal body: Body,
-} where body.is_in_run(run)
+
+  // Whether its sender keeps it until it's acknowledged.
+  internal is_kept: Bool,
+} where body.is_in_run(run) and not (is_kept and body is :acknowledgement(_))
 
 Message is Equal
-Message is Bytes
 
-// The number of returns in a batch, or 0 for a message that carries a reference.
+// A message as it's written. `is_kept` is a case here, because a field would change the bytes of
+// every message, and a node that knows nothing of resending couldn't read any of them.
+data Wire { from: NodeId, to: NodeId, run: RunNumber, sequence: Sequence, body: WireBody }
+
+type WireBody =
+  | reference(ObjectId, Share)
+  | returns(List<Return>)
+  | acknowledgement(List<Span>)
+  | kept(Body)
+
+Wire is Bytes
+
+fn Message.to_wire(self) -> Wire {
+  body: WireBody = match @body {
+    _ if @is_kept => :kept(@body)
+    :reference(object, share) => :reference(object, share)
+    :returns(batch) => :returns(batch)
+    :acknowledgement(summary) => :acknowledgement(summary)
+  }
+
+  Wire { from: @from, to: @to, run: @run, sequence: @sequence, body }
+}
+
+fn Message.from_wire(take wire: Wire) -> Message? {
+  is_kept = wire.body is :kept(_)
+  body: Body = match take wire.body {
+    :reference(object, share) => :reference(object, share)
+    :returns(batch) => :returns(batch)
+    :acknowledgement(summary) => :acknowledgement(summary)
+    :kept(:acknowledgement(_)) => return none
+    :kept(kept) => kept
+  }
+
+  if not body.is_in_run(wire.run) { return none }
+  Message { from: wire.from, to: wire.to, run: wire.run, sequence: wire.sequence, body, is_kept }
+}
+
+pub fn Message.is_acknowledgement(self) -> Bool { @body is :acknowledgement(_) }
+
+// The number of returns in a batch, or 0 for any other message.
 pub fn Message.return_count(self) -> Size {
   if @body is :returns(returns) { returns.size } else { 0 }
 }
@@ -51,6 +98,7 @@ internal spec fn Message.weight_from(self, account: Account) -> Int {
   match @body {
     :reference(_, share) => share.weight_from(account)
     :returns(batch) => weight_in(batch, account)
+    :acknowledgement(_) => 0
   }
 }
 
@@ -59,6 +107,11 @@ internal data MessageId { from: NodeId, to: NodeId, sequence: Sequence }
 
 internal spec fn Message.id(self) -> MessageId {
   MessageId { from: @from, to: @to, sequence: @sequence }
+}
+
+// Whether this reference or batch says the right things about the node that made it.
+internal spec fn Message.is_from(self, sender: Sender) -> Bool {
+  @from == sender.node and @run == sender.run and @is_kept == sender.resends
 }
 
 // Whether this is a batch whose returns are all for the node that it's addressed to.
@@ -75,7 +128,7 @@ const checksum_size = 4
 pub fn Message.encode(self) -> List<u8> {
   claim Message.decode(result) == self
 
-  var encoded = bytes.encode(self)
+  var encoded = bytes.encode(@to_wire())
   encoded.put_le32(crc.crc32c(0, encoded))
   encoded
 }
@@ -89,7 +142,7 @@ pub fn Message.decode(encoded: [u8]) -> Message? {
 
   // The fields say where they end, so this refuses bytes that were cut short or added to, even if
   // their checksum happens to match.
-  bytes.try_decode<Message>(encoded[..end])
+  Message.from_wire(try bytes.try_decode<Wire>(encoded[..end]))
 }
 
 // No message's bytes decode if any one of them is changed.
@@ -121,9 +174,11 @@ type Link {
   is_listed: Bool = false,  // Whether it's in `to_flush`.
 }
 
+// What every message from one node says about that node.
+pub data Sender { node: NodeId, run: RunNumber, resends: Bool }
+
 pub type Post {
-  pub readonly node: NodeId,
-  pub readonly run: RunNumber,
+  pub readonly sender: Sender,
   batch_size: BatchSize,
   links: Map<NodeId, Link> = Map(),
 
@@ -133,14 +188,16 @@ pub type Post {
   // The number of returns in batches that are still open.
   pub readonly waiting: Size = 0,
   closed_batches: Deque<Message> = Deque(),
+
+  // The nodes that the next flush makes an acknowledgement for, and those that flushes have made.
+  pub readonly to_acknowledge: Set<NodeId> = Set(),
+  pub readonly acknowledgements: Deque<Message> = Deque(),
 }
   // Weight is only ever addressed to the node that issued it.
   claim every to, link in @links {
     every account, _ in link.batch { account.node == to }
   }
-  claim every batch in @closed_batches.items() {
-    batch.from == @node and batch.run == @run and batch.is_batch()
-  }
+  claim every batch in @closed_batches.items() { batch.is_from(@sender) and batch.is_batch() }
 
   // A flush overlooks no batch.
   claim every to, link in @links {
@@ -159,19 +216,16 @@ pub spec fn Post.owed(self, account: Account) -> Int {
   @unflushed(account) + @closed_batches.items().sum(batch => batch.weight_from(account))
 }
 
-pub fn Post.new(node: NodeId, run: RunNumber, batch_size: BatchSize) -> Post {
-  Post { node, run, batch_size }
-}
+pub fn Post.new(sender: Sender, batch_size: BatchSize) -> Post { Post { sender, batch_size } }
 
-fn Link.number(edit self, run: RunNumber, from: NodeId, to: NodeId, take body: Body) -> Message {
+fn Link.number(edit self, sender: Sender, to: NodeId, take body: Body) -> Message {
   sequence = @next_sequence
   @next_sequence += 1
-  Message { from, to, run, sequence, body }
+  Message { from: sender.node, to, run: sender.run, sequence, body, is_kept: sender.resends }
 }
 
-fn Link.close_batch(edit self, run: RunNumber, from: NodeId, to: NodeId) -> Message {
-  claim result.from == from and result.to == to and result.sequence == old @next_sequence
-  claim result.run == run
+fn Link.close_batch(edit self, sender: Sender, to: NodeId) -> Message {
+  claim result.is_from(sender) and result.to == to and result.sequence == old @next_sequence
   claim every account: Account {
     result.weight_from(account) == ((old @batch).get(account) else 0)
   }
@@ -182,17 +236,22 @@ fn Link.close_batch(edit self, run: RunNumber, from: NodeId, to: NodeId) -> Mess
 
   returns = @batch.map((account, amount) => Return { account, amount })
   @batch.clear()
-  @number(run, from, to, :returns(returns))
+  @number(sender, to, :returns(returns))
+}
+
+fn Link.acknowledgement(self, sender: Sender, to: NodeId) -> Message {
+  body: Body = :acknowledgement(@received.summary())
+  Message { from: sender.node, to, run: sender.run, sequence: 0, body, is_kept: false }
 }
 
 pub fn Post.pack(edit self, to: NodeId, object: ObjectId, share: Share) -> Message {
-  require object.run == @run
+  require object.run == @sender.run
 
-  claim result.from == @node and result.to == to and result.body == :reference(object, share)
+  claim result.is_from(@sender) and result.to == to and result.body == :reference(object, share)
   claim every account: Account { @owed(account) == (old self).owed(account) }
   claim @has_only_sent(old self, result)
 
-  @links.get_or_insert_by(to, () => Link {}).number(@run, @node, to, :reference(object, share))
+  @links.get_or_insert_by(to, () => Link {}).number(@sender, to, :reference(object, share))
 }
 
 // Adds weight to the batch for its account's node, and closes that batch if it's then full. Weight
@@ -214,14 +273,14 @@ pub fn Post.queue_return(edit self, account: Account, amount: Amount) {
   @waiting += 1
   if link.batch.size >= @batch_size {
     @waiting -= link.batch.size
-    @closed_batches.push_back(link.close_batch(@run, @node, account.node))
+    @closed_batches.push_back(link.close_batch(@sender, account.node))
   } else if not link.is_listed {
     link.is_listed = true
     @to_flush.push(account.node)
   }
 }
 
-// Closes every batch that has a return in it.
+// Closes every batch that has a return in it, and makes the acknowledgements that are owed.
 pub fn Post.flush(edit self) {
   claim @has_no_traffic_since(old self)
   claim every account: Account {
@@ -237,17 +296,25 @@ pub fn Post.flush(edit self) {
 
     edit link = @links[to]
     link.is_listed = false
-    if not link.batch.is_empty() { @closed_batches.push_back(link.close_batch(@run, @node, to)) }
+    if not link.batch.is_empty() { @closed_batches.push_back(link.close_batch(@sender, to)) }
   }
 
   @to_flush.clear()
   @waiting = 0
+
+  for to in @to_acknowledge {
+    @acknowledgements.push_back(@links[to].acknowledgement(@sender, to))
+  }
+
+  @to_acknowledge.clear()
 }
+
+pub fn Post.next_acknowledgement(edit self) -> Message? { @acknowledgements.pop_front() }
 
 pub fn Post.next_batch(edit self) -> Message? {
   claim if result is some(batch) { @has_only_sent(old self, batch) }
   claim if result is some(batch) {
-    batch.from == @node and batch.run == @run and batch.is_batch() and every account: Account {
+    batch.is_from(@sender) and batch.is_batch() and every account: Account {
       @owed(account) == (old self).owed(account) - batch.weight_from(account)
     }
   } else {
@@ -261,11 +328,22 @@ pub fn Post.has_received(self, from: NodeId, sequence: Sequence) -> Bool {
   @links.get(from) is some(link) and link.received.has(sequence)
 }
 
+pub fn Post.is_repeat(self, message: Message) -> Bool {
+  not message.is_acknowledgement() and @has_received(message.from, message.sequence)
+}
+
 pub fn Post.mark_received(edit self, message: Message) {
   claim @has_only_received(old self, message)
   claim every account: Account { @owed(account) == (old self).owed(account) }
 
   @links.get_or_insert_by(message.from, () => Link {}).received.add(message.sequence)
+  @owe_acknowledgement(message)
+}
+
+// Has the next flush acknowledge a message that has been received, if its sender is waiting for
+// that.
+pub fn Post.owe_acknowledgement(edit self, message: Message) {
+  if message.is_kept { @to_acknowledge.add(message.from) }
 }
 
 // Whether every message that had been received before is still known to have been.
@@ -283,7 +361,7 @@ internal spec fn Post.times_sent(self, id: MessageId) -> Int {
   claim result <= 1
 
   is_numbered =
-    id.from == @node and @links.get(id.to) is some(link) and id.sequence < link.next_sequence
+    id.from == @sender.node and @links.get(id.to) is some(link) and id.sequence < link.next_sequence
   Int(is_numbered) - @closed_batches.items().count(batch => batch.id() == id)
 }
 

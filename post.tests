@@ -1,5 +1,7 @@
 import ./ledger { Handle }
 
+const sender = Sender { node: 0, run: 0, resends: false }
+
 fn account(node: NodeId, slot: u32) -> Account {
   Account { node, kind: :object, handle: Handle { slot, generation: 0 } }
 }
@@ -16,7 +18,7 @@ fn Post.drain(edit self) -> List<(NodeId, Int, List<Int>)> {
 }
 
 test "a flush makes one message for each node that's owed weight" {
-  var post = Post.new(0, 0, 10)
+  var post = Post.new(sender, 10)
   post.queue_return(account(1, 0), 8)
   post.queue_return(account(2, 0), 4)
   post.queue_return(account(1, 1), 2)
@@ -30,7 +32,7 @@ test "a flush makes one message for each node that's owed weight" {
 }
 
 test "returns to one account are added together" {
-  var post = Post.new(0, 0, 2)
+  var post = Post.new(sender, 2)
   for amount in [8, 4, 1] { post.queue_return(account(1, 0), amount) }
   expect post.waiting == 1
   post.flush()
@@ -38,7 +40,7 @@ test "returns to one account are added together" {
 }
 
 test "a full batch goes without a flush" {
-  var post = Post.new(0, 0, 2)
+  var post = Post.new(sender, 2)
   for slot in 0..4 { post.queue_return(account(1, u32(slot)), slot + 1) }
   expect post.waiting == 0 and post.drain() == [(1, 0, [1, 2]), (1, 1, [3, 4])]
 

@@ -1,5 +1,5 @@
 // Runs real nodes beside the plain version, over a network that may deliver any message that was
-// ever sent, at any time, and compares the two after every step.
+// ever sent, at any time or never, and compares the two after every step.
 
 import random
 import weighted { Message, Node, ObjectId, Options, Ref }
@@ -17,6 +17,8 @@ type Step =
   | release(u8)
   | flush(NodeNumber)
   | deliver(u8)
+  | tick(NodeNumber)
+  | resend(NodeNumber)
 
 // References and messages have the same positions here as in the plain version. An object's value
 // is its number there.
@@ -31,7 +33,11 @@ type World {
 
 fn World.new(options: Options) -> World {
   World {
-    plain: Plain { fresh_weight: options.fresh_weight, batch_size: options.batch_size },
+    plain: Plain {
+      fresh_weight: options.fresh_weight,
+      batch_size: options.batch_size,
+      resend_wait: options.resend_wait.map(wait => Int(wait)),
+    },
     nodes: List.filled_by(node_count, id => Node<Int>.new(u32(id), options)),
   }
 }
@@ -72,10 +78,26 @@ fn World.run(edit self, step: Step) {
       @plain.flush(node)
     }
     :deliver(pick) => if picked(pick, @messages.size) is some(at) { @deliver(at) }
+    :tick(node) => {
+      @nodes[node].tick()
+      @plain.tick(node)
+    }
+    :resend(node) => _ = @resend(node)
   }
 
   @collect()
   @compare()
+}
+
+// Takes a node's resends, and returns the positions of the messages that they're copies of.
+fn World.resend(edit self, node: NodeNumber) -> List<Int> {
+  var resent = List<Int>()
+  while @nodes[node].next_resend() is some(message) {
+    resent.push(@messages.find(message) else panic("a resend is unchanged"))
+  }
+
+  expect resent.sorted() == @plain.resend(node)
+  resent
 }
 
 fn World.deliver(edit self, at: Int) {
@@ -83,7 +105,7 @@ fn World.deliver(edit self, at: Int) {
   @plain.deliver(at)
 }
 
-// Takes the batches and the freed objects from each node.
+// Takes the batches, the acknowledgements and the freed objects from each node.
 fn World.collect(edit self) {
   var batches = List<Message>()
   for edit node in @nodes {
@@ -98,7 +120,11 @@ fn World.collect(edit self) {
   // Batches for different nodes may come in any order.
   for at in @messages.size..@plain.messages.size {
     wanted = @plain.messages[at]
-    found = batches.find_where(batch => batch.from == wanted.from and batch.to == wanted.to)
+    found = batches.find_where(
+      batch => batch.from == wanted.from
+        and batch.to == wanted.to
+        and batch.is_acknowledgement() == (wanted.covers is not none)
+    )
     @messages.push(batches.remove(found else panic("a batch wasn't sent")))
   }
 
@@ -127,6 +153,13 @@ fn World.compare(self) {
     expect node.live_forwarders() == forwarders
     batches = @plain.open_batches.filter(batch => batch.from == node.id)
     expect node.waiting_returns() == batches.sum(batch => batch.returns.size)
+
+    expect node.owes_acknowledgement() == @plain.owed.any(((from, _)) => from == node.id)
+    kept = @plain.unacknowledged(node.id)
+    expect node.unacknowledged() == kept.size
+    for peer in @nodes {
+      expect node.unacknowledged_by(peer.id) == kept.count(at => @messages[at].to == peer.id)
+    }
   }
 }
 
@@ -143,8 +176,13 @@ fn World.wind_down(edit self) {
     @collect()
   }
 
+  @expect_nothing_left()
+}
+
+fn World.expect_nothing_left(self) {
   expect @freed.size == @objects.size
   expect @nodes.all(node => node.live_objects() == 0 and node.live_forwarders() == 0)
+  expect @nodes.all(node => node.unacknowledged() == 0)
 }
 
 test "nodes agree with the plain version" (options: Options, steps: List<Step>) {
@@ -174,6 +212,54 @@ test "they agree through a long run with light weights" (seed: u32) {
   for _ in 0..3 { world.run(:create(0)) }
   for _ in 0..250 { world.run(random_step(edit rng)) }
   world.wind_down()
+}
+
+// Loses every message so far for good, and then delivers only what the nodes hand over from now on.
+fn World.recover(edit self) {
+  var delivered = @messages.size
+  for _ in 0..1000 {
+    while @refs.size > 0 { @run(:release(0)) }
+    for node in 0..node_count { @run(:flush(u32(node))) }
+    if delivered == @messages.size and @nodes.all(node => node.unacknowledged() == 0) { break }
+
+    var due = List.filled_by(@messages.size - delivered, n => delivered + n)
+    delivered = @messages.size
+    for node in 0..node_count {
+      @run(:tick(u32(node)))
+      due.append(@resend(u32(node)))
+    }
+
+    for at in due { @deliver(at) }
+    @collect()
+  }
+
+  @expect_nothing_left()
+}
+
+test "they agree as they resend, and recover whatever was lost" (seed: u32) {
+  var rng = random.new(seed)
+  var world = World.new(Options {
+    fresh_weight: u32(rng.between(2, 5)),
+    batch_size: rng.between(1, 4),
+    resend_wait: u16(rng.between(1, 2)),
+  })
+
+  for _ in 0..3 { world.run(:create(0)) }
+  for _ in 0..150 {
+    world.run(random_step(edit rng))
+    node = u32(rng.below(node_count))
+    world.run(
+      if rng.chance(0.6) {
+        :tick(node)
+      } else if rng.chance(0.5) {
+        :resend(node)
+      } else {
+        :flush(node)
+      }
+    )
+  }
+
+  world.recover()
 }
 
 // Gives every node all of another run's messages and ids.

@@ -10,15 +10,31 @@ pub data PlainRef { object: Int, holder: Int, share: PlainShare }
 pub data Issuer { node: Int, is_forwarder: Bool, holds: PlainShare? = none }
 
 // A message is emptied when it's first delivered.
-pub data PlainMessage { from: Int, to: Int, ref: PlainRef? = none, returns: List<PlainShare> = [] }
+pub data PlainMessage {
+  from: Int,
+  to: Int,
+  ref: PlainRef? = none,
+  returns: List<PlainShare> = [],
+
+  // An acknowledgement lists the positions of the messages that it covers.
+  covers: List<Int>? = none,
+  is_accepted: Bool = false,
+  is_acknowledged: Bool = false,
+  resends: Int = 0,
+  waited: Int = 0,  // Its sender's ticks since it was last taken.
+}
 
 pub data Plain {
   fresh_weight: Int,
   batch_size: Int,
+  resend_wait: Int?,
   issuers: List<Issuer> = [],
   refs: List<PlainRef> = [],
   open_batches: List<PlainMessage> = [],
   messages: List<PlainMessage> = [],
+
+  // Each is a node, and a peer that it owes an acknowledgement.
+  owed: Set<(Int, Int)> = Set(),
 }
 
 pub fn Plain.weight_of(self, issuer: Int) -> Int {
@@ -99,9 +115,52 @@ fn Plain.give_back(edit self, from: Int, share: PlainShare) {
 pub fn Plain.flush(edit self, node: Int) {
   @messages.append(@open_batches.filter(batch => batch.from == node))
   @open_batches.retain(batch => batch.from != node)
+
+  for (from, to) in @owed.filter(((from, _)) => from == node) {
+    covers = @positions(one => one.from == to and one.to == from and one.is_accepted)
+    @messages.push(PlainMessage { from, to, covers })
+  }
+
+  @owed.retain(((from, _)) => from != node)
+}
+
+fn Plain.positions(self, is_wanted: fn(PlainMessage) -> Bool) -> List<Int> {
+  List.filled_by(@messages.size, at => at).filter(at => is_wanted(@messages[at]))
+}
+
+// The positions of the messages that a node has to keep.
+pub fn Plain.unacknowledged(self, node: Int) -> List<Int> {
+  if @resend_wait is none { return [] }
+  @positions(one => one.from == node and one.covers is none and not one.is_acknowledged)
+}
+
+pub fn Plain.tick(edit self, node: Int) {
+  for at in @unacknowledged(node) { @messages[at].waited += 1 }
+}
+
+// Takes the messages whose wait is up, and returns their positions.
+pub fn Plain.resend(edit self, node: Int) -> List<Int> {
+  wait = @resend_wait else return []
+  due = @unacknowledged(node).filter(at => {
+    @messages[at].waited >= wait * [1, 2, 4, 8][min(@messages[at].resends, 3)]
+  })
+
+  for at in due {
+    @messages[at].resends += 1
+    @messages[at].waited = 0
+  }
+
+  due
 }
 
 pub fn Plain.deliver(edit self, at: Int) {
+  if copy @messages[at].covers is some(covered) {
+    for one in covered { @messages[one].is_acknowledged = true }
+    return
+  }
+
+  @messages[at].is_accepted = true
+  if @resend_wait is not none { @owed.add((@messages[at].to, @messages[at].from)) }
   if @messages[at].ref.take() is some(ref) { @refs.push(ref) }
   while not @messages[at].returns.is_empty() {
     share = @messages[at].returns.remove(0)

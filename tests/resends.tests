@@ -84,3 +84,138 @@ test "a node with no resend wait keeps nothing, and never resends" {
   _ = send_new(edit owner, "map", 1)
   expect owner.unacknowledged() == 0 and run_for(edit owner, 100).is_empty()
 }
+
+// Flushes a node that has just one message to hand over.
+fn flushed(edit node: Node<Text>) -> List<u8> {
+  node.flush()
+  [wire] = collect(edit node) else panic("there's one message")
+  wire
+}
+
+fn deliver(edit node: Node<Text>, wire: [u8]) { expect node.receive(decoded(wire)) is none }
+
+fn is_silent(edit node: Node<Text>) -> Bool {
+  node.flush()
+  collect(edit node).is_empty() and run_for(edit node, 100).is_empty()
+}
+
+test "a reference that gets through at last is acknowledged, and forgotten" {
+  var owner = Node<Text>.new(0, resending), other = Node<Text>.new(1, resending)
+  _ = send_new(edit owner, "map", 1)
+  (_, last_copy) = run_for(edit owner, 100)[5]
+  expect owner.get(accept(edit other, last_copy).object) == "map"
+
+  // It waits for a flush.
+  expect other.owes_acknowledgement() and collect(edit other).is_empty()
+  deliver(edit owner, flushed(edit other))
+  expect not other.owes_acknowledgement()
+  expect owner.unacknowledged() == 0 and is_silent(edit owner)
+}
+
+test "a lost acknowledgement is made again, and is never itself acknowledged or resent" {
+  var owner = Node<Text>.new(0, resending), other = Node<Text>.new(1, resending)
+  wire = send_new(edit owner, "map", 1)
+  _ = accept(edit other, wire)
+  expect decoded(flushed(edit other)).is_acknowledgement() and other.unacknowledged() == 0
+
+  expect run_for(edit owner, 3) == [(3, wire)]
+  deliver(edit other, wire)
+  acknowledgement = flushed(edit other)
+  for _ in 0..2 { deliver(edit owner, acknowledgement) }
+  expect owner.unacknowledged() == 0 and not owner.owes_acknowledgement()
+  expect is_silent(edit owner) and is_silent(edit other)
+}
+
+test "a lost batch is resent though a later one was acknowledged, and counts once" {
+  var owner = Node<Text>.new(0, resending), other = Node<Text>.new(1, resending)
+  a = accept(edit other, send_new(edit owner, "a", 1))
+  b = accept(edit other, send_new(edit owner, "b", 1))
+  deliver(edit owner, flushed(edit other))
+
+  other.release(a)
+  lost = flushed(edit other)
+  other.release(b)
+  deliver(edit owner, flushed(edit other))
+  expect owner.next_freed()?.value == "b" and owner.next_freed() is none
+  deliver(edit other, flushed(edit owner))
+
+  expect run_for(edit other, 3) == [(3, lost)]
+  for _ in 0..2 { deliver(edit owner, lost) }
+  expect owner.next_freed()?.value == "a" and owner.next_freed() is none
+}
+
+test "one small acknowledgement covers 10,000 messages, on both sides of a gap" {
+  var owner = Node<Text>.new(0, resending), other = Node<Text>.new(1, resending)
+  wires = List.filled_by(10_000, _ => send_new(edit owner, "map", 1))
+  for at, wire in wires {
+    if at != 4999 { _ = accept(edit other, wire) }
+  }
+
+  around_gap = flushed(edit other)
+  deliver(edit owner, around_gap)
+  expect owner.unacknowledged_by(1) == 1 and owner.unacknowledged_by(2) == 0
+  expect run_for(edit owner, 3) == [(3, wires[4999])]
+
+  _ = accept(edit other, wires[4999])
+  whole = flushed(edit other)
+  expect whole.size < 100 and around_gap.size < 120
+
+  // The first one comes again, late.
+  for wire in [whole, around_gap] { deliver(edit owner, wire) }
+  expect owner.unacknowledged() == 0 and is_silent(edit owner)
+}
+
+test "the sender's options decide what's acknowledged, and that's refused as other messages are" {
+  var owner = Node<Text>.new(0, resending), other = Node<Text>.new(1)
+  var bystander = Node<Text>.new(2, resending)
+  wire = send_new(edit owner, "map", 1)
+  expect bystander.receive(decoded(wire)) fails :wrong_node
+  expect is_silent(edit bystander)
+
+  ref = accept(edit other, wire)
+  acknowledgement = flushed(edit other)
+  for at, byte in acknowledgement {
+    var damaged = copy acknowledgement
+    for change in 1..256 {
+      damaged[at] = byte ^ u8(change)
+      expect Message.decode(damaged) is none
+    }
+  }
+
+  expect bystander.receive(decoded(acknowledgement)) fails :wrong_node
+  var stranger = Node<Text>.new(0, Options { ..resending, run: 7 })
+  _ = send_new(edit stranger, "map", 1)
+  expect stranger.receive(decoded(acknowledgement)) fails :wrong_run
+  expect stranger.unacknowledged() == 1
+  deliver(edit owner, acknowledgement)
+  expect owner.unacknowledged() == 0
+
+  other.release(ref)
+  batch = flushed(edit other)
+  for _ in 0..2 { deliver(edit owner, batch) }
+  expect owner.next_freed()?.value == "map" and not owner.owes_acknowledgement()
+  expect is_silent(edit owner) and is_silent(edit other)
+}
+
+test "a flush makes one acknowledgement for each peer, itself included" {
+  var nodes = List.filled_by(3, id => Node<Text>.new(u32(id), resending))
+  for id in [1, 0, 2, 1, 1] {
+    wire = send_new(edit nodes[id], "map", 0)
+    _ = accept(edit nodes[0], wire)
+  }
+
+  nodes[0].flush()
+  acknowledgements = collect(edit nodes[0])
+  expect acknowledgements.map(wire => decoded(wire).to) == [1, 0, 2]
+  for wire in acknowledgements { deliver(edit nodes[decoded(wire).to], wire) }
+  expect nodes.all(node => node.unacknowledged() == 0)
+}
+
+test "a resend that's acknowledged before it's collected doesn't come out" {
+  var owner = Node<Text>.new(0, resending), other = Node<Text>.new(1)
+  wires = List.filled_by(3, _ => send_new(edit owner, "map", 1))
+  for _ in 0..3 { owner.tick() }
+  _ = accept(edit other, wires[1])
+  deliver(edit owner, flushed(edit other))
+  expect collect(edit owner) == [wires[0], wires[2]]
+}

@@ -1,6 +1,6 @@
 // Simulated nodes on a simulated network, with a count of what they did and what it cost.
 
-import ./network { Network, RepeatPercent, Ticks }
+import ./network { LossPercent, Network, RepeatPercent, Ticks }
 import ./node { Freed, Node, Options, Ref }
 import ./post { Message }
 import ./shares { NodeId, ObjectId }
@@ -17,6 +17,18 @@ pub data Simulation {
 
   // The longest that a return waits for its batch to fill.
   batch_wait: Ticks = 5,
+
+  // The chance that a delivery is lost, whatever kind of message it is, and even if it's a repeat.
+  loss_percent: LossPercent = 0,
+}
+
+// The loss is left out if it's 0.
+Simulation is Shown {
+  fn text(self) -> Text {
+    network = "seed: {@seed}, max_delay: {@max_delay}, repeat_percent: {@repeat_percent}"
+    loss = if @loss_percent == 0 { "" } else { ", loss_percent: {@loss_percent}" }
+    "Simulation \{ {network}, batch_wait: {@batch_wait}{loss} }"
+  }
 }
 
 pub data Report {
@@ -36,17 +48,23 @@ pub data Report {
 
   // The extra copies of messages that the network made.
   repeats: Size = 0,
+
+  // The messages of every kind, and the repeats, that never arrived.
+  lost: Size = 0,
 }
 
 Report is Shown {
   fn text(self) -> Text {
-    """
+    counts = """
       objects:    {@objects_created} created, {@objects_freed} freed
       forwarders: {@forwarders_created} created, {@forwarders_freed} freed
       references: {@copies} copied, {@drops} dropped
       messages:   {@reference_messages} for references, {@return_messages} for {@returns} returns
       repeats:    {@repeats}
       """
+
+    if @lost == 0 { return counts }
+    "{counts}\nlost:       {@lost}"
   }
 }
 
@@ -76,7 +94,9 @@ pub fn Cluster.new(
 ) -> Cluster<T> {
   Cluster {
     members: List.filled_by(node_count, id => Member { node: Node<T>.new(u32(id), options) }),
-    network: Network.new(simulation.seed, simulation.max_delay, simulation.repeat_percent),
+    network: Network.new(
+      simulation.seed, simulation.max_delay, simulation.repeat_percent, simulation.loss_percent,
+    ),
     batch_wait: simulation.batch_wait,
   }
 }
@@ -157,6 +177,11 @@ pub fn Cluster.release(edit self, take ref: Ref) {
 // long enough.
 pub fn Cluster.tick(edit self) {
   for message in take @network.tick() {
+    if @network.loses_delivery() {
+      @report.lost += 1
+      continue
+    }
+
     @deliver(message)
     if @network.maybe_repeat(message) { @report.repeats += 1 }
   }

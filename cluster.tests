@@ -222,6 +222,33 @@ test "the seed decides the run" {
   expect there_and_back(Simulation { seed: 8, repeat_percent: 20 }).arrivals != run.arrivals
 }
 
+// Sends 2,000 references from node 0, and returns how many arrived.
+fn arrivals_and_report(simulation: Simulation, to: NodeId) -> (Int, Report) {
+  var cluster = Cluster<Int>.new(2, simulation)
+  for n in 0..2000 { cluster.send(cluster.create(0, n), to) }
+  cluster.settle()
+  (cluster.arrivals.size, cluster.report)
+}
+
+test "deliveries are lost as often as loss_percent says, even from a node to itself" {
+  loss_percent: LossPercent = each(0, 1, 30, 99)
+  (arrived, report) = arrivals_and_report(Simulation { loss_percent }, each(0, 1))
+  expect arrived + report.lost == 2000 and report.reference_messages == 2000
+
+  // That's within three standard deviations.
+  variance = 2000 * Int(loss_percent) * (100 - loss_percent) / 10_000
+  expect (report.lost - 20 * Int(loss_percent)).pow(2) <= 9 * variance
+}
+
+test "repeats are lost too, and the seed decides which" {
+  simulation = Simulation { seed: 7, repeat_percent: 80, loss_percent: 50 }
+  (arrived, report) = arrivals_and_report(simulation, 1)
+  lost_repeats = report.lost - (2000 - arrived)
+  expect 45 < 100 * lost_repeats / report.repeats < 55
+  expect arrivals_and_report(simulation, 1) == (arrived, report)
+  expect arrivals_and_report(Simulation { ..simulation, seed: 8 }, 1) != (arrived, report)
+}
+
 test "batch_wait runs from a node's first return, and then all of its batches go" {
   batch_wait: Ticks = each(2, 9)
   var cluster = Cluster<Int>.new(3, Simulation { max_delay: 1, batch_wait })
@@ -272,7 +299,13 @@ test "an id whose owner isn't in the cluster has no value and no weight" {
 }
 
 // README.md gives these defaults.
-expect Simulation {} == Simulation { seed: 0, max_delay: 10, repeat_percent: 0, batch_wait: 5 }
+expect Simulation {}
+  == Simulation { seed: 0, max_delay: 10, repeat_percent: 0, batch_wait: 5, loss_percent: 0 }
+
+expect "{Simulation { seed: -3 }}"
+  == "Simulation \{ seed: -3, max_delay: 10, repeat_percent: 0, batch_wait: 5 }"
+
+expect "{Simulation { loss_percent: 9 }}".ends_with(", batch_wait: 5, loss_percent: 9 }")
 
 type Cell { next: Ref? }
 

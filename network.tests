@@ -16,7 +16,7 @@ fn sending(
   max_delay: Ticks,
   repeat_percent: RepeatPercent,
 ) -> Network<Int> {
-  var network = Network<Int>.new(seed, max_delay, repeat_percent)
+  var network = Network<Int>.new(seed, max_delay, repeat_percent, 0)
   for item in 0..count { network.send(item) }
   network
 }

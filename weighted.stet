@@ -17,6 +17,7 @@ pub type Simulation = cluster.Simulation
 pub type Report = cluster.Report
 pub type Ticks = network.Ticks
 pub type RepeatPercent = network.RepeatPercent
+pub type LossPercent = network.LossPercent
 
 // One node, for a runtime that carries the messages itself.
 pub type Node<T: Owned> = node.Node<T>

@@ -15,7 +15,7 @@ pub data Simulation {
   // The chance that a message is delivered again, after each time that it's delivered.
   repeat_percent: RepeatPercent = 0,
 
-  // The longest that a return waits for its batch to fill.
+  // The longest that a return waits for its batch to fill, and that an acknowledgement waits.
   batch_wait: Ticks = 5,
 
   // The chance that a delivery is lost, whatever kind of message it is, and even if it's a repeat.
@@ -46,6 +46,10 @@ pub data Report {
   return_messages: Size = 0,
   returns: Size = 0,
 
+  // What nodes with a resend wait sent as well, which the three counts above leave out.
+  resends: Size = 0,
+  acknowledgements: Size = 0,
+
   // The extra copies of messages that the network made.
   repeats: Size = 0,
 
@@ -63,21 +67,38 @@ Report is Shown {
       repeats:    {@repeats}
       """
 
-    if @lost == 0 { return counts }
-    "{counts}\nlost:       {@lost}"
+    if @lost == 0 and @resends == 0 and @acknowledgements == 0 { return counts }
+    """
+      {counts}
+      lost:       {@lost}
+      recovery:   {@resends} resends, {@acknowledgements} acknowledgements
+      """
   }
 }
 
-type Member<T: Owned> { node: Node<T>, has_timer: Bool = false }
+type Member<T: Owned> {
+  node: Node<T>,
+  has_timer: Bool = false,
 
-// When a node has to flush. They all wait as long, so a queue keeps the timers in order.
+  // When to look for the node's resends next. None is due before then.
+  alarm: Size? = none,
+}
+
 type Timer { due: Size, node: NodeId }
+
+fn is_earlier(a: Timer, b: Timer) -> Bool { (a.due, a.node) < (b.due, b.node) }
 
 pub unique type Cluster<T: Owned> {
   members: List<Member<T>>,
   network: Network<Message>,
   batch_wait: Ticks,
+
+  // When each node has to flush. They all wait as long, so a queue keeps the timers in order.
   timers: Deque<Timer> = Deque(),
+
+  // The members' alarms, among some that have been replaced by earlier ones.
+  alarms: Heap<Timer> = Heap(),
+  unacknowledged_count: Size = 0,
   arrivals: Deque<Ref> = Deque(),
   freed: Deque<Freed<T>> = Deque(),
   pub readonly report: Report = Report {},
@@ -85,6 +106,7 @@ pub unique type Cluster<T: Owned> {
   // The report accounts for every forwarder, however many one call frees.
   claim @report.forwarders_created - @report.forwarders_freed
     == @members.sum(member => member.node.live_forwarders())
+  claim @unacknowledged_count == @members.sum(member => member.node.unacknowledged())
 
 // Makes nodes with the ids from 0 to node_count - 1.
 pub fn Cluster.new(
@@ -131,8 +153,12 @@ pub fn Cluster.weight_of(self, object: ObjectId) -> Int {
 pub fn Cluster.split(edit self, edit ref: Ref) -> Ref {
   // No message is sent, queued or counted, and a return that's waiting goes no sooner.
   claim identical(@network, old @network) and identical(@timers, old @timers)
-  claim @members.size == old @members.size
-  claim every id, member in @members { identical(member.node.post, (old @members)[id].node.post) }
+  claim @members.size == old @members.size and identical(@alarms, old @alarms)
+  claim every id, member in @members {
+    identical(member.node.post, (old @members)[id].node.post)
+      and identical(member.node.outbox, (old @members)[id].node.outbox)
+  }
+
   claim @report == Report {
     ..old @report,
     copies: old @report.copies + 1,
@@ -157,9 +183,12 @@ pub fn Cluster.split(edit self, edit ref: Ref) -> Ref {
 pub fn Cluster.send(edit self, take ref: Ref, to: NodeId) {
   require to < @node_count()
 
-  holder = ref.holder
-  @network.send(@members[holder].node.pack(ref, to))
+  edit node = @members[ref.holder].node
+  node.advance_to(@network.now)
+  message = node.pack(ref, to)
+  @unacknowledged_count += Int(message.is_kept)
   @report.reference_messages += 1
+  @send_new(message)
 }
 
 // Drops a reference on the node that holds it.
@@ -173,8 +202,8 @@ pub fn Cluster.release(edit self, take ref: Ref) {
   @collect_from(holder)
 }
 
-// Moves on one tick: delivers the messages that are due, and sends the batches that have waited
-// long enough.
+// Moves on one tick: delivers the messages that are due, sends the batches and acknowledgements
+// that have waited long enough, and then resends the messages whose wait is up.
 pub fn Cluster.tick(edit self) {
   for message in take @network.tick() {
     if @network.loses_delivery() {
@@ -195,17 +224,29 @@ pub fn Cluster.tick(edit self) {
     @members[id].node.flush()
     @send_batches(id)
   }
+
+  while @alarms.peek() is some(alarm) and alarm.due <= @now() {
+    @alarms.pop(is_earlier)
+    if @members[alarm.node].alarm == alarm.due { @resend_from(alarm.node) }
+  }
 }
 
 fn Cluster.deliver(edit self, message: Message) {
   edit node = @members[message.to].node
   forwarders_before = node.live_forwarders()
+  unacknowledged_before = node.unacknowledged()
   arrived = node.receive(message) catch _ {
     panic("a reference came from another cluster with the same run number")
   }
 
   @report.forwarders_freed += forwarders_before - node.live_forwarders()
-  if take arrived is some(ref) { @arrivals.push_back(ref) } else { @collect_from(message.to) }
+  @unacknowledged_count -= unacknowledged_before - node.unacknowledged()
+  if take arrived is some(ref) {
+    @arrivals.push_back(ref)
+    if message.is_kept { @start_timer(message.to) }
+  } else {
+    @collect_from(message.to)
+  }
 }
 
 // Picks up what a node has to show after weight was returned on it or to it.
@@ -216,24 +257,67 @@ fn Cluster.collect_from(edit self, id: NodeId) {
     @report.objects_freed += 1
   }
 
-  if member.node.waiting_returns() > 0 and not member.has_timer {
-    member.has_timer = true
-    @timers.push_back(Timer { due: @network.now + @batch_wait, node: id })
-  }
-
+  if member.node.waiting_returns() > 0 or member.node.owes_acknowledgement() { @start_timer(id) }
   @send_batches(id)
 }
 
-fn Cluster.send_batches(edit self, id: NodeId) {
-  while @members[id].node.next_batch() is some(batch) {
-    @report.return_messages += 1
-    @report.returns += batch.return_count()
-    @network.send(batch)
+// Starts a node's wait for its next flush, unless that's already running.
+fn Cluster.start_timer(edit self, id: NodeId) {
+  if not replace(edit @members[id].has_timer, true) {
+    @timers.push_back(Timer { due: @network.now + @batch_wait, node: id })
   }
 }
 
-// Whether no message is in transit, and no node's wait for a batch is still running.
-pub fn Cluster.is_quiet(self) -> Bool { @network.in_transit == 0 and @timers.is_empty() }
+fn Cluster.send_batches(edit self, id: NodeId) {
+  @members[id].node.advance_to(@network.now)
+  while @members[id].node.next_batch() is some(message) {
+    if message.is_acknowledgement() {
+      @report.acknowledgements += 1
+    } else {
+      @report.return_messages += 1
+      @report.returns += message.return_count()
+    }
+
+    @unacknowledged_count += Int(message.is_kept)
+    @send_new(message)
+  }
+}
+
+// Sends a message that a node has just handed over for the first time.
+fn Cluster.send_new(edit self, take message: Message) {
+  if message.is_kept { @set_alarm(message.from) }
+  @network.send(message)
+}
+
+fn Cluster.resend_from(edit self, id: NodeId) {
+  @members[id].node.advance_to(@network.now)
+  while @members[id].node.next_resend() is some(message) {
+    @report.resends += 1
+    @network.send(message)
+  }
+
+  @members[id].alarm = none
+  @set_alarm(id)
+}
+
+// Makes sure that a node's alarm goes off no later than its next resend is due.
+fn Cluster.set_alarm(edit self, id: NodeId) {
+  edit member = @members[id]
+  due = member.node.outbox.next_due() else return
+  if member.alarm is some(alarm) and alarm <= due { return }
+
+  member.alarm = due
+  @alarms.push(Timer { due, node: id }, is_earlier)
+}
+
+// The number of messages that nodes have sent, and are keeping until they're acknowledged.
+pub fn Cluster.unacknowledged(self) -> Size { @unacknowledged_count }
+
+// Whether no message is in transit or unacknowledged, and no node's wait for a flush is still
+// running.
+pub fn Cluster.is_quiet(self) -> Bool {
+  @network.in_transit == 0 and @timers.is_empty() and @unacknowledged_count == 0
+}
 
 // Ticks until the cluster is quiet.
 pub fn Cluster.settle(edit self) {

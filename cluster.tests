@@ -124,6 +124,32 @@ test "the report counts the messages that were really on the network" (seed: Int
   expect report.repeats == deliveries - messages.size
 }
 
+// With no repeats, and every delay one tick, each message that's sent is seen on the network once.
+test "the report counts resends and acknowledgements apart from the rest" (seed: Int) {
+  var rng = random.new(seed), sent = List<Message>()
+  simulation = Simulation { seed, max_delay: 1, batch_wait: 2, loss_percent: 30 }
+  options = Options { fresh_weight: 2, batch_size: rng.between(1, 4), resend_wait: 3 }
+  var cluster = Cluster<Int>.new(3, simulation, options)
+  for n in 0..30 {
+    cluster.send(cluster.create(u32(rng.below(3)), n), u32(rng.below(3)))
+  }
+
+  while not cluster.is_quiet() {
+    sent.append(cluster.network.wheel.flat_map(due => due))
+    cluster.tick()
+    while cluster.next_arrival() is some(ref) { cluster.release(ref) }
+  }
+
+  report = cluster.report
+  numbered = sent.filter(one => not one.is_acknowledgement())
+  originals = Set.of(numbered).keys()
+  expect report.acknowledgements == sent.size - numbered.size
+  expect report.resends == numbered.size - originals.size
+  expect report.reference_messages == 30 and report.return_messages == originals.size - 30
+  expect report.returns == originals.sum(one => one.return_count())
+  expect report.objects_freed == 30
+}
+
 test "a report prints each count in its place" {
   report = Report {
     objects_created: 1,
@@ -145,6 +171,12 @@ test "a report prints each count in its place" {
     "messages:   7 for references, 8 for 9 returns",
     "repeats:    10",
   ]
+
+  longer = Report { ..report, lost: 11, resends: 12, acknowledgements: 13 }
+  expect "{longer}" == "{report}\nlost:       11\nrecovery:   12 resends, 13 acknowledgements"
+  for one in [Report { lost: 1 }, Report { resends: 1 }, Report { acknowledgements: 1 }] {
+    expect "{one}".lines().size == 7
+  }
 }
 
 test "a reference that a node sends to itself goes through the network" {

@@ -614,7 +614,10 @@ pub fn Node.next_batch(edit self) -> Message? {
 }
 
 // Tells the node that a tick has passed, after which `next_resend` may have messages.
-pub fn Node.tick(edit self) { @outbox.advance_to(@outbox.now + 1) }
+pub fn Node.tick(edit self) { @advance_to(@outbox.now + 1) }
+
+// Does what any number of ticks would, so that a cluster needn't visit each node on each tick.
+internal fn Node.advance_to(edit self, now: Size) { @outbox.advance_to(now) }
 
 // Hands over the next unacknowledged message whose wait is up, for the caller to deliver again. Its
 // next wait runs from now.

@@ -1,0 +1,84 @@
+// Clusters that lose messages, and whose nodes resend them.
+
+import weighted { Cluster, LossPercent, Options, Ref, Report, ResendWait, Simulation }
+
+const object_count = 5000
+
+// Copies each object to three other nodes, drops its first reference, and returns what arrives.
+fn spread(edit cluster: Cluster<Int>) -> List<Ref> {
+  for n in 0..object_count {
+    var ref = cluster.create(u32(n % 8), n)
+    for hop in 1..=3 { cluster.send(cluster.split(edit ref), u32((n + hop) % 8)) }
+    cluster.release(ref)
+  }
+
+  cluster.settle()
+  var arrived = List<Ref>()
+  while cluster.next_arrival() is some(ref) { arrived.push(ref) }
+  arrived
+}
+
+fn lossy_cluster(loss_percent: LossPercent, resend_wait: ResendWait?) -> Cluster<Int> {
+  simulation = Simulation { repeat_percent: 20, loss_percent }
+  Cluster<Int>.new(8, simulation, Options { fresh_weight: 2, resend_wait })
+}
+
+fn freed_values(edit cluster: Cluster<Int>) -> List<Int> {
+  var values = List<Int>()
+  while cluster.next_freed() is some(freed) { values.push(freed.value) }
+  values
+}
+
+test "whatever is lost, every reference arrives once and every object is freed once" {
+  loss_percent: LossPercent = each(0, 1, 30, 90)
+  var cluster = lossy_cluster(loss_percent, 30)
+  arrived = spread(edit cluster)
+  expect arrived.size == 15_000 and cluster.next_freed() is none
+
+  for ref in take arrived { cluster.release(ref) }
+  cluster.settle()
+  expect freed_values(edit cluster).sorted() == List.filled_by(object_count, n => n)
+
+  report = cluster.report
+  expect report.forwarders_created > 0 and report.forwarders_freed == report.forwarders_created
+  expect cluster.unacknowledged() == 0 and report.reference_messages == 15_000
+  expect (report.lost == 0) == (loss_percent == 0) and (report.resends == 0) == (loss_percent == 0)
+}
+
+test "without a resend wait, what's lost keeps its objects alive" {
+  var cluster = lossy_cluster(30, none), arrived = spread(edit cluster)
+  while not arrived.is_empty() {
+    expect arrived.all(ref => cluster.get(ref.object) is not none)
+    for ref in take arrived.split_off(arrived.size * 3 / 4) { cluster.release(ref) }
+    cluster.settle()
+  }
+
+  report = cluster.report
+  expect 0 < report.objects_freed < object_count
+  expect report.resends == 0 and report.acknowledgements == 0 and cluster.unacknowledged() == 0
+}
+
+test "the same seed and calls give the same run" {
+  var first = lossy_cluster(30, 30), second = lossy_cluster(30, 30)
+  expect spread(edit first).map(ref => ref.object) == spread(edit second).map(ref => ref.object)
+  expect first.report == second.report and first.now() == second.now()
+}
+
+// Sends one reference after some idle ticks, and returns the report and how long it took to settle.
+fn round_trip(resend_wait: ResendWait) -> (Report, Int) {
+  var cluster =
+    Cluster<Int>.new(2, Simulation { max_delay: 1, batch_wait: 4 }, Options { resend_wait })
+  for _ in 0..50 { cluster.tick() }
+  cluster.send(cluster.create(0, 7), 1)
+  expect cluster.unacknowledged() == 1
+  cluster.settle()
+  (cluster.report, cluster.now() - 50)
+}
+
+test "an acknowledgement waits as a return does, and prevents a resend if it's just in time" {
+  in_time = Report { objects_created: 1, reference_messages: 1, acknowledgements: 1 }
+  expect round_trip(6) == (in_time, 1 + 4 + 1)
+
+  // The resend arrives just after the flush, and is acknowledged in its turn.
+  expect round_trip(5) == (Report { ..in_time, resends: 1, acknowledgements: 2 }, 5 + 1 + 4 + 1)
+}

@@ -88,6 +88,12 @@ type Timer { due: Size, node: NodeId }
 
 fn is_earlier(a: Timer, b: Timer) -> Bool { (a.due, a.node) < (b.due, b.node) }
 
+// The link between two nodes, which carries messages both ways.
+data Link { low: NodeId, high: NodeId }
+
+fn Link.between(a: NodeId, b: NodeId) -> Link { Link { low: min(a, b), high: max(a, b) } }
+fn Link.of(message: Message) -> Link { Link.between(message.from, message.to) }
+
 pub unique type Cluster<T: Owned> {
   members: List<Member<T>>,
   network: Network<Message>,
@@ -99,6 +105,11 @@ pub unique type Cluster<T: Owned> {
   // The members' alarms, among some that have been replaced by earlier ones.
   alarms: Heap<Timer> = Heap(),
   unacknowledged_count: Size = 0,
+  cut_links: Set<Link> = Set(),
+
+  // The unacknowledged messages on cut links. No acknowledgement reaches those until they're
+  // healed.
+  stranded: Size = 0,
   arrivals: Deque<Ref> = Deque(),
   freed: Deque<Freed<T>> = Deque(),
   pub readonly report: Report = Report {},
@@ -285,15 +296,23 @@ fn Cluster.send_batches(edit self, id: NodeId) {
 
 // Sends a message that a node has just handed over for the first time.
 fn Cluster.send_new(edit self, take message: Message) {
-  if message.is_kept { @set_alarm(message.from) }
-  @network.send(message)
+  if message.is_kept {
+    @set_alarm(message.from)
+    if @cut_links.has(Link.of(message)) { @stranded += 1 }
+  }
+
+  @transmit(message)
+}
+
+fn Cluster.transmit(edit self, take message: Message) {
+  if @cut_links.has(Link.of(message)) { @report.lost += 1 } else { @network.send(message) }
 }
 
 fn Cluster.resend_from(edit self, id: NodeId) {
   @members[id].node.advance_to(@network.now)
   while @members[id].node.next_resend() is some(message) {
     @report.resends += 1
-    @network.send(message)
+    @transmit(message)
   }
 
   @members[id].alarm = none
@@ -310,13 +329,39 @@ fn Cluster.set_alarm(edit self, id: NodeId) {
   @alarms.push(Timer { due, node: id }, is_earlier)
 }
 
+// Cuts the link between two nodes. What's in transit on it is lost, and so is what's sent on it
+// until it's healed.
+pub fn Cluster.cut(edit self, a: NodeId, b: NodeId) {
+  require a < @node_count() and b < @node_count()
+
+  link = Link.between(a, b)
+  if not @cut_links.add(link) { return }
+  @stranded += @unacknowledged_on(link)
+  @report.lost += @network.lose_where(message => Link.of(message) == link)
+}
+
+// Lets messages through between two nodes again. An unacknowledged one goes when its wait is next
+// up.
+pub fn Cluster.heal(edit self, a: NodeId, b: NodeId) {
+  require a < @node_count() and b < @node_count()
+
+  link = Link.between(a, b)
+  if @cut_links.swap_remove(link) { @stranded -= @unacknowledged_on(link) }
+}
+
+fn Cluster.unacknowledged_on(self, link: Link) -> Size {
+  one_way = @members[link.low].node.unacknowledged_by(link.high)
+  if link.low == link.high { return one_way }
+  one_way + @members[link.high].node.unacknowledged_by(link.low)
+}
+
 // The number of messages that nodes have sent, and are keeping until they're acknowledged.
 pub fn Cluster.unacknowledged(self) -> Size { @unacknowledged_count }
 
-// Whether no message is in transit or unacknowledged, and no node's wait for a flush is still
-// running.
+// Whether no message is in transit, none is unacknowledged unless its link is cut, and no node's
+// wait for a flush is still running.
 pub fn Cluster.is_quiet(self) -> Bool {
-  @network.in_transit == 0 and @timers.is_empty() and @unacknowledged_count == 0
+  @network.in_transit == 0 and @timers.is_empty() and @unacknowledged_count == @stranded
 }
 
 // Ticks until the cluster is quiet.

@@ -398,3 +398,75 @@ test "on any network, each object is freed once, and only after its last drop" (
   expect cluster.members.all(member => member.node.live_forwarders() == 0)
   expect report.drops == report.objects_created + report.copies
 }
+
+// Works out the slow way what the cluster keeps running counts and alarms for.
+fn Cluster.check_resending(self) {
+  var on_open_links = 0
+  for member in @members {
+    expect (member.node.outbox.next_due() else Int.max_value()) > @now()
+    for peer in @members {
+      if not @cut_links.has(Link.between(member.node.id, peer.node.id)) {
+        on_open_links += member.node.unacknowledged_by(peer.node.id)
+      }
+    }
+  }
+
+  in_transit = @network.wheel.flat_map(due => due)
+  expect in_transit.all(message => not @cut_links.has(Link.of(message)))
+  expect @unacknowledged() == @members.sum(member => member.node.unacknowledged())
+  expect @is_quiet() == (in_transit.is_empty() and @timers.is_empty() and on_open_links == 0)
+}
+
+test "through loss and cuts, each object is freed once, and only after its last drop" (seed: Int) {
+  var rng = random.new(seed), held = List<Ref>(), counts = List<Int>(), freed = Set<Int>()
+  simulation = Simulation {
+    seed,
+    max_delay: 6,
+    repeat_percent: u8(rng.below(50)),
+    loss_percent: u8(rng.below(60)),
+  }
+
+  options = Options {
+    fresh_weight: u32(rng.between(2, 9)),
+    batch_size: rng.between(1, 5),
+    resend_wait: u16(rng.between(1, 20)),
+  }
+
+  var cluster = Cluster<Int>.new(3, simulation, options), step = 0
+  while step < 300 or not held.is_empty() or not cluster.is_quiet() {
+    step += 1
+    node = u32(rng.below(3))
+    if step == 300 {
+      for link in cluster.cut_links.keys() { cluster.heal(link.high, link.low) }
+    } else if step < 300 and rng.chance(0.1) {
+      other = u32(rng.below(3))
+      if rng.chance(0.4) { cluster.cut(node, other) } else { cluster.heal(node, other) }
+    } else if step < 300 and (held.is_empty() or rng.below(30) == 0) {
+      held.push(cluster.create(node, counts.size))
+      counts.push(1)
+    } else if not held.is_empty() {
+      var ref = held.swap_remove(rng.below(held.size))
+      number = cluster.get(ref.object) else panic("an object that's referred to is alive")
+      if step < 300 and rng.below(5) < 3 {
+        counts[number] += 1
+        cluster.send(cluster.split(edit ref), node)
+        held.push(ref)
+      } else {
+        counts[number] -= 1
+        cluster.release(ref)
+      }
+    }
+
+    cluster.tick()
+    cluster.check_resending()
+    while cluster.next_arrival() is some(ref) { held.push(ref) }
+    while cluster.next_freed() is some(one) {
+      expect counts[one.value] == 0 and freed.add(one.value)
+    }
+  }
+
+  report = cluster.report
+  expect freed.size == counts.size and cluster.unacknowledged() == 0
+  expect report.forwarders_freed == report.forwarders_created
+  expect report.drops == report.objects_created + report.copies
+}

@@ -59,3 +59,15 @@ pub fn Network.maybe_repeat(edit self, take item: Item) -> Bool {
   if is_repeated { @send(item) }
   is_repeated
 }
+
+// Loses the items in transit that pass a test, and returns how many there were.
+pub fn Network.lose_where(edit self, is_lost: fn(Item) -> Bool) -> Size {
+  before = @in_transit
+  for edit due in @wheel {
+    @in_transit -= due.size
+    due.retain(item => not is_lost(item))
+    @in_transit += due.size
+  }
+
+  before - @in_transit
+}

@@ -74,6 +74,18 @@ test "naming a node that a cluster doesn't have panics at once" {
   expect panics(() => create_and_send(2, 1)) and panics(() => create_and_send(1, 2))
 }
 
+fn change_link(a: u32, b: u32, is_cut: Bool) {
+  var cluster = Cluster<Int>.new(2)
+  if is_cut { cluster.cut(a, b) } else { cluster.heal(a, b) }
+}
+
+test "so does cutting or healing a link to one" {
+  a: u32 = each(1, 2)
+  b: u32 = each(0, 2)
+  is_cut = each(true, false)
+  expect panics(() => change_link(a, b, is_cut)) == (a == 2 or b == 2)
+}
+
 // Drops a reference on node 1, either in the cluster that it came from or in one with no objects.
 fn return_weight(is_in_own_cluster: Bool) {
   var own = Cluster<Int>.new(2), other = Cluster<Int>.new(2)

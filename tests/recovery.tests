@@ -82,3 +82,66 @@ test "an acknowledgement waits as a return does, and prevents a resend if it's j
   // The resend arrives just after the flush, and is acknowledged in its turn.
   expect round_trip(5) == (Report { ..in_time, resends: 1, acknowledgements: 2 }, 5 + 1 + 4 + 1)
 }
+
+test "settling doesn't wait for a cut link, and what was lost on it arrives once it's healed" {
+  var cluster = Cluster<Text>.new(3, options: Options { resend_wait: 30 })
+  var ref = cluster.create(0, "map")
+  object = ref.object
+  cluster.send(cluster.split(edit ref), 1)
+  cluster.send(ref, 2)
+  cluster.cut(1, 0)
+  cluster.settle()
+
+  first = cluster.next_arrival() else panic("node 2's reference arrives")
+  expect first.holder == 2 and cluster.next_arrival() is none
+  cluster.release(first)
+  cluster.settle()
+  expect cluster.weight_of(object) == 1 << 30 and cluster.unacknowledged() == 1
+  expect cluster.is_quiet()
+
+  for _ in 0..1000 { cluster.tick() }
+  cluster.heal(1, 0)
+  expect not cluster.is_quiet()
+  cluster.settle()
+  second = cluster.next_arrival() else panic("node 1's reference arrives")
+  expect second.holder == 1 and cluster.next_arrival() is none
+  cluster.release(second)
+  cluster.settle()
+  expect cluster.next_freed()?.value == "map" and cluster.next_freed() is none
+
+  // It was resent at ticks 30, 90, 210, 450, 690 and 930, and got through at 1,170.
+  report = cluster.report
+  expect cluster.unacknowledged() == 0 and report.resends == 7 and report.lost == 7
+  expect report.reference_messages == 2 and report.return_messages == 2 and report.returns == 2
+}
+
+test "a cut loses what's in transit both ways, even if it's healed at once" {
+  var cluster = Cluster<Int>.new(3)
+  for (from, to) in [(0, 1), (1, 0), (0, 2), (1, 1)] {
+    cluster.send(cluster.create(u32(from), 0), u32(to))
+  }
+
+  cluster.cut(0, 1)
+  cluster.heal(1, 0)
+  expect cluster.report.lost == 2
+  cluster.settle()
+
+  var arrivals = Set<(Int, Int)>()
+  while cluster.next_arrival() is some(ref) { arrivals.add((ref.object.owner, ref.holder)) }
+  expect arrivals == Set.of([(0, 2), (1, 1)])
+}
+
+test "cutting or healing twice is harmless, even between a node and itself" {
+  to: u32 = each(0, 1)
+  var cluster = Cluster<Int>.new(2, options: Options { resend_wait: 30 })
+  cluster.heal(0, to)
+  for _ in 0..2 {
+    cluster.send(cluster.create(0, 7), to)
+    cluster.cut(0, to)
+  }
+
+  expect cluster.is_quiet() and cluster.unacknowledged() == 2 and cluster.report.lost == 2
+  for _ in 0..2 { cluster.heal(0, to) }
+  cluster.settle()
+  expect cluster.unacknowledged() == 0 and cluster.report.resends == 2
+}

@@ -3,6 +3,8 @@ import random
 import weighted { Cluster, Message, Node, Options, Ref, Simulation }
 
 const bad_network = Simulation { seed: 1, max_delay: 50, repeat_percent: 10, batch_wait: 20 }
+const lossy_network = Simulation { ..bad_network, loss_percent: 10 }
+const resending = Options { resend_wait: 120 }
 
 fn confirm(holds: Bool, what: Str) {
   if not holds { panic("expected that {what}") }
@@ -25,6 +27,7 @@ fn wind_down(edit cluster: Cluster<Int>) {
   report = cluster.report
   confirm(report.objects_freed == report.objects_created, "every object is freed")
   confirm(report.forwarders_freed == report.forwarders_created, "every forwarder is freed")
+  confirm(cluster.unacknowledged() == 0, "every message is acknowledged")
 }
 
 fn copy_locally(count: Size) {
@@ -36,8 +39,13 @@ fn copy_locally(count: Size) {
 }
 
 // Each object is copied to a random node and dropped there, with a thousand sends in each tick.
-fn scatter(count: Size, node_count: u32) {
-  var cluster = Cluster<Int>.new(node_count, bad_network), rng = random.new(1)
+fn scatter(
+  count: Size,
+  node_count: u32,
+  simulation: Simulation = bad_network,
+  options: Options = Options {},
+) {
+  var cluster = Cluster<Int>.new(node_count, simulation, options), rng = random.new(1)
   for _ in 0..count / 1000 {
     for _ in 0..100 {
       var ref = cluster.create(u32(rng.below(node_count)), 0)
@@ -104,6 +112,35 @@ fn carry_as_bytes(count: Size) {
   confirm(owner.live_objects() == 0, "one batch frees every object")
 }
 
+// Each of 1,000 nodes has 1,000 messages for a dead peer, and resends them five times. If a tick
+// visited each message, this would take hours.
+fn tick_while_stranded(count: Size) {
+  var cluster = Cluster<Int>.new(1001, options: Options { resend_wait: 65_535 })
+  for id in 1..=1000 {
+    cluster.cut(0, u32(id))
+    for n in 0..1000 { cluster.send(cluster.create(u32(id), n), 0) }
+  }
+
+  for _ in 0..count { cluster.tick() }
+  confirm(cluster.is_quiet() and cluster.unacknowledged() == 1_000_000, "they're all still kept")
+
+  for id in 1..=1000 { cluster.heal(0, u32(id)) }
+  wind_down(edit cluster)
+}
+
+// All the messages are unacknowledged at once, and each then gets an acknowledgement of its own.
+fn acknowledge_singly(count: Size) {
+  var owner = Node<Int>.new(0, resending), other = Node<Int>.new(1)
+  messages = List.filled_by(count, n => owner.pack(owner.create(n), 1))
+  for at, message in messages {
+    _ = other.receive(message) catch e { panic("{e}") }
+    other.flush()
+    acknowledgement = other.next_batch() else panic("one is owed")
+    _ = owner.receive(carried(acknowledgement)) catch e { panic("{e}") }
+    confirm(owner.unacknowledged() == count - at - 1, "it covers just what has arrived")
+  }
+}
+
 fn main() {
   timed("copies and drops on one node", 100_000_000, copy_locally)
   timed("references copied, sent and dropped among 16 nodes", 10_000_000, n => scatter(n, 16))
@@ -111,4 +148,11 @@ fn main() {
   timed("objects alive at once", 2_000_000, flood)
   timed("forwarders in one chain", 1_000_000, build_chain)
   timed("references carried as bytes, and returned in one batch", 2_000_000, carry_as_bytes)
+  timed(
+    "references among 16 nodes, with 10% lost",
+    2_000_000,
+    n => scatter(n, 16, lossy_network, resending),
+  )
+  timed("ticks with a million messages unacknowledged", 2_000_000, tick_while_stranded)
+  timed("references acknowledged one at a time", 2_000_000, acknowledge_singly)
 }

@@ -263,6 +263,15 @@ spec fn Node.has_same_reports(self, before: Node<T>) -> Bool {
   every object: ObjectId { @times_reported(object) == before.times_reported(object) }
 }
 
+internal spec fn Node.differs_only_in_whom_to_acknowledge(self, before: Node<T>) -> Bool {
+  @id == before.id
+    and @options == before.options
+    and identical(@books, before.books)
+    and identical(@freed, before.freed)
+    and identical(@outbox, before.outbox)
+    and @post.differs_only_in_whom_to_acknowledge(before.post)
+}
+
 // A node forwards none of an account's weight unless one of its forwarders holds a share of it.
 internal proof fn only_forwarders_forward<T: Owned>(node: Node<T>, account: Account) {
   require every forwarder: Account { node.share_in(forwarder)?.account != account }
@@ -443,6 +452,7 @@ pub fn Node.pack(edit self, take ref: Ref, to: NodeId) -> Message {
   require @holds(ref)
 
   claim @post.has_only_sent(old @post, result)
+  claim @unacknowledged() == (old self).unacknowledged() + Int(result.is_kept)
 
   // The message has the whole reference, and none of its weight stays behind.
   claim result.from == @id and result.to == to and result.body == :reference(ref.object, ref.share)
@@ -471,19 +481,30 @@ pub fn Node.receive(edit self, message: Message) -> Ref? fails Rejected {
   claim if message.run == @run() and message.to != @id { fails :wrong_node }
   claim is_for_here or identical(self, old self)
 
-  // An accepted message is remembered, and nothing is kept of one that's rejected.
-  claim if succeeds {
+  // An accepted reference or batch is remembered, and nothing is kept of one that's rejected.
+  claim if succeeds and not message.is_acknowledgement() {
     @post.has_only_received(old @post, message)
   } else {
     identical(@post, old @post)
   }
 
-  claim if (old @post).has_received(message.from, message.sequence) {
-    identical(self, old self) and succeeds == is_for_here and if succeeds { result is none }
+  // A repeat at most leaves an acknowledgement owed, and an acknowledgement changes only the
+  // outbox.
+  claim if (old @post).is_repeat(message) {
+    @differs_only_in_whom_to_acknowledge(old self)
+      and (message.is_kept or identical(self, old self))
+  }
+
+  claim if message.is_acknowledgement() {
+    identical(@books, old @books) and identical(@freed, old @freed)
+  }
+
+  claim if (old @post).is_repeat(message) or message.is_acknowledgement() {
+    succeeds == is_for_here and if succeeds { result is none }
   }
 
   // Only a repeat is ignored.
-  claim if succeeds and not (old @post).has_received(message.from, message.sequence) {
+  claim if succeeds and not (old @post).is_repeat(message) {
     (result is not none) == (message.body is :reference(_, _))
   }
 
@@ -586,14 +607,19 @@ pub fn Node.owes_acknowledgement(self) -> Bool { not @post.to_acknowledge.is_emp
 // Hands over the next acknowledgement or batch of returns, for the caller to deliver to
 // `message.to`.
 pub fn Node.next_batch(edit self) -> Message? {
-  claim if result is some(batch) {
-    batch.from == @id
-      and batch.run == @run()
-      and batch.is_batch()
-      and @post.has_only_sent(old @post, batch)
+  claim if result is some(message) {
+    message.from == @id
+      and message.run == @run()
+      and if message.is_acknowledgement() {
+        @post.has_no_traffic_since(old @post)
+      } else {
+        message.is_batch() and @post.has_only_sent(old @post, message)
+      }
   } else {
     identical(self, old self)
   }
+
+  claim @unacknowledged() == (old self).unacknowledged() + Int(result?.is_kept == true)
 
   // No closed batch is held back.
   claim if result is none {

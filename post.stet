@@ -119,7 +119,7 @@ internal spec fn Message.is_batch(self) -> Bool {
   @body is :returns(batch) and is_all_for(batch, @to)
 }
 
-// Whether this is a message that a node could have made.
+// Whether this is a reference or a batch that a node could have made.
 internal spec fn Message.is_well_formed(self) -> Bool { @body is :reference(_, _) or @is_batch() }
 
 const checksum_size = 4
@@ -198,6 +198,9 @@ pub type Post {
     every account, _ in link.batch { account.node == to }
   }
   claim every batch in @closed_batches.items() { batch.is_from(@sender) and batch.is_batch() }
+  claim every one in @acknowledgements.items() {
+    one.from == @sender.node and one.run == @sender.run and one.is_acknowledgement()
+  }
 
   // A flush overlooks no batch.
   claim every to, link in @links {
@@ -343,7 +346,14 @@ pub fn Post.mark_received(edit self, message: Message) {
 // Has the next flush acknowledge a message that has been received, if its sender is waiting for
 // that.
 pub fn Post.owe_acknowledgement(edit self, message: Message) {
+  claim @differs_only_in_whom_to_acknowledge(old self)
+  claim message.is_kept or identical(self, old self)
+
   if message.is_kept { @to_acknowledge.add(message.from) }
+}
+
+pub spec fn Post.differs_only_in_whom_to_acknowledge(self, before: Post) -> Bool {
+  identical(self, Post { ..before, to_acknowledge: @to_acknowledge })
 }
 
 // Whether every message that had been received before is still known to have been.

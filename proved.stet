@@ -36,9 +36,11 @@ pub unique type System {
   nodes: List<Node<Int>> = [],
   held: List<Ref> = [],
 
-  // Every message that was ever sent is in one of these, and either kind can be delivered.
+  // Every message that was ever sent is in one of these, and any of them can be delivered. A lost
+  // reference or batch stays in transit until a copy of it arrives.
   in_transit: List<Message> = [],
   delivered: List<Message> = [],
+  acknowledgements: List<Message> = [],
 
   // The objects that `create` has made, and those that `next_freed` has handed over.
   created: List<ObjectId> = [],
@@ -96,7 +98,10 @@ pub unique type System {
     @in_transit.count(message => message.id() == id) + Int(is_received(@nodes, id))
       == times_sent(@nodes, id)
   }
-  claim every message in @delivered { is_received(@nodes, message.id()) }
+  claim every message in @delivered {
+    not message.is_acknowledgement() and is_received(@nodes, message.id())
+  }
+  claim every message in @acknowledgements { message.is_acknowledgement() }
 
 spec fn issued(nodes: [Node<Int>], account: Account) -> Int {
   if account.node < nodes.size { nodes[account.node].issued(account) } else { 0 }
@@ -182,7 +187,12 @@ pub fn System.pack(edit self, at: Size, to: NodeId) {
 pub fn System.flush(edit self, on: NodeId) { @nodes[on].flush() }
 
 pub fn System.send_batch(edit self, from: NodeId) {
-  if @nodes[from].next_batch() is some(batch) { @in_transit.push(batch) }
+  message = @nodes[from].next_batch() else return
+  if message.is_acknowledgement() {
+    @acknowledgements.push(message)
+  } else {
+    @in_transit.push(message)
+  }
 }
 
 // Flushes a node, and takes its batches until it has no more, as README.md tells a user to.
@@ -190,10 +200,14 @@ pub fn System.send_all_returns(edit self, from: NodeId) {
   claim has_sent_all_returns(@nodes[from])
 
   @flush(from)
-  while @nodes[from].next_batch() is some(batch) {
+  while @nodes[from].next_batch() is some(message) {
     invariant every account: Account { @nodes[from].post.unflushed(account) == 0 }
 
-    @in_transit.push(batch)
+    if message.is_acknowledgement() {
+      @acknowledgements.push(message)
+    } else {
+      @in_transit.push(message)
+    }
   }
 }
 
@@ -230,8 +244,11 @@ pub fn System.deliver(edit self, at: Size, to: NodeId) -> Bool {
 }
 
 pub fn System.repeat(edit self, at: Size, to: NodeId) {
-  // Delivering a message again, to any node and at any time, changes nothing.
-  claim identical(self, old self)
+  // Delivering a message again, to any node and at any time, changes nothing, except that a sender
+  // that resends is owed an acknowledgement.
+  claim (old @delivered)[at].is_kept or identical(self, old self)
+  claim identical(self, System { ..old self, nodes: @nodes }) and @nodes.size == old @nodes.size
+  claim every id, node in @nodes { node.differs_only_in_whom_to_acknowledge((old @nodes)[id]) }
 
   message = @delivered[at]
   prove is_received(@nodes, message.id())
@@ -239,6 +256,16 @@ pub fn System.repeat(edit self, at: Size, to: NodeId) {
   arrived = @nodes[to].receive(message) catch _ { return }
   if take arrived is some(ref) { @held.push(ref) }
 }
+
+// Delivers an acknowledgement, however late, and however often it has been delivered before.
+pub fn System.deliver_acknowledgement(edit self, at: Size, to: NodeId) {
+  arrived = @nodes[to].receive(@acknowledgements[at]) catch _ { return }
+  if take arrived is some(ref) { @held.push(ref) }
+}
+
+pub fn System.tick(edit self, on: NodeId) { @nodes[on].tick() }
+
+pub fn System.resend(edit self, from: NodeId) -> Message? { @nodes[from].next_resend() }
 
 // Delivers any message at all from a run with another number.
 pub fn System.deliver_stray(edit self, message: Message, to: NodeId) {
@@ -355,7 +382,7 @@ pub fn pass_reference(edit sender: Node<Int>, edit receiver: Node<Int>, take ref
   _ = receiver.receive(sender.pack(ref, to))
 }
 
-// The same goes for a batch. Returns whether there was one.
+// The same goes for a batch or an acknowledgement. Returns whether there was one.
 pub fn pass_batch(edit sender: Node<Int>, edit receiver: Node<Int>) -> Bool fails Rejected {
   claim if sender.run() == receiver.run() {
     never fails :wrong_run

@@ -178,7 +178,7 @@ pub unique type Node<T: Owned> {
   internal readonly post: Post,
   internal readonly outbox: Outbox,
 }
-  claim @post.sender == @options.sender(@id)
+  claim @post.sender == @options.sender(@id) and @outbox.first_wait == @options.resend_wait
 
   // A message that has counted is never forgotten, so a repeat is known however late it comes.
   claim every pub method except [get] { @post.remembers(old @post) }
@@ -304,7 +304,7 @@ pub fn Node.new(id: NodeId, options: Options = Options {}) -> Node<T> {
     books: Books { objects: Ledger.new(), forwarders: Ledger.new() },
     freed: Deque(),
     post: Post.new(options.sender(id), options.batch_size),
-    outbox: Outbox.new(),
+    outbox: Outbox.new(options.resend_wait),
   }
 }
 
@@ -465,7 +465,7 @@ pub fn Node.pack(edit self, take ref: Ref, to: NodeId) -> Message {
 
   if ref.share.account.node == @id { @books.mark_away(ref.share.account, ref.share.weight) }
   message = @post.pack(to, ref.object, ref.share)
-  if @options.resend_wait is some(wait) { @outbox.keep(message, wait) }
+  @outbox.keep(message)
   message
 }
 
@@ -635,7 +635,7 @@ pub fn Node.next_batch(edit self) -> Message? {
   if @post.next_acknowledgement() is some(acknowledgement) { return acknowledgement }
 
   batch = try @post.next_batch()
-  if @options.resend_wait is some(wait) { @outbox.keep(batch, wait) }
+  @outbox.keep(batch)
   batch
 }
 
@@ -647,7 +647,7 @@ internal fn Node.advance_to(edit self, now: Size) { @outbox.advance_to(now) }
 
 // Hands over the next unacknowledged message whose wait is up, for the caller to deliver again. Its
 // next wait runs from now.
-pub fn Node.next_resend(edit self) -> Message? { @outbox.next_resend(try @options.resend_wait) }
+pub fn Node.next_resend(edit self) -> Message? { @outbox.next_resend() }
 
 // The number of messages that have been handed over, and are kept until they're acknowledged.
 pub fn Node.unacknowledged(self) -> Size { @outbox.size }

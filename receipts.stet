@@ -52,22 +52,39 @@ pub data Span { first: Size, count: Size, bits: u64 }
 
 // Whether a summary says that a message has arrived.
 pub spec fn covers(summary: [Span], sequence: Sequence) -> Bool {
-  any span in summary {
-    span.first <= sequence / word_size < span.first + span.count
-      and (span.bits & bit_for(sequence)) != 0
-  }
+  any span in summary { span.has(sequence) }
+}
+
+spec fn Span.has(self, sequence: Sequence) -> Bool {
+  @first <= sequence / word_size < @first + @count and (@bits & bit_for(sequence)) != 0
 }
 
 // Describes every message that has arrived. Full words in a row make one span, so messages that
 // came in order take next to no room, even behind a gap.
 pub fn Receipts.summary(self) -> List<Span> {
+  claim every sequence: Sequence { covers(result, sequence) == @has(sequence) }
+
   var spans: List<Span> = [Span { first: 0, count: @first_open, bits: full_word }]
   add_word(edit spans, @first_open, @open_bits)
-  for word in @later.keys().sorted() { add_word(edit spans, word, @bits_of(word)) }
+  words = @later.keys().sorted()
+  for at, word in words {
+    invariant every sequence: Sequence {
+      covers(spans, sequence)
+        == (@has(sequence)
+          and (sequence / word_size <= @first_open or words[..at].has(sequence / word_size)))
+    }
+
+    add_word(edit spans, word, @bits_of(word))
+  }
+
   spans
 }
 
 fn add_word(edit spans: List<Span>, word: Size, bits: u64) {
+  claim every sequence: Sequence {
+    covers(spans, sequence) == (covers(old spans, sequence) or is_in_word(sequence, word, bits))
+  }
+
   if edit spans.last() is some(last) and last.bits == bits and last.first + last.count == word {
     last.count += 1
   } else {
@@ -79,19 +96,61 @@ fn add_word(edit spans: List<Span>, word: Size, bits: u64) {
 // the last, so this passes over what's known a word at a time, and skips the full words at the
 // start.
 pub fn Receipts.news_in(self, summary: [Span], end: Sequence) -> List<Sequence> {
+  claim every sequence: Sequence {
+    result.has(sequence) == (sequence < end and covers(summary, sequence) and not @has(sequence))
+  }
+
   var news = List<Sequence>()
-  for span in summary {
-    for word in max(span.first, @first_open)..min(
-      span.first + span.count,
-      end.ceil_div(word_size),
-    ) {
-      new_bits = span.bits & ~@bits_of(word)
-      if new_bits == 0 { continue }
-      for sequence in word * word_size..min((word + 1) * word_size, end) {
-        if (new_bits & bit_for(sequence)) != 0 { news.push(sequence) }
-      }
+  for at, span in summary {
+    invariant every sequence: Sequence {
+      news.has(sequence)
+        == (sequence < end and covers(summary[..at], sequence) and not @has(sequence))
     }
+
+    @add_news_in(span, end, edit news)
   }
 
   news
+}
+
+fn Receipts.add_news_in(self, span: Span, end: Sequence, edit news: List<Sequence>) {
+  claim every sequence: Sequence {
+    news.has(sequence)
+      == ((old news).has(sequence)
+        or (sequence < end and span.has(sequence) and not @has(sequence)))
+  }
+
+  end_word = min(span.first + span.count, end.ceil_div(word_size))
+  for word in max(span.first, @first_open)..end_word {
+    invariant every sequence: Sequence {
+      news.has(sequence)
+        == ((old news).has(sequence)
+          or (sequence < min(word * word_size, end) and span.has(sequence) and not @has(sequence)))
+    }
+
+    add_sequences(edit news, word, span.bits & ~@bits_of(word), end)
+  }
+}
+
+// Lists the messages before `end` that these bits of a word stand for.
+fn add_sequences(edit news: List<Sequence>, word: Size, bits: u64, end: Sequence) {
+  claim every sequence: Sequence {
+    news.has(sequence)
+      == ((old news).has(sequence) or (sequence < end and is_in_word(sequence, word, bits)))
+  }
+
+  if bits == 0 { return }
+  for next in word * word_size..min((word + 1) * word_size, end) {
+    invariant every sequence: Sequence {
+      news.has(sequence)
+        == ((old news).has(sequence)
+          or (sequence < min(next, end) and is_in_word(sequence, word, bits)))
+    }
+
+    if (bits & bit_for(next)) != 0 { news.push(next) }
+  }
+}
+
+spec fn is_in_word(sequence: Sequence, word: Size, bits: u64) -> Bool {
+  sequence / word_size == word and (bits & bit_for(sequence)) != 0
 }

@@ -4,6 +4,7 @@
 import ./ledger { Amount, Handle, Ledger, sum_is_zero }
 import ./outbox { Outbox, ResendWait }
 import ./post { BatchSize, Message, Post, Return, Sender, is_all_for, weight_in }
+import ./receipts { Sequence }
 import ./shares { Account, FreshWeight, NodeId, ObjectId, RunNumber, Share }
 
 pub data Options {
@@ -272,6 +273,14 @@ internal spec fn Node.differs_only_in_whom_to_acknowledge(self, before: Node<T>)
     and @post.differs_only_in_whom_to_acknowledge(before.post)
 }
 
+internal spec fn Node.differs_only_in_outbox(self, before: Node<T>) -> Bool {
+  @id == before.id
+    and @options == before.options
+    and identical(@books, before.books)
+    and identical(@freed, before.freed)
+    and identical(@post, before.post)
+}
+
 // A node forwards none of an account's weight unless one of its forwarders holds a share of it.
 internal proof fn only_forwarders_forward<T: Owned>(node: Node<T>, account: Account) {
   require every forwarder: Account { node.share_in(forwarder)?.account != account }
@@ -354,7 +363,8 @@ pub fn Node.split(edit self, edit ref: Ref) -> Ref {
   require @holds(ref)
 
   // No message is sent or queued, and no object's weight changes.
-  claim identical(@post, old @post) and identical(@books.objects, old @books.objects)
+  claim identical(@post, old @post) and identical(@outbox, old @outbox)
+  claim identical(@books.objects, old @books.objects)
   claim result.object == old ref.object and ref.object == old ref.object
   claim result.holder == @id and ref.holder == @id
   claim result.share.account == ref.share.account
@@ -453,6 +463,7 @@ pub fn Node.pack(edit self, take ref: Ref, to: NodeId) -> Message {
 
   claim @post.has_only_sent(old @post, result)
   claim @unacknowledged() == (old self).unacknowledged() + Int(result.is_kept)
+  claim result.is_from(@post.sender) and @outbox.has_only_gained(old @outbox, result)
 
   // The message has the whole reference, and none of its weight stays behind.
   claim result.from == @id and result.to == to and result.body == :reference(ref.object, ref.share)
@@ -501,6 +512,20 @@ pub fn Node.receive(edit self, message: Message) -> Ref? fails Rejected {
 
   claim if (old @post).is_repeat(message) or message.is_acknowledgement() {
     succeeds == is_for_here and if succeeds { result is none }
+  }
+
+  // An acknowledgement makes it forget just the messages that are covered, and nothing else does.
+  claim if succeeds and message.body is :acknowledgement(summary) {
+    @outbox.has_only_lost(old @outbox, message.from, summary)
+  } else {
+    identical(@outbox, old @outbox)
+  }
+
+  // A sender that resends is owed an acknowledgement, even for a repeat, and no other is.
+  claim every peer: NodeId {
+    @post.to_acknowledge.has(peer)
+      == ((old @post).to_acknowledge.has(peer)
+        or (succeeds and message.is_kept and peer == message.from))
   }
 
   // Only a repeat is ignored.
@@ -590,6 +615,7 @@ pub fn Node.receive(edit self, message: Message) -> Ref? fails Rejected {
 // Closes the batches that aren't full yet, and makes one acknowledgement for each node that's owed
 // any, so that `next_batch` hands them over.
 pub fn Node.flush(edit self) {
+  claim @post.has_made_acknowledgements(old @post)
   claim @post.has_no_traffic_since(old @post)
   claim every account: Account {
     @balance(account) == (old self).balance(account) and @post.unflushed(account) == 0
@@ -608,20 +634,27 @@ pub fn Node.owes_acknowledgement(self) -> Bool { not @post.to_acknowledge.is_emp
 // `message.to`.
 pub fn Node.next_batch(edit self) -> Message? {
   claim if result is some(message) {
-    message.from == @id
-      and message.run == @run()
-      and if message.is_acknowledgement() {
-        @post.has_no_traffic_since(old @post)
-      } else {
-        message.is_batch() and @post.has_only_sent(old @post, message)
-      }
+    message.from == @id and message.run == @run()
   } else {
     identical(self, old self)
   }
 
-  claim @unacknowledged() == (old self).unacknowledged() + Int(result?.is_kept == true)
+  claim if result is some(batch) and not batch.is_acknowledgement() {
+    batch.is_batch() and batch.is_from(@post.sender) and @post.has_only_sent(old @post, batch)
+  } else {
+    @post.has_no_traffic_since(old @post)
+  }
 
-  // No closed batch is held back.
+  // Nothing is acknowledged that hasn't been accepted.
+  claim every sequence: Sequence {
+    if result is some(one) and one.acknowledges(sequence) { @post.has_received(one.to, sequence) }
+  }
+
+  claim @unacknowledged() == (old self).unacknowledged() + Int(result?.is_kept == true)
+  claim if result is some(message) { @outbox.has_only_gained(old @outbox, message) }
+
+  // No acknowledgement or closed batch is held back.
+  claim if result is none { @post.acknowledgements.is_empty() }
   claim if result is none {
     every account: Account { @post.owed(account) == @post.unflushed(account) }
   }

@@ -69,6 +69,11 @@ pub spec fn Outbox.is_due_by(self, to: NodeId, sequence: Sequence, tick: Int) ->
   }
 }
 
+// Whether this many ticks have passed, and nothing else has changed.
+pub spec fn Outbox.is_later_by(self, before: Outbox, ticks: Int) -> Bool {
+  @now == before.now + ticks and identical(self, Outbox { ..before, now: @now })
+}
+
 pub spec fn Outbox.has_same_messages(self, before: Outbox) -> Bool {
   every to: NodeId {
     every sequence: Sequence { @get(to, sequence) == before.get(to, sequence) }

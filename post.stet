@@ -4,7 +4,7 @@
 import bytes { Bytes }
 import crc
 import ./ledger { Amount }
-import ./receipts { Receipts, Sequence, Span }
+import ./receipts { Receipts, Sequence, Span, covers }
 import ./shares { Account, NodeId, ObjectId, RunNumber, Share }
 
 // Weight on its way back to the account that issued it.
@@ -114,6 +114,11 @@ internal spec fn Message.is_from(self, sender: Sender) -> Bool {
   @from == sender.node and @run == sender.run and @is_kept == sender.resends
 }
 
+// Whether this is an acknowledgement that covers the message with this number.
+internal spec fn Message.acknowledges(self, sequence: Sequence) -> Bool {
+  @body is :acknowledgement(summary) and covers(summary, sequence)
+}
+
 // Whether this is a batch whose returns are all for the node that it's addressed to.
 internal spec fn Message.is_batch(self) -> Bool {
   @body is :returns(batch) and is_all_for(batch, @to)
@@ -202,6 +207,15 @@ pub type Post {
     one.from == @sender.node and one.run == @sender.run and one.is_acknowledgement()
   }
 
+  // Nothing is acknowledged that hasn't been received.
+  claim every one in @acknowledgements.items() {
+    every sequence: Sequence {
+      if one.acknowledges(sequence) {
+        @links.get(one.to) is some(link) and link.received.has(sequence)
+      }
+    }
+  }
+
   // A flush overlooks no batch.
   claim every to, link in @links {
     if link.is_listed { @to_flush.has(to) } else { link.batch.is_empty() }
@@ -243,6 +257,10 @@ fn Link.close_batch(edit self, sender: Sender, to: NodeId) -> Message {
 }
 
 fn Link.acknowledgement(self, sender: Sender, to: NodeId) -> Message {
+  claim result.from == sender.node and result.to == to and result.run == sender.run
+  claim result.is_acknowledgement()
+  claim every sequence: Sequence { result.acknowledges(sequence) == @received.has(sequence) }
+
   body: Body = :acknowledgement(@received.summary())
   Message { from: sender.node, to, run: sender.run, sequence: 0, body, is_kept: false }
 }
@@ -285,6 +303,11 @@ pub fn Post.queue_return(edit self, account: Account, amount: Amount) {
 
 // Closes every batch that has a return in it, and makes the acknowledgements that are owed.
 pub fn Post.flush(edit self) {
+  @close_batches()
+  @make_acknowledgements()
+}
+
+fn Post.close_batches(edit self) {
   claim @has_no_traffic_since(old self)
   claim every account: Account {
     @owed(account) == (old self).owed(account) and @unflushed(account) == 0
@@ -304,8 +327,18 @@ pub fn Post.flush(edit self) {
 
   @to_flush.clear()
   @waiting = 0
+}
+
+fn Post.make_acknowledgements(edit self) {
+  claim @has_made_acknowledgements(old self)
 
   for to in @to_acknowledge {
+    invariant @acknowledgements.size + _rest.size()
+      == old @acknowledgements.size + @to_acknowledge.size
+    invariant every done in @to_acknowledge {
+      _rest.has(done) or @has_full_acknowledgement_for(done)
+    }
+
     @acknowledgements.push_back(@links[to].acknowledgement(@sender, to))
   }
 
@@ -350,6 +383,22 @@ pub fn Post.owe_acknowledgement(edit self, message: Message) {
   claim message.is_kept or identical(self, old self)
 
   if message.is_kept { @to_acknowledge.add(message.from) }
+}
+
+// Whether an acknowledgement is waiting to be handed over that covers all that a node has sent
+// here.
+spec fn Post.has_full_acknowledgement_for(self, to: NodeId) -> Bool {
+  any one in @acknowledgements.items() {
+    one.to == to
+      and every sequence: Sequence { one.acknowledges(sequence) == @has_received(to, sequence) }
+  }
+}
+
+// Whether it has made one such acknowledgement for each node that was owed any, and no others.
+pub spec fn Post.has_made_acknowledgements(self, before: Post) -> Bool {
+  @to_acknowledge.is_empty()
+    and @acknowledgements.size == before.acknowledgements.size + before.to_acknowledge.size
+    and every to in before.to_acknowledge { @has_full_acknowledgement_for(to) }
 }
 
 pub spec fn Post.differs_only_in_whom_to_acknowledge(self, before: Post) -> Bool {

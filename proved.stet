@@ -8,6 +8,7 @@
 import ./cluster { Cluster }
 import ./node { Node, Options, Ref, Rejected, only_forwarders_forward }
 import ./post { Message, MessageId }
+import ./receipts { Sequence }
 import ./shares { Account, NodeId, ObjectId, RunNumber, Share }
 
 // The object that an account's weight stands for, and when the account was opened. An object's own
@@ -101,7 +102,26 @@ pub unique type System {
   claim every message in @delivered {
     not message.is_acknowledgement() and is_received(@nodes, message.id())
   }
-  claim every message in @acknowledgements { message.is_acknowledgement() }
+
+  // An acknowledgement only covers messages that its sender has accepted.
+  claim every one in @acknowledgements {
+    one.is_acknowledgement() and every sequence: Sequence {
+      if one.acknowledges(sequence) {
+        is_received(@nodes, MessageId { from: one.to, to: one.from, sequence })
+      }
+    }
+  }
+
+  // A node that resends never forgets a message that its receiver hasn't accepted.
+  claim every message in @in_transit {
+    message.from < @nodes.size
+      and if resends(@nodes[message.from]) { kept(@nodes, message.id()) == message }
+  }
+
+  // It keeps only messages that it has sent.
+  claim every id: MessageId {
+    if kept(@nodes, id) is some(message) { @in_transit.has(message) or @delivered.has(message) }
+  }
 
 spec fn issued(nodes: [Node<Int>], account: Account) -> Int {
   if account.node < nodes.size { nodes[account.node].issued(account) } else { 0 }
@@ -129,6 +149,12 @@ spec fn is_received(nodes: [Node<Int>], id: MessageId) -> Bool {
 
 spec fn times_sent(nodes: [Node<Int>], id: MessageId) -> Int {
   if id.from < nodes.size { nodes[id.from].post.times_sent(id) } else { 0 }
+}
+
+spec fn resends(node: Node<Int>) -> Bool { node.outbox.first_wait is not none }
+
+spec fn kept(nodes: [Node<Int>], id: MessageId) -> Message? {
+  if id.from < nodes.size { nodes[id.from].outbox.get(id.to, id.sequence) } else { none }
 }
 
 spec fn times_reported(nodes: [Node<Int>], object: ObjectId) -> Int {
@@ -186,13 +212,23 @@ pub fn System.pack(edit self, at: Size, to: NodeId) {
 
 pub fn System.flush(edit self, on: NodeId) { @nodes[on].flush() }
 
-pub fn System.send_batch(edit self, from: NodeId) {
-  message = @nodes[from].next_batch() else return
+// Takes a node's next batch or acknowledgement. Returns whether it had one.
+pub fn System.send_batch(edit self, from: NodeId) -> Bool {
+  claim @nodes.size == old @nodes.size
+  claim every account: Account {
+    unflushed = @nodes[from].post.unflushed(account)
+    unflushed == (old @nodes)[from].post.unflushed(account)
+      and (result or @nodes[from].post.owed(account) == unflushed)
+  }
+
+  message = @nodes[from].next_batch() else return false
   if message.is_acknowledgement() {
     @acknowledgements.push(message)
   } else {
     @in_transit.push(message)
   }
+
+  true
 }
 
 // Flushes a node, and takes its batches until it has no more, as README.md tells a user to.
@@ -200,14 +236,9 @@ pub fn System.send_all_returns(edit self, from: NodeId) {
   claim has_sent_all_returns(@nodes[from])
 
   @flush(from)
-  while @nodes[from].next_batch() is some(message) {
+  while @send_batch(from) {
+    invariant from < @nodes.size
     invariant every account: Account { @nodes[from].post.unflushed(account) == 0 }
-
-    if message.is_acknowledgement() {
-      @acknowledgements.push(message)
-    } else {
-      @in_transit.push(message)
-    }
   }
 }
 
@@ -265,7 +296,27 @@ pub fn System.deliver_acknowledgement(edit self, at: Size, to: NodeId) {
 
 pub fn System.tick(edit self, on: NodeId) { @nodes[on].tick() }
 
-pub fn System.resend(edit self, from: NodeId) -> Message? { @nodes[from].next_resend() }
+pub fn System.resend(edit self, from: NodeId) -> Message? {
+  // A resend is a message that was sent before, so `deliver` or `repeat` is what delivers it.
+  claim if result is some(message) { @in_transit.has(message) or @delivered.has(message) }
+
+  resent = @nodes[from].next_resend()
+  prove if resent is some(message) {
+    kept(@nodes, MessageId { from, to: message.to, sequence: message.sequence }) == message
+  }
+
+  resent
+}
+
+// Ticks a node for eight times its wait, and then takes its resends until it has no more.
+pub fn System.wait_and_resend(edit self, from: NodeId) -> List<Message> {
+  // It never gives up: those include every message of its own that hasn't been accepted.
+  claim every message in @in_transit {
+    if message.from == from and resends(@nodes[from]) { result.has(message) }
+  }
+
+  resends_after_longest_wait(edit @nodes[from])
+}
 
 // Delivers any message at all from a run with another number.
 pub fn System.deliver_stray(edit self, message: Message, to: NodeId) {
@@ -279,6 +330,40 @@ pub fn System.deliver_stray(edit self, message: Message, to: NodeId) {
 
 pub fn System.take_freed(edit self, on: NodeId) {
   if @nodes[on].next_freed() is some(freed) { @reported.push(freed.object) }
+}
+
+fn resends_after_longest_wait(edit node: Node<Int>) -> List<Message> {
+  claim node.differs_only_in_outbox(old node) and node.outbox.has_same_messages(old node.outbox)
+  claim every to: NodeId {
+    every sequence: Sequence {
+      if node.outbox.get(to, sequence) is some(message) { result.has(message) }
+    }
+  }
+
+  wait = node.outbox.first_wait else return []
+  for ticks in 0..8 * Int(wait) {
+    invariant node.differs_only_in_outbox(old node)
+      and node.outbox.is_later_by(old node.outbox, ticks)
+
+    node.tick()
+  }
+
+  var resent = List<Message>()
+  while node.next_resend() is some(message) {
+    invariant node.differs_only_in_outbox(old node)
+      and node.outbox.has_same_messages(old node.outbox)
+    invariant every to: NodeId {
+      every sequence: Sequence {
+        if node.outbox.get(to, sequence) is some(one) {
+          resent.has(one) or node.outbox.is_due_by(to, sequence, node.outbox.now)
+        }
+      }
+    }
+
+    resent.push(message)
+  }
+
+  resent
 }
 
 // Whether a node holds a reference to the object, or one is on its way.
@@ -319,6 +404,15 @@ pub proof fn what_cannot_be_reached_is_freed(system: System, object: ObjectId) {
   }
 
   weight_has_come_home(system, object, 0)
+}
+
+// Once nodes that resend have nothing unacknowledged, every message has arrived.
+pub proof fn what_is_acknowledged_has_arrived(system: System) {
+  require every node in system.nodes { resends(node) and node.unacknowledged() == 0 }
+
+  claim system.in_transit.is_empty()
+
+  prove every message in system.in_transit { kept(system.nodes, message.id()) is none }
 }
 
 // An object is reported, or queued to be, exactly once if it has been freed, and otherwise never.

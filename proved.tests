@@ -23,11 +23,34 @@ test "a system carries an object through a forwarder, a repeat and its freeing" 
 
   system.release(0)
   system.flush(2)
-  system.send_batch(2)
+  expect system.send_batch(2)
   expect system.nodes[0].get(object) == 8 and system.deliver(0, 1)
   system.send_all_returns(1)
   expect system.nodes[0].get(object) == 8 and system.deliver(0, 0)
 
   for _ in 0..2 { system.take_freed(0) }
   expect system.reported == [object] and system.in_transit.is_empty() and system.held.is_empty()
+}
+
+test "a system resends a reference until it's acknowledged" {
+  var system = System.new(4)
+  system.add_node(Options { resend_wait: 2 })
+  system.add_node(Options {})
+  system.create(0, 7)
+  system.pack(0, 1)
+  [message] = copy system.in_transit else panic("one message is in transit")
+  system.tick(0)
+  expect system.resend(0) is none
+  system.tick(0)
+  expect system.resend(0) == message and system.wait_and_resend(0) == [message]
+
+  expect system.deliver(0, 1)
+  system.send_all_returns(1)
+  system.repeat(0, 1)
+  system.send_all_returns(1)
+  system.deliver_acknowledgement(1, 1)
+  expect system.acknowledgements.size == 2 and system.nodes[0].unacknowledged() == 1
+
+  for at in [1, 0, 1] { system.deliver_acknowledgement(at, 0) }
+  expect system.held.size == 1 and system.wait_and_resend(0).is_empty()
 }

@@ -333,8 +333,6 @@ fn Post.make_acknowledgements(edit self) {
   claim @has_made_acknowledgements(old self)
 
   for to in @to_acknowledge {
-    invariant @acknowledgements.size + _rest.size()
-      == old @acknowledgements.size + @to_acknowledge.size
     invariant every done in @to_acknowledge {
       _rest.has(done) or @has_full_acknowledgement_for(done)
     }

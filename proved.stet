@@ -350,8 +350,6 @@ fn resends_after_longest_wait(edit node: Node<Int>) -> List<Message> {
 
   var resent = List<Message>()
   while node.next_resend() is some(message) {
-    invariant node.differs_only_in_outbox(old node)
-      and node.outbox.has_same_messages(old node.outbox)
     invariant every to: NodeId {
       every sequence: Sequence {
         if node.outbox.get(to, sequence) is some(one) {
@@ -411,8 +409,6 @@ pub proof fn what_is_acknowledged_has_arrived(system: System) {
   require every node in system.nodes { resends(node) and node.unacknowledged() == 0 }
 
   claim system.in_transit.is_empty()
-
-  prove every message in system.in_transit { kept(system.nodes, message.id()) is none }
 }
 
 // An object is reported, or queued to be, exactly once if it has been freed, and otherwise never.

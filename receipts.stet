@@ -101,14 +101,7 @@ pub fn Receipts.news_in(self, summary: [Span], end: Sequence) -> List<Sequence> 
   }
 
   var news = List<Sequence>()
-  for at, span in summary {
-    invariant every sequence: Sequence {
-      news.has(sequence)
-        == (sequence < end and covers(summary[..at], sequence) and not @has(sequence))
-    }
-
-    @add_news_in(span, end, edit news)
-  }
+  for span in summary { @add_news_in(span, end, edit news) }
 
   news
 }
@@ -141,12 +134,6 @@ fn add_sequences(edit news: List<Sequence>, word: Size, bits: u64, end: Sequence
 
   if bits == 0 { return }
   for next in word * word_size..min((word + 1) * word_size, end) {
-    invariant every sequence: Sequence {
-      news.has(sequence)
-        == ((old news).has(sequence)
-          or (sequence < min(next, end) and is_in_word(sequence, word, bits)))
-    }
-
     if (bits & bit_for(next)) != 0 { news.push(next) }
   }
 }

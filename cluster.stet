@@ -260,7 +260,7 @@ fn Cluster.deliver(edit self, message: Message) {
   }
 }
 
-// Picks up what a node has to show after weight was returned on it or to it.
+// Picks up what a node has to show after a drop, or after a message that gave no reference.
 fn Cluster.collect_from(edit self, id: NodeId) {
   edit member = @members[id]
   while member.node.next_freed() is some(freed) {

@@ -11,7 +11,7 @@ pub type ResendWait = u16 where it >= 1
 // The wait doubles with each resend, up to this many times the first.
 const max_backoff = 8
 
-// When to resend a message, and how long a wait that ends.
+// When to resend a message, and the length of the wait that ends then.
 data Timer { due: Size, to: NodeId, sequence: Sequence, wait: Size }
 
 fn is_earlier(a: Timer, b: Timer) -> Bool { (a.due, a.to, a.sequence) < (b.due, b.to, b.sequence) }
@@ -196,6 +196,8 @@ pub fn Outbox.next_resend(edit self) -> Message? {
   wait = min(2 * timer.wait, max_backoff * Int(first_wait))
   next = Timer { ..timer, due: @now + wait, wait }
   @timers.replace_first(next, is_earlier)
+
+  // This message has the new timer, and every other message still has its own.
   prove @timers.items().has(next)
   prove every other in (old @timers).items() { other == timer or @timers.items().has(other) }
 

@@ -303,6 +303,11 @@ pub fn Post.queue_return(edit self, account: Account, amount: Amount) {
 
 // Closes every batch that has a return in it, and makes the acknowledgements that are owed.
 pub fn Post.flush(edit self) {
+  claim @has_no_traffic_since(old self) and @has_made_acknowledgements(old self)
+  claim every account: Account {
+    @owed(account) == (old self).owed(account) and @unflushed(account) == 0
+  }
+
   @close_batches()
   @make_acknowledgements()
 }

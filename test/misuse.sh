@@ -46,5 +46,7 @@ refused 'message.to = 2' private-field
 refused 'message.run = 2' private-field
 refused 'ref.object.run = 2' private-field
 refused 'message.sequence = 2' private-field
+refused 'message.is_kept = true' private-field
+refused 'node.outbox.advance_to(9)' private-field
 refused 'node.id = 1' private-field
 refused 'node.post.flush()' private-field

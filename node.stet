@@ -184,6 +184,14 @@ pub unique type Node<T: Owned> {
   // A message that has counted is never forgotten, so a repeat is known however late it comes.
   claim every pub method except [get] { @post.remembers(old @post) }
 
+  // An acknowledgement that's owed stays owed until a flush, and then waits for `next_batch`.
+  claim every pub method except [get, receive, flush] {
+    identical(@post.to_acknowledge, old @post.to_acknowledge)
+  }
+  claim every pub method except [get, flush, next_batch] {
+    identical(@post.acknowledgements, old @post.acknowledgements)
+  }
+
   // An object's id is never forgotten, and each object that's freed is queued just once.
   claim every method except [get, create] { @has_same_objects(old self) }
   claim every method except [get, next_freed] { @has_same_reports(old self) }
@@ -653,8 +661,14 @@ pub fn Node.next_batch(edit self) -> Message? {
   claim @unacknowledged() == (old self).unacknowledged() + Int(result?.is_kept == true)
   claim if result is some(message) { @outbox.has_only_gained(old @outbox, message) }
 
-  // No acknowledgement or closed batch is held back.
-  claim if result is none { @post.acknowledgements.is_empty() }
+  // No acknowledgement or closed batch is held back, and no acknowledgement is dropped.
+  claim if (old @post).acknowledgements.is_empty() {
+    @post.acknowledgements.is_empty()
+  } else {
+    result is some(first)
+      and (old @post).acknowledgements.items() == [first] + @post.acknowledgements.items()
+  }
+
   claim if result is none {
     every account: Account { @post.owed(account) == @post.unflushed(account) }
   }

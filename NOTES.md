@@ -25,7 +25,6 @@ None.
 - A batch is unacknowledged, and its wait runs, from when `next_batch` hands it over, and not from when it's closed.
 - Resends come out in the order that they fell due. One that's acknowledged before I collect it doesn't come out.
 - An acknowledgement says what had been accepted at the flush that made it. What it says of messages that I haven't handed over is ignored.
-- A message that asks for no acknowledgement has the same bytes as before there were any.
 - Within a run, `receive` fails with `wrong_node` for another node's message, and with `unknown_weight` for weight that isn't away. A rejected message isn't remembered, so an intact copy of it still counts.
 - Freed objects, and a cluster's arrivals, are handed over oldest first.
 - An object's id is never given to a later object. A node has room for 2^32 objects and as many forwarders, and panics beyond that.

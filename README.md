@@ -31,12 +31,14 @@ fn main() {
 | `split(edit ref)` | Copies a reference, with no message |
 | `send(ref, to)`, `next_arrival()` | Moves a reference to a node, and hands it over once it's there |
 | `release(ref)` | Drops a reference. Weight for another node waits in a batch |
-| `tick()`, `settle()` | Moves time on by one tick, or until nothing is in transit or waiting |
+| `tick()`, `settle()` | Moves time on by one tick, or until `is_quiet()`: nothing is in transit or waiting, or unacknowledged on a link that isn't cut |
+| `cut(a, b)`, `heal(a, b)` | Loses all that's in transit or sent between two nodes, until the link is healed |
+| `unacknowledged()` | Counts the messages that nodes are keeping to resend |
 | `next_freed()` | Hands over a freed object's id and value |
 | `get(ref.object)`, `weight_of(ref.object)` | Looks at an object's value, and at its weight that isn't home |
-| `report` | Counts objects, forwarders, copies, drops and messages |
+| `report` | Counts objects, forwarders, copies, drops and messages, and apart from those, `resends`, `acknowledgements` and `lost` deliveries |
 
-`Simulation` sets the `seed` (0), `max_delay` (10 ticks), `repeat_percent` (0) and `batch_wait` (5 ticks). `Options`, the third argument, sets the `fresh_weight` (2^31), the `batch_size` (64) and the `run` number (0). demo/main.stet is a longer example, which `stet build demo/main.stet -o tmp/demo` builds.
+`Simulation` sets the `seed` (0), `max_delay` (10 ticks), `repeat_percent` (0), `batch_wait` (5 ticks) and `loss_percent` (0). `Options`, the third argument, sets the `fresh_weight` (2^31), the `batch_size` (64), the `run` number (0) and the `resend_wait` (none). With a resend wait, the cluster resends and acknowledges for you. Without one, what's lost stays lost, and keeps its objects alive. demo/main.stet is a longer example, which `stet build demo/main.stet -o tmp/demo` builds.
 
 ## Your own transport
 A `Node` is one participant, and does no input or output. It has the same `create`, `split`, `release`, `get` and `next_freed`, and you carry its messages.
@@ -56,9 +58,58 @@ fn main() {
   while owner.next_freed() is some(freed) { Console.print("freed {freed.value}") }
 }
 ```
-Both `release` and `receive` can free objects and queue returns. Deliver each message at least once, in any order, and if in doubt send it again.
+Both `release` and `receive` can free objects and queue returns. Deliver each message at least once, in any order, and if in doubt send it again. Or give the nodes a resend wait, and they'll see to that.
 
 A message's bytes end in a checksum (CRC-32C). `decode` gives none if they were cut short, added to at the end, or changed within any one byte. Other accidental damage gets through no more than about once in four billion times. It also gives none for the old format, which had no checksum, so upgrade all your nodes together.
+
+## A transport that loses messages
+A node with a `resend_wait`, from 1 to 65,535 ticks, keeps each reference message and batch until its receiver acknowledges it. You decide how long a tick is.
+```
+import random
+import scope/weighted { Message, Node, Options }
+
+fn main() {
+  var nodes = List.filled_by(2, id => Node<Text>.new(u32(id), Options { resend_wait: 3 }))
+  var outgoing = List<List<u8>>(), rng = random.new(1)
+  for name in ["atlas", "ledger", "novel"] {
+    outgoing.push(nodes[0].pack(nodes[0].create(name), 1).encode())
+  }
+
+  // Each pass is one tick.
+  while not outgoing.is_empty() or nodes.any(node => node.unacknowledged() > 0) {
+    for wire in replace(edit outgoing, []) {
+      if rng.chance(0.5) { continue }  // This transport loses half of what it's given.
+      message = Message.decode(wire) else continue  // A damaged message is as good as lost.
+      edit node = nodes[message.to]
+      if node.receive(message) is some(ref) { node.release(ref) }
+    }
+
+    for edit node in nodes {
+      while node.next_freed() is some(freed) { Console.print("freed {freed.value}") }
+      node.tick()
+      node.flush()  // This makes the acknowledgements too, and `next_batch` hands them over.
+      while node.next_batch() is some(message) { outgoing.push(message.encode()) }
+      while node.next_resend() is some(message) { outgoing.push(message.encode()) }
+    }
+  }
+}
+```
+
+| Call | What it does |
+|-|-|
+| `tick()` | Tells the node that a tick has passed |
+| `next_resend()` | Hands over an unacknowledged message, unchanged, once its wait is up. The wait runs from when you last took it, and doubles with each resend, up to eight times the option |
+| `unacknowledged()`, `unacknowledged_by(peer)` | Counts the messages that have been handed over and not yet acknowledged |
+| `owes_acknowledgement()` | Says whether a flush would make one |
+| `message.is_acknowledgement()` | Tells one from a batch |
+
+Whatever its own options, a node owes an acknowledgement when it accepts a message from a sender that resends, or gets a repeat of one. So every node has to flush, even one that drops nothing. A flush makes one for each peer that's owed any, which covers all that has been accepted from it. That's about 50 bytes, and up to about 30 more for each gap. It may be lost, late or repeated, and is never itself acknowledged or resent.
+
+A node with no resend wait writes the same bytes as before there was one. But a build from before then can't decode a message that asks for an acknowledgement, so upgrade every node before you give any a wait.
+
+**Choosing the wait.** Make it a little longer than the slowest usual round trip: the time there, the time until the receiver's next flush, and the time back. In a cluster, `2 * max_delay + batch_wait`, which is 25 by default, is enough that nothing is resent unless something is lost. A shorter wait is safe, but resends messages that did arrive. A longer one delays each lost reference, and the freeing of objects, by that much more.
+
+**What a dead peer costs.** A node never gives up. It keeps every message for that peer, at about 130 bytes each and more for a batch, and resends each one every eight waits for as long as it runs. The weight in them never comes home, so their objects stay alive. Ticks on which none is due take no longer. If `unacknowledged_by(peer)` only grows, stop sending references there. Batches will still go to it as you drop references to its objects.
 
 ## Runs
 A job that's started again, or a second cluster, has the same node ids as the first. To keep them apart, give each a run number from 0 to 2^32 - 1, as in `Node<Text>.new(0, Options { run: 2 })`. Nodes that work together have the same one.
@@ -70,38 +121,45 @@ A job that's started again, or a second cluster, has the same node ids as the fi
 - **Release or send every `Ref`,** including those inside a freed value. The compiler refuses to copy one or to use it twice, but one that you forget keeps its object alive. So does a cycle, as with any reference count.
 - **Choose a different number for each run or cluster.** Two with the same number, such as the default, can't be told apart, and a stray `Ref` or `Message` from one can free a different object that's in use in the other.
 - **Give each node its own id, and a new one if it restarts within a run.** Under its old id, its messages would be taken for repeats, and late returns would free its new objects. The weight that a dead node held never comes home.
-- **Send a damaged message again.** Until an intact copy arrives, its weight is still away, and its objects stay alive.
-- **Trust your peers.** A checksum doesn't stop a forger, who can work it out too. `receive` rejects weight that never left its node, but can't tell who really holds the rest. So a forged message can free an object that's in use, even one that its owner refers to through another node's forwarder.
+- **Send a lost or damaged message again,** unless its node has a resend wait. Until an intact copy arrives, its weight is still away, and its objects stay alive.
+- **Trust your peers.** A checksum doesn't stop a forger, who can work it out too. `receive` rejects weight that never left its node, but can't tell who really holds the rest. So a forged message can free an object that's in use, even one that its owner refers to through another node's forwarder. A forged acknowledgement can stop a lost message from being resent.
 
 ## Speed
 test/large.stet runs and times these loads. On one core of a development machine:
 
 | Load | Each |
 |-|-:|
-| 100 million copies and drops on one node | 7 ns |
-| 10 million references copied, sent, dropped and returned among 16 simulated nodes | 240 ns |
-| 2 million among 1,000 nodes that all talk to each other | 2 µs |
-| 2 million objects alive and in transit at once | 310 ns |
-| A chain of 1 million forwarders, built and freed | 310 ns |
-| 2 million references carried as bytes, and returned in one batch | 630 ns |
+| 100 million copies and drops on one node | 6 ns |
+| 10 million references copied, sent, dropped and returned among 16 simulated nodes | 150 ns |
+| 2 million among 1,000 nodes that all talk to each other | 1.6 µs |
+| 2 million objects alive and in transit at once | 220 ns |
+| A chain of 1 million forwarders, built and freed | 230 ns |
+| 2 million references carried as bytes, and returned in one batch | 430 ns |
+| 2 million among 16 simulated nodes that resend, with 10% lost | 1 µs |
+| 2 million ticks while a million messages wait for a dead peer, with their 5 million resends | 600 ns |
+| 2 million references unacknowledged at once, and acknowledged one at a time | 780 ns |
 
-A node keeps a small record for each node that it has exchanged a message with. A reference that's copied anew at every hop gains a forwarder about every 31 hops, and those last until it's dropped.
+A node keeps a small record for each node that it has exchanged a message with. Making or reading an acknowledgement takes a step for every 64 messages since the oldest that's missing, and `cut` looks at every message in transit. A reference that's copied anew at every hop gains a forwarder about every 31 hops, and those last until it's dropped.
 
 ## What's proved, and what's tested
-proved.stet runs any number of real `Node`s through any calls in any order. A message may arrive late, out of order, many times, at the wrong node or never, and among any messages from other runs. These are proved, whatever the calls and their order:
+proved.stet runs any number of real `Node`s through any calls in any order. A message may arrive late, out of order, many times, at the wrong node or never, and among any messages from other runs. So may a resend or an acknowledgement, and each node may have a resend wait or none. These are proved, whatever the calls and their order:
 - An object's weight equals the shares of it that are in references, forwarders, waiting batches and messages in transit. The same goes for a forwarder.
 - An object is never freed while a node holds a reference to it or one is on its way, through however many forwarders.
 - If an object has no references left, every node has handed over its returns and every message has arrived, then it has been freed, and so have its forwarders.
 - A freed object's id comes out of `next_freed` exactly once, and no other id does. No later object gets the same one.
-- A message is accepted by the node that it's for, and by no other. A repeat of it changes nothing and yields no reference, whatever happened in between.
+- A reference message or a batch is accepted by the node that it's for, and by no other. A repeat of it yields no reference, whatever happened in between, and changes nothing except that an acknowledgement may be owed.
+- A node with a resend wait keeps every message that its receiver hasn't accepted. So if every node has a wait, and none has anything unacknowledged, every reference and batch has arrived.
+- It never gives up. After eight times its wait, `next_resend` hands over every one of those before it gives none. Each resend is a message that was sent before, unchanged.
 
 These are proved of each call:
 - Copying a reference sends and queues nothing, on a `Node` or in a `Cluster`. On a `Node`, it changes no object's weight, and the two references share exactly what the one had, or else a forwarder's fresh weight.
 - A rejected message, even a made-up one, changes no weight, frees nothing and isn't remembered.
 - A message that one node makes is rejected by another as `wrong_run` just if their run numbers differ, and then it changes nothing.
 - An object's id is never that of an object in another run, and a `Node` there gives it no value and no weight.
-- After `flush`, `next_batch` gives none only when it has handed over every return.
-- In a `Cluster`'s report, the forwarders created less those freed is the sum of its nodes' `live_forwarders`.
+- After `flush`, `next_batch` gives none only when it has handed over every return and acknowledgement.
+- `receive` leaves a sender newly owed an acknowledgement just if it accepts, or gets a repeat of, a message that asks for one. A flush makes one for each peer that's owed any, which covers exactly what has been accepted from it.
+- An acknowledgement makes its node forget exactly the messages that it covers, and changes no weight.
+- In a `Cluster`'s report, the forwarders created less those freed is the sum of its nodes' `live_forwarders`. Its `unacknowledged` is the sum of theirs.
 - The bytes from `encode` decode to the same message. With any one byte changed, or anything added at the end, they don't decode.
 
 Where the proofs stop:
@@ -110,12 +168,13 @@ Where the proofs stop:
 - The calls keep to "What you have to do": each node has its own id, no reference is forgotten, nothing comes from another run with the same number, and no message is forged, or damaged in a way that `decode` misses.
 
 These are only tested:
-- The rest of `Cluster`: that it carries every message between its nodes, and delays, reorders, repeats and waits as its `Simulation` says. Also that its nodes get its run number, that `settle` ends, and that the report's counts are otherwise right.
+- The rest of `Cluster`: that it carries every message between its nodes, and delays, reorders, repeats, loses and waits as its `Simulation` says. Also that it resends on time, that links are cut and healed, that its nodes get its options, that `settle` ends, and that the report's counts are otherwise right.
 - When a batch is full, that returns to one account are merged, and that a light reference reuses a forwarder on its own node. Nodes are compared after every step with a plain version that adds up the shares.
+- The exact tick at which a message is resent, and that resends don't pile up. The plain version covers these too. An acknowledgement's size is only tested as well.
 - That `get` and `next_freed` give the value that was stored, and that arrivals and freed objects come oldest first.
-- `live_objects`, `live_forwarders` and `waiting_returns`.
+- `live_objects`, `live_forwarders`, `waiting_returns`, `unacknowledged_by` and `owes_acknowledgement`.
 - That bytes which were cut short, damaged in several places or written in the old format don't decode. The figure of once in four billion is that of any 32-bit CRC, and isn't measured.
-- That saved samples of each kind of message still read, and that no one changed bit in them makes a node panic, even under a checksum that matches.
+- That saved samples of each kind of message still read, that a node with no resend wait still writes the same bytes, and that no one changed bit in them makes a node panic, even under a checksum that matches.
 - That a forged message can't free an object while its owner keeps the reference that `create` gave it.
 
-It's checked at run time that a node is only given references that it holds and that are from its own run, that no more weight is credited than is out, and that a cluster has the node that you send to or create on. The compiler refuses to copy a `Ref`, a `Node` or a `Cluster`, or to change the fields of a `Ref` or a `Message`. tests/misuse.tests and test/misuse.sh try those.
+It's checked at run time that a node is only given references that it holds and that are from its own run, that no more weight is credited than is out, that no two messages that it keeps for a peer have the same number, and that a cluster has each node that you name in `create`, `send`, `cut` or `heal`. The compiler refuses to copy a `Ref`, a `Node` or a `Cluster`, or to change the fields of a `Ref` or a `Message`. tests/misuse.tests and test/misuse.sh try those.

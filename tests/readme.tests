@@ -1,0 +1,83 @@
+// The examples in README.md, and what they print.
+
+import random
+import system { FakeLog, FakeStdout }
+import weighted { Cluster, Message, Node, Options, Simulation }
+
+fn simulated_nodes() {
+  var cluster = Cluster<Text>.new(3, Simulation { seed: 1, max_delay: 10, repeat_percent: 20 })
+  var ref = cluster.create(0, "a shared map")  // Node 0 owns it.
+  cluster.send(cluster.split(edit ref), 1)
+  cluster.send(ref, 2)
+  cluster.settle()
+
+  while cluster.next_arrival() is some(arrived) { cluster.release(arrived) }
+  cluster.settle()
+
+  while cluster.next_freed() is some(freed) { Console.print("freed {freed.value}") }
+  Console.print("{cluster.report}")
+}
+
+test "the example of simulated nodes" {
+  var stdout = FakeStdout.new()
+  with Console = edit stdout, Log = FakeLog.new() { simulated_nodes() }
+  expect stdout.out.utf8_lossy().lines() == [
+    "freed a shared map",
+    "objects:    1 created, 1 freed",
+    "forwarders: 0 created, 0 freed",
+    "references: 1 copied, 2 dropped",
+    "messages:   2 for references, 2 for 2 returns",
+    "repeats:    1",
+  ]
+}
+
+fn own_transport() {
+  var owner = Node<Text>.new(0), other = Node<Text>.new(1)
+  wire = owner.pack(owner.create("a shared map"), other.id).encode()
+
+  // `decode` gives none for bytes that were damaged on the way. Have the sender try again then.
+  message = Message.decode(wire) else panic("these bytes aren't a message")
+  if other.receive(message) is some(ref) { other.release(ref) }
+
+  other.flush()  // Call this on a timer. A full batch doesn't wait for it.
+  while other.next_batch() is some(batch) { _ = owner.receive(batch) }
+  while owner.next_freed() is some(freed) { Console.print("freed {freed.value}") }
+}
+
+test "the example of your own transport" {
+  var stdout = FakeStdout.new()
+  with Console = edit stdout, Log = FakeLog.new() { own_transport() }
+  expect stdout.out.utf8_lossy().lines() == ["freed a shared map"]
+}
+
+fn lossy_transport() {
+  var nodes = List.filled_by(2, id => Node<Text>.new(u32(id), Options { resend_wait: 3 }))
+  var outgoing = List<List<u8>>(), rng = random.new(1)
+  for name in ["atlas", "ledger", "novel"] {
+    outgoing.push(nodes[0].pack(nodes[0].create(name), 1).encode())
+  }
+
+  // Each pass is one tick.
+  while not outgoing.is_empty() or nodes.any(node => node.unacknowledged() > 0) {
+    for wire in replace(edit outgoing, []) {
+      if rng.chance(0.5) { continue }               // This transport loses half of what it's given.
+      message = Message.decode(wire) else continue  // A damaged message is as good as lost.
+      edit node = nodes[message.to]
+      if node.receive(message) is some(ref) { node.release(ref) }
+    }
+
+    for edit node in nodes {
+      while node.next_freed() is some(freed) { Console.print("freed {freed.value}") }
+      node.tick()
+      node.flush()  // This makes the acknowledgements too, and `next_batch` hands them over.
+      while node.next_batch() is some(message) { outgoing.push(message.encode()) }
+      while node.next_resend() is some(message) { outgoing.push(message.encode()) }
+    }
+  }
+}
+
+test "the example of a transport that loses messages" {
+  var stdout = FakeStdout.new()
+  with Console = edit stdout, Log = FakeLog.new() { lossy_transport() }
+  expect stdout.out.utf8_lossy().lines() == ["freed atlas", "freed ledger", "freed novel"]
+}

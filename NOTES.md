@@ -1,7 +1,9 @@
 # Notes
 
 ## Open questions
-None.
+- **Should every two references to one object on one node merge?** The ticket doesn't list all the pairs that can't. Today two more kinds are refused, and I get the second back.
+  - Their weights come from different places: the object and a forwarder, or two forwarders. Adding them would break rule 1, and sending one home could break rule 11. A new forwarder could hold both, but a worker would then gain one with each such merge, and keep them all until its last drop.
+  - Together they weigh more than 2^32 - 1, which is the most that a message can carry, so the merged one would break rule 12. Only a forwarder's references can get there. A wider weight would be a message that older builds can't decode.
 
 ## Rules that must always hold
 1. An object's weight always equals the shares held by nodes plus those in transit. The same goes for a forwarder.
@@ -14,11 +16,15 @@ None.
 8. Nothing from a run with another number ever changes a weight, frees an object or reads a value in mine.
 9. A node that resends never forgets a message that its receiver hasn't accepted. So once messages get through again, every reference arrives exactly once, and every object with no references left is freed exactly once.
 10. However often a message is lost, resent or acknowledged, its weight counts once, and nothing is freed while it can still be reached.
+11. Merging never sends or queues a message.
+12. The reference that I keep from a merge can be copied, sent, merged and dropped like any other.
 
 ## Other rules
 - When an odd weight is split, the original keeps the larger half. Sending a reference moves all its weight, and splits nothing.
 - A light reference that already points at a forwarder on its own node gets its fresh weight from that forwarder, and no second one is made.
 - A forwarder only stands between a reference and the weight. The reference still names the object itself, so finding the owner never follows a chain.
+- A merge makes and frees no forwarder, even if the merged reference has all of one's weight.
+- A cluster checks that both references are its run's, and are held by nodes that it has, before it decides whether they merge. So a stray panics even if the two are on different nodes.
 - Weight that's dropped on the node that issued it is home at once, with no message.
 - A batch is for one node. Returns to the same object or forwarder are added together, and count as one toward `batch_size` and in the report.
 - Without a resend wait, the transport has to deliver each message at least once. One that's lost keeps its objects alive, and frees nothing early.

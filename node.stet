@@ -427,6 +427,15 @@ fn refreshed(
   Share { account: Account { node, kind: :forwarder, handle }, weight }
 }
 
+// Merges two references to one object, by giving the first the weight of both. If they can't be
+// merged, nothing changes and it returns the second. That's so if they're for different objects, if
+// their weights weren't issued by the same object or forwarder, or if the total is over 2^32 - 1.
+pub fn Node.merge(self, edit kept: Ref, take other: Ref) -> Ref? {
+  require @holds(kept) and @holds(other)
+
+  if other.object == kept.object and kept.share.try_add(other.share) { none } else { other }
+}
+
 // Drops a reference. If its weight belongs to another node, that waits in a batch until the batch
 // is full or `flush` is called.
 pub fn Node.release(edit self, take ref: Ref) {

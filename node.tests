@@ -224,6 +224,17 @@ test "a reference with weight that never left is rejected" {
   expect owner.receive(forged(0, :reference(kept.object, kept.share))) fails :unknown_weight
 }
 
+test "a forged reference that names one object and has another's weight merges with neither" {
+  var owner = Node<Text>.new(0), map = owner.create("map"), key = owner.create("key")
+  lent = owner.split(edit map)
+  message = forged(0, :reference(key.object, lent.share))
+  _ = owner.pack(lent, 1)
+
+  mixed = owner.receive(message) else panic("its weight is away, so it arrives")
+  refused = owner.merge(edit map, mixed) else panic("it names another object")
+  expect owner.merge(edit key, refused) is not none
+}
+
 test "a rejected reference isn't remembered, so an intact copy of it still arrives" {
   var owner = Node<Text>.new(0, Options { fresh_weight: 8 }), other = Node<Text>.new(1)
   ref = owner.hand_to(owner.create("map"), edit other)

@@ -54,3 +54,11 @@ pub fn Share.halve(edit self) -> Share {
   @weight -= half
   Share { account: @account, weight: half }
 }
+
+// Adds another share's weight to this one. Returns false, and changes nothing, if that weight has
+// to go back to a different account, or if the total is more than a message can carry.
+pub fn Share.try_add(edit self, other: Share) -> Bool {
+  if other.account != @account { return false }
+  @weight = @weight.checked_add(other.weight) else return false
+  true
+}

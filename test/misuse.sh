@@ -35,6 +35,9 @@ check 'node.flush()' || { echo "$report"; exit 1; }
 
 refused 'node.release(ref)' use-after-move
 refused '_ = node.pack(ref, 1)' use-after-move
+refused 'var kept = node.split(edit ref); _ = node.merge(edit kept, ref)' use-after-move
+refused 'var kept = node.create(9); _ = node.merge(edit kept, kept)' use-after-move
+refused 'node.merge(edit ref, node.create(9))' unused-value
 refused 'node.release(copy ref)' unmet-trait
 refused 'var twin = copy node; twin.flush()' unmet-trait
 refused 'var twin = copy cluster; twin.tick()' unmet-trait

@@ -49,6 +49,39 @@ test "a cluster only takes a reference from a run with its own number" {
   expect panics(() => call_in_run(run, call)) == (run != 0)
 }
 
+// Asks node 0 to merge a reference of its own with one that it sent to a node.
+fn merge_with_one_on(holder: u32, is_same_object: Bool, is_own_first: Bool) {
+  var nodes = List.filled_by(2, n => Node<Int>.new(u32(n))), first = nodes[0].create(7)
+  sent = if is_same_object { nodes[0].split(edit first) } else { nodes[0].create(8) }
+  message = nodes[0].pack(sent, holder)
+  arrived = nodes[holder].receive(message) catch _ { return }
+  var second = arrived else return
+  if not is_own_first { swap(edit first, edit second) }
+  _ = nodes[0].merge(edit first, second)
+}
+
+test "a node only merges references that it holds, whatever objects they're for" {
+  holder: u32 = each(0, 1)
+  is_same_object = each(true, false)
+  is_own_first = each(true, false)
+  expect panics(() => merge_with_one_on(holder, is_same_object, is_own_first)) == (holder != 0)
+}
+
+// Asks a node 0 in run 0 to merge two references, each its own or from a node 0 in run 7.
+fn merge_strays_on_node(is_first_stray: Bool, is_second_stray: Bool) {
+  var node = Node<Int>.new(0), stranger = Node<Int>.new(0, Options { run: 7 })
+  var first = if is_first_stray { stranger.create(7) } else { node.create(7) }
+  second = if is_second_stray { stranger.create(8) } else { node.create(8) }
+  _ = node.merge(edit first, second)
+}
+
+test "a node only merges references from its own run" {
+  is_first_stray = each(true, false)
+  is_second_stray = each(true, false)
+  expect panics(() => merge_strays_on_node(is_first_stray, is_second_stray))
+    == (is_first_stray or is_second_stray)
+}
+
 // Two nodes with one id give their first objects the same name.
 fn release_on_twin(twin_weight: u32, is_twins_weight_away: Bool) {
   var node = Node<Int>.new(0, Options { fresh_weight: 8 })

@@ -39,6 +39,9 @@ pub data Report {
   copies: Size = 0,
   drops: Size = 0,
 
+  // The merges that were made. A reference that's given up in one doesn't count as dropped.
+  merges: Size = 0,
+
   // One for each call of `send`.
   reference_messages: Size = 0,
 
@@ -59,10 +62,11 @@ pub data Report {
 
 Report is Shown {
   fn text(self) -> Text {
+    merged = if @merges == 0 { "" } else { ", {@merges} merged" }
     counts = """
       objects:    {@objects_created} created, {@objects_freed} freed
       forwarders: {@forwarders_created} created, {@forwarders_freed} freed
-      references: {@copies} copied, {@drops} dropped
+      references: {@copies} copied, {@drops} dropped{merged}
       messages:   {@reference_messages} for references, {@return_messages} for {@returns} returns
       repeats:    {@repeats}
       """
@@ -188,6 +192,22 @@ pub fn Cluster.split(edit self, edit ref: Ref) -> Ref {
   @report.copies += 1
   @report.forwarders_created += node.live_forwarders() - forwarders_before
   second
+}
+
+// Merges two references on the node that holds them, by giving the first the weight of both. If
+// they're on different nodes, or `Node.merge` refuses them, nothing changes and it returns the
+// second.
+pub fn Cluster.merge(edit self, edit kept: Ref, take other: Ref) -> Ref? {
+  require @holds(kept) and @holds(other)
+
+  if other.holder != kept.holder { return other }
+  refused = @members[kept.holder].node.merge(edit kept, other)
+  if refused is none { @report.merges += 1 }
+  refused
+}
+
+fn Cluster.holds(self, ref: Ref) -> Bool {
+  @members.get(ref.holder) is some(member) and member.node.holds(ref)
 }
 
 // Moves a reference to a node. It comes out of `next_arrival` some ticks later.

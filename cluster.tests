@@ -172,6 +172,9 @@ test "a report prints each count in its place" {
     "repeats:    10",
   ]
 
+  merged = Report { ..report, merges: 14 }
+  expect "{merged}" == "{report}".replace("6 dropped", "6 dropped, 14 merged")
+
   longer = Report { ..report, lost: 11, resends: 12, acknowledgements: 13 }
   expect "{longer}" == "{report}\nlost:       11\nrecovery:   12 resends, 13 acknowledgements"
   for one in [Report { lost: 1 }, Report { resends: 1 }, Report { acknowledgements: 1 }] {

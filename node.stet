@@ -205,7 +205,7 @@ internal fn Node.run(self) -> RunNumber { @options.run }
 
 // Another run has nodes with the same ids, so a node's id alone doesn't settle these two.
 fn Node.owns(self, object: ObjectId) -> Bool { object.owner == @id and object.run == @run() }
-fn Node.holds(self, ref: Ref) -> Bool { ref.holder == @id and ref.object.run == @run() }
+internal fn Node.holds(self, ref: Ref) -> Bool { ref.holder == @id and ref.object.run == @run() }
 
 // The weight that this node has issued from an account, and that hasn't come home.
 internal spec fn Node.issued(self, account: Account) -> Int {

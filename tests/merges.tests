@@ -1,6 +1,6 @@
 // Merging two references into one. tests/misuse.tests has the merges that panic.
 
-import weighted { Message, Node, Options, Ref }
+import weighted { Cluster, Message, Node, Options, Ref }
 
 fn carried(message: Message) -> Message {
   Message.decode(message.encode()) else panic("intact bytes decode")
@@ -111,4 +111,76 @@ test "a forwarder's references merge up to the most weight that a message can ca
   expect owner.next_freed() is none
   send_returns(edit worker, edit owner)
   expect owner.next_freed()?.value == "map" and owner.live_forwarders() == 0
+}
+
+fn move_to(edit cluster: Cluster<Text>, take ref: Ref, to: u32) -> Ref {
+  cluster.send(ref, to)
+  cluster.settle()
+  cluster.next_arrival() else panic("a reference that's sent arrives")
+}
+
+fn copy_to(edit cluster: Cluster<Text>, edit ref: Ref, to: u32) -> Ref {
+  second = cluster.split(edit ref)
+  move_to(edit cluster, second, to)
+}
+
+test "a worker that merges twenty references returns their weight in one message" {
+  var cluster = Cluster<Text>.new(2), first = cluster.create(0, "map")
+  var kept = copy_to(edit cluster, edit first, 1)
+  for _ in 1..20 {
+    later = copy_to(edit cluster, edit first, 1)
+    expect cluster.merge(edit kept, later) is none and cluster.is_quiet()
+  }
+
+  expect kept.weight() == (1 << 31) - (1 << 11)
+  expect cluster.report.reference_messages == 20 and cluster.report.return_messages == 0
+
+  cluster.release(first)
+  cluster.release(kept)
+  cluster.settle()
+  expect cluster.next_freed()?.value == "map" and cluster.next_freed() is none
+  expect cluster.report.return_messages == 1 and cluster.report.returns == 1
+  expect "{cluster.report}".lines().has("references: 20 copied, 2 dropped, 19 merged")
+}
+
+test "copies that are lent and merged back never need a forwarder" {
+  var cluster = Cluster<Text>.new(2, options: Options { fresh_weight: 2 })
+  var first = cluster.create(0, "map")
+  for _ in 0..1000 {
+    lent = copy_to(edit cluster, edit first, 1)
+    back = move_to(edit cluster, lent, 0)
+    expect cluster.merge(edit first, back) is none
+  }
+
+  report = cluster.report
+  expect first.weight() == 2 and report.forwarders_created == 0 and report.merges == 1000
+  expect report.reference_messages == 2000 and report.return_messages == 0
+  cluster.release(first)
+  expect cluster.next_freed()?.value == "map"
+}
+
+test "a cluster gives back a reference to a different object, or on a different node" {
+  var cluster = Cluster<Text>.new(2), a = cluster.create(0, "a")
+  b = cluster.merge(edit a, cluster.create(0, "b")) else panic("it comes back")
+  expect a.weight() == 1 << 31 and b.weight() == 1 << 31
+
+  elsewhere = copy_to(edit cluster, edit a, 1)
+  refused = cluster.merge(edit a, elsewhere) else panic("it comes back")
+  expect refused.holder == 1 and refused.weight() == 1 << 30 and a.weight() == 1 << 30
+
+  cluster.release(a)
+  cluster.release(b)
+  cluster.release(refused)
+  cluster.settle()
+  expect cluster.next_freed()?.value == "b" and cluster.next_freed()?.value == "a"
+  expect "{cluster.report}".lines().has("references: 1 copied, 3 dropped")
+}
+
+test "a merge that a cluster's node refuses isn't counted, and queues nothing" {
+  var cluster = Cluster<Text>.new(2, options: Options { fresh_weight: 2 })
+  var first = cluster.create(0, "map"), kept = copy_to(edit cluster, edit first, 1)
+  forwarded = copy_to(edit cluster, edit first, 1)
+  before = cluster.report
+  expect cluster.merge(edit kept, forwarded) is not none
+  expect cluster.report == before and cluster.is_quiet()
 }

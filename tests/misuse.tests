@@ -82,6 +82,22 @@ test "a node only merges references from its own run" {
     == (is_first_stray or is_second_stray)
 }
 
+// Asks a cluster of two nodes in run 0 to merge a reference on its node 0 with a larger cluster's.
+fn merge_stray_in_cluster(run: u32, holder: u32, is_own_first: Bool) {
+  var cluster = Cluster<Int>.new(2), stranger = Cluster<Int>.new(3, options: Options { run })
+  var first = cluster.create(0, 7), second = stranger.create(holder, 7)
+  if not is_own_first { swap(edit first, edit second) }
+  _ = cluster.merge(edit first, second)
+}
+
+test "a cluster only merges its own run's references, even if they're on different nodes" {
+  run: u32 = each(0, 7)
+  holder: u32 = each(0, 1, 2)
+  is_own_first = each(true, false)
+  expect panics(() => merge_stray_in_cluster(run, holder, is_own_first))
+    == (run != 0 or holder == 2)
+}
+
 // Two nodes with one id give their first objects the same name.
 fn release_on_twin(twin_weight: u32, is_twins_weight_away: Bool) {
   var node = Node<Int>.new(0, Options { fresh_weight: 8 })

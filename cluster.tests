@@ -402,6 +402,44 @@ test "on any network, each object is freed once, and only after its last drop" (
   expect report.drops == report.objects_created + report.copies
 }
 
+// Each node keeps one reference, and hands out copies of it, so forwarders' weights meet often.
+test "nodes that merge all that arrives keep an object alive until their last drop" (seed: Int) {
+  var rng = random.new(seed)
+  simulation = Simulation { seed, max_delay: 6, repeat_percent: 20, loss_percent: 20 }
+  options = Options { fresh_weight: u32(rng.between(2, 64)), resend_wait: 10 }
+  var cluster = Cluster<Text>.new(3, simulation, options), first = cluster.create(0, "map")
+  var kept = List.filled_by(3, id => cluster.move_to(cluster.split(edit first), u32(id)))
+  cluster.release(first)
+
+  var sent = 0, merges = 0
+  while sent < 200 or not cluster.is_quiet() {
+    if sent < 200 {
+      cluster.send(cluster.split(edit kept[rng.below(3)]), u32(rng.below(3)))
+      sent += 1
+    }
+
+    cluster.tick()
+    while cluster.next_arrival() is some(ref) {
+      edit own = kept[ref.holder]
+      if cluster.merge(edit own, ref) is some(newer) {
+        cluster.release(replace(edit own, newer))
+      } else {
+        merges += 1
+      }
+    }
+  }
+
+  for ref in take kept {
+    expect cluster.next_freed() is none
+    cluster.release(ref)
+    cluster.settle()
+  }
+
+  report = cluster.report
+  expect report.objects_freed == 1 and report.forwarders_freed == report.forwarders_created
+  expect report.merges == merges and report.drops + merges == 1 + report.copies
+}
+
 // Works out the slow way what the cluster keeps running counts and alarms for.
 fn Cluster.check_resending(self) {
   var on_open_links = 0

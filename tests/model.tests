@@ -13,6 +13,7 @@ type NodeNumber = u32 where it < node_count
 type Step =
   | create(NodeNumber)
   | split(u8)
+  | merge(u8, u8)
   | pack(u8, NodeNumber)
   | release(u8)
   | flush(NodeNumber)
@@ -61,6 +62,7 @@ fn World.run(edit self, step: Step) {
       @refs.push(@nodes[holder].split(edit @refs[at]))
       @plain.split(at)
     }
+    :merge(pick, other_pick) => if picked(pick, @refs.size) is some(at) { @merge(at, other_pick) }
     :pack(pick, to) => if picked(pick, @refs.size) is some(at) {
       ref = @refs.remove(at)
       holder = ref.holder
@@ -87,6 +89,19 @@ fn World.run(edit self, step: Step) {
 
   @collect()
   @compare()
+}
+
+// Tries to merge one of the other references on the same node into this one.
+fn World.merge(edit self, kept_at: Int, pick: u8) {
+  holder = @refs[kept_at].holder
+  others =
+    List.filled_by(@refs.size, at => at).filter(at => at != kept_at and @refs[at].holder == holder)
+  other_at = others[picked(pick, others.size) else return]
+
+  other = @refs.remove(other_at)
+  refused = @nodes[holder].merge(edit @refs[kept_at - Int(other_at < kept_at)], other)
+  if take refused is some(ref) { @refs.insert(other_at, ref) }
+  @plain.merge(kept_at, other_at)
 }
 
 // Takes a node's resends, and returns the positions of the messages that they're copies of.
@@ -194,12 +209,13 @@ test "nodes agree with the plain version" (options: Options, steps: List<Step>) 
 fn random_step(edit rng: random.Rng) -> Step {
   node = u32(rng.below(node_count))
   pick = u8(if rng.chance(0.8) { rng.below(3) } else { rng.below(256) })
-  match rng.below(40) {
+  match rng.below(46) {
     0 => :create(node)
     1..=10 => :split(pick)
     11..=19 => :pack(pick, node)
     20..=24 => :release(pick)
     25..=26 => :flush(node)
+    27..=32 => :merge(pick, u8(rng.below(3)))
     else => :deliver(pick)
   }
 }
@@ -210,7 +226,25 @@ test "they agree through a long run with light weights" (seed: u32) {
   options = Options { fresh_weight: u32(rng.between(2, 5)), batch_size: rng.between(1, 4) }
   var world = World.new(options)
   for _ in 0..3 { world.run(:create(0)) }
-  for _ in 0..250 { world.run(random_step(edit rng)) }
+  for _ in 0..290 { world.run(random_step(edit rng)) }
+  world.wind_down()
+}
+
+test "they agree when references grow too heavy to merge" (seed: u32) {
+  var rng = random.new(seed)
+  var world = World.new(Options { fresh_weight: u32(rng.between(1 << 31, (1 << 32) - 1)) })
+  world.run(:create(0))
+
+  // Each copy of the first reference is merged into the copy before it.
+  world.run(:split(0))
+  for _ in 0..110 {
+    world.run(:split(u8(world.refs.size - 1)))
+    world.run(:merge(1, 0))
+  }
+
+  // The first reference and at least two others have the weight of one forwarder.
+  expect world.nodes[0].live_forwarders() == 1 and world.refs.count(ref => ref.is_forwarded()) > 2
+  for _ in 0..50 { world.run(random_step(edit rng)) }
   world.wind_down()
 }
 
@@ -245,7 +279,7 @@ test "they agree as they resend, and recover whatever was lost" (seed: u32) {
   })
 
   for _ in 0..3 { world.run(:create(0)) }
-  for _ in 0..150 {
+  for _ in 0..175 {
     world.run(random_step(edit rng))
     node = u32(rng.below(node_count))
     world.run(
@@ -284,7 +318,7 @@ test "they agree among the strays of another run" (seed: u32, run: u32, other_ru
   var rng = random.new(seed)
   options = Options { fresh_weight: u32(rng.between(2, 5)), batch_size: rng.between(1, 4), run }
   var world = World.new(options), other = World.new(Options { ..options, run: other_run })
-  for at in 0..60 {
+  for at in 0..70 {
     step: Step = if at < 3 { :create(u32(at)) } else { random_step(edit rng) }
     other.run(step)
     world.meet_strays(other)

@@ -77,6 +77,16 @@ pub fn Plain.split(edit self, at: Int) {
   @refs.push(ref)
 }
 
+pub fn Plain.merge(edit self, kept_at: Int, other_at: Int) {
+  kept = @refs[kept_at]
+  other = @refs[other_at]
+  total = kept.share.weight + other.share.weight
+  if kept.share.issuer == other.share.issuer and total < 1 << 32 {
+    @refs[kept_at].share.weight = total
+    _ = @refs.remove(other_at)
+  }
+}
+
 pub fn Plain.pack(edit self, at: Int, to: Int) {
   ref = @refs.remove(at)
   @messages.push(PlainMessage { from: ref.holder, to, ref: PlainRef { ..ref, holder: to } })

@@ -141,6 +141,28 @@ fn acknowledge_singly(count: Size) {
   }
 }
 
+// A worker is sent one object again and again, and keeps one reference to it.
+fn merge_arrivals(count: Size) {
+  var cluster = Cluster<Int>.new(2, bad_network), ref = cluster.create(0, 7)
+  cluster.send(cluster.split(edit ref), 1)
+  cluster.settle()
+  var kept = cluster.next_arrival() else panic("the first copy arrives")
+  for _ in 0..count {
+    cluster.send(cluster.split(edit ref), 1)
+    cluster.tick()
+    while cluster.next_arrival() is some(arrived) {
+      if cluster.merge(edit kept, arrived) is some(newer) {
+        cluster.release(replace(edit kept, newer))
+      }
+    }
+  }
+
+  confirm(cluster.report.return_messages < count / 50, "few arrivals cost a message")
+  cluster.release(kept)
+  cluster.release(ref)
+  wind_down(edit cluster)
+}
+
 fn main() {
   timed("copies and drops on one node", 100_000_000, copy_locally)
   timed("references copied, sent and dropped among 16 nodes", 10_000_000, n => scatter(n, 16))
@@ -155,4 +177,5 @@ fn main() {
   )
   timed("ticks with a million messages unacknowledged", 2_000_000, tick_while_stranded)
   timed("references acknowledged one at a time", 2_000_000, acknowledge_singly)
+  timed("references sent to a worker that merges them", 10_000_000, merge_arrivals)
 }

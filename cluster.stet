@@ -1,7 +1,7 @@
 // Simulated nodes on a simulated network, with a count of what they did and what it cost.
 
 import ./network { LossPercent, Network, RepeatPercent, Ticks }
-import ./node { Freed, Node, Options, Ref }
+import ./node { Freed, Node, Options, Ref, can_merge }
 import ./post { Message }
 import ./shares { NodeId, ObjectId }
 
@@ -199,6 +199,16 @@ pub fn Cluster.split(edit self, edit ref: Ref) -> Ref {
 // second.
 pub fn Cluster.merge(edit self, edit kept: Ref, take other: Ref) -> Ref? {
   require @holds(kept) and @holds(other)
+
+  // No message is sent or queued, since nothing in the cluster changes but its count of merges.
+  claim identical(self, Cluster { ..old self, report: @report })
+  claim @report == Report { ..old @report, merges: old @report.merges + Int(result is none) }
+
+  claim if can_merge(old kept, old other) {
+    result is none and kept.has_only_gained(old kept, (old other).weight())
+  } else {
+    identical(result, some(old other)) and identical(kept, old kept)
+  }
 
   if other.holder != kept.holder { return other }
   refused = @members[kept.holder].node.merge(edit kept, other)

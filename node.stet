@@ -48,6 +48,22 @@ pub fn Ref.weight(self) -> Int { @share.weight }
 // Whether the weight is a forwarder's, and not the object's own.
 pub fn Ref.is_forwarded(self) -> Bool { @share.account.kind == :forwarder }
 
+// Whether one reference could stand for both of these, and still be sent.
+internal spec fn can_merge(first: Ref, second: Ref) -> Bool {
+  first.object == second.object
+    and first.holder == second.holder
+    and first.share.account == second.share.account
+    and first.weight() + second.weight() < 1 << 32
+}
+
+// Whether this reference is as it was before, but for this much more weight.
+internal spec fn Ref.has_only_gained(self, before: Ref, weight: Int) -> Bool {
+  @object == before.object
+    and @holder == before.holder
+    and @share.account == before.share.account
+    and @weight() == before.weight() + weight
+}
+
 // An object whose weight has all come home.
 pub data Freed<T: Owned> { object: ObjectId, value: T }
 
@@ -432,6 +448,13 @@ fn refreshed(
 // their weights weren't issued by the same object or forwarder, or if the total is over 2^32 - 1.
 pub fn Node.merge(self, edit kept: Ref, take other: Ref) -> Ref? {
   require @holds(kept) and @holds(other)
+
+  // The node is only read, so no message is sent or queued.
+  claim if can_merge(old kept, old other) {
+    result is none and kept.has_only_gained(old kept, (old other).weight())
+  } else {
+    identical(result, some(old other)) and identical(kept, old kept)
+  }
 
   if other.object == kept.object and kept.share.try_add(other.share) { none } else { other }
 }

@@ -198,6 +198,15 @@ pub fn System.split(edit self, at: Size) {
   @held.push(ref)
 }
 
+// Tries to merge any two references. `other_at` is a position among those that aren't the first.
+pub fn System.merge(edit self, kept_at: Size, other_at: Size) {
+  var kept = @held.remove(kept_at)
+  other = @held.remove(other_at)
+  holder = kept.holder
+  if @nodes[holder].merge(edit kept, other) is some(refused) { @held.push(refused) }
+  @held.push(kept)
+}
+
 pub fn System.release(edit self, at: Size) {
   ref = @held.remove(at)
   holder = ref.holder
@@ -494,7 +503,20 @@ pub fn create_elsewhere(edit owner: Node<Int>, other: Node<Int>, value: Int) -> 
   owner.create(value).object
 }
 
+// A new copy always merges back. Unless it needed a forwarder, the reference is then as it was.
+pub fn split_and_merge(edit node: Node<Int>, edit ref: Ref) -> Bool {
+  claim result
+  claim old ref.share.weight == 1 or identical(ref, old ref)
+
+  second = node.split(edit ref)
+  node.merge(edit ref, second) is none
+}
+
 // A generic function is only proved for the types that it's called with.
 pub fn split_in_cluster(edit cluster: Cluster<Int>, edit ref: Ref) -> Ref {
   cluster.split(edit ref)
+}
+
+pub fn merge_in_cluster(edit cluster: Cluster<Int>, edit kept: Ref, take other: Ref) -> Ref? {
+  cluster.merge(edit kept, other)
 }

@@ -54,3 +54,14 @@ test "a system resends a reference until it's acknowledged" {
   for at in [1, 0, 1] { system.deliver_acknowledgement(at, 0) }
   expect system.held.size == 1 and system.wait_and_resend(0).is_empty()
 }
+
+test "a system merges two references to one object, and keeps both if they're for two" {
+  var system = System.new(4)
+  system.add_node(Options {})
+  for value in [7, 8] { system.create(0, value) }
+  system.split(1)
+  system.merge(1, 1)
+  expect system.held.size == 2
+  system.merge(0, 0)
+  expect system.held.map(ref => ref.weight()) == [1 << 31, 1 << 31]
+}

@@ -29,6 +29,7 @@ fn main() {
 |-|-|
 | `create(owner, value)` | Makes an object, and returns a `Ref` with all of its weight |
 | `split(edit ref)` | Copies a reference, with no message |
+| `merge(edit kept, other)` | Gives the first reference the weight of both, with no message. Returns the second if they can't be merged |
 | `send(ref, to)`, `next_arrival()` | Moves a reference to a node, and hands it over once it's there |
 | `release(ref)` | Drops a reference. Weight for another node waits in a batch |
 | `tick()`, `settle()` | Moves time on by one tick, or until `is_quiet()`: nothing is in transit or waiting, or unacknowledged on a link that isn't cut |
@@ -36,12 +37,52 @@ fn main() {
 | `unacknowledged()` | Counts the messages that nodes are keeping to resend |
 | `next_freed()` | Hands over a freed object's id and value |
 | `get(ref.object)`, `weight_of(ref.object)` | Looks at an object's value, and at its weight that isn't home |
-| `report` | Counts objects, forwarders, copies, drops and messages, and apart from those, `resends`, `acknowledgements` and `lost` deliveries |
+| `report` | Counts objects, forwarders, copies, drops, merges and messages, and apart from those, `resends`, `acknowledgements` and `lost` deliveries |
 
 `Simulation` sets the `seed` (0), `max_delay` (10 ticks), `repeat_percent` (0), `batch_wait` (5 ticks) and `loss_percent` (0). `Options`, the third argument, sets the `fresh_weight` (2^31), the `batch_size` (64), the `run` number (0) and the `resend_wait` (none). With a resend wait, the cluster resends and acknowledges for you. Without one, what's lost stays lost, and keeps its objects alive. demo/main.stet is a longer example, which `stet build demo/main.stet -o tmp/demo` builds.
 
+## Keeping one reference
+A worker that's sent the same object with each task can merge the references, where dropping them could cost a message each.
+```
+import scope/weighted { Cluster, ObjectId, Ref }
+
+// Leaves a worker with just one reference to the object that has arrived.
+fn keep_one(edit cluster: Cluster<Text>, edit held: Map<ObjectId, Ref>, take arrived: Ref) {
+  var newest = arrived
+  object = newest.object
+  if held.swap_remove(object) is some(older) {
+    if cluster.merge(edit newest, older) is some(refused) { cluster.release(refused) }
+  }
+
+  held[object] = newest
+}
+
+fn main() {
+  var cluster = Cluster<Text>.new(2), held = Map<ObjectId, Ref>()
+  var map = cluster.create(0, "a shared map")
+  for _ in 0..20 {
+    cluster.send(cluster.split(edit map), 1)
+    cluster.settle()
+    while cluster.next_arrival() is some(arrived) { keep_one(edit cluster, edit held, arrived) }
+  }
+
+  cluster.release(map)
+  for _, ref in take held { cluster.release(ref) }
+  cluster.settle()
+  Console.print("{cluster.report}")  // All 20 went home in one message.
+}
+```
+A lender can merge too. If each copy comes back and is merged before the next is made, a new object's reference never needs a forwarder.
+
+`merge` changes nothing, and gives you the second reference back, if:
+- they're for different objects, or on different nodes of a cluster. A `Node` panics unless it holds both.
+- one has the object's own weight and the other a forwarder's, or they have two different forwarders'. Each weight has to go back to where it came from.
+- together they weigh more than 2^32 - 1, the most that a message can carry. Only a forwarder's references can.
+
+So two references to one object may not merge. Keep the newer then, as the example does, since the next to arrive is likelier to merge with it. With the default weight, that worker drops a reference at its 32nd task, and at every 62nd after that. If it kept the older, it would drop one at every task from the 32nd on.
+
 ## Your own transport
-A `Node` is one participant, and does no input or output. It has the same `create`, `split`, `release`, `get` and `next_freed`, and you carry its messages.
+A `Node` is one participant, and does no input or output. It has the same `create`, `split`, `merge`, `release`, `get` and `next_freed`, and you carry its messages.
 ```
 import scope/weighted { Message, Node }
 
@@ -114,11 +155,11 @@ A node with no resend wait writes the same bytes as before there was one. But a 
 ## Runs
 A job that's started again, or a second cluster, has the same node ids as the first. To keep them apart, give each a run number from 0 to 2^32 - 1, as in `Node<Text>.new(0, Options { run: 2 })`. Nodes that work together have the same one.
 - `receive` rejects another run's message with `wrong_run`. That comes before any other reason, even if the message looks like a repeat. The message changes nothing, and isn't remembered.
-- Copying, sending or releasing another run's reference panics.
+- Copying, merging, sending or releasing another run's reference panics.
 - Ids from different runs are never equal, and another run's id has no value and no weight.
 
 ## What you have to do
-- **Release or send every `Ref`,** including those inside a freed value. The compiler refuses to copy one or to use it twice, but one that you forget keeps its object alive. So does a cycle, as with any reference count.
+- **Release, send or merge away every `Ref`,** including those inside a freed value, and one that `merge` gives back. The compiler refuses to copy one or to use it twice, but one that you forget keeps its object alive. So does a cycle, as with any reference count.
 - **Choose a different number for each run or cluster.** Two with the same number, such as the default, can't be told apart, and a stray `Ref` or `Message` from one can free a different object that's in use in the other.
 - **Give each node its own id, and a new one if it restarts within a run.** Under its old id, its messages would be taken for repeats, and late returns would free its new objects. The weight that a dead node held never comes home.
 - **Send a lost or damaged message again,** unless its node has a resend wait. Until an intact copy arrives, its weight is still away, and its objects stay alive.
@@ -138,6 +179,7 @@ test/large.stet runs and times these loads. On one core of a development machine
 | 2 million among 16 simulated nodes that resend, with 10% lost | 1 µs |
 | 2 million ticks while a million messages wait for a dead peer, with their 5 million resends | 600 ns |
 | 2 million references unacknowledged at once, and acknowledged one at a time | 780 ns |
+| 10 million references to one object, sent to a simulated worker that merges them | 80 ns |
 
 A node keeps a small record for each node that it has exchanged a message with. Making or reading an acknowledgement takes a step for every 64 messages since the oldest that's missing, and `cut` looks at every message in transit. A reference that's copied anew at every hop gains a forwarder about every 31 hops, and those last until it's dropped.
 
@@ -153,6 +195,9 @@ proved.stet runs any number of real `Node`s through any calls in any order. A me
 
 These are proved of each call:
 - Copying a reference sends and queues nothing, on a `Node` or in a `Cluster`. On a `Node`, it changes no object's weight, and the two references share exactly what the one had, or else a forwarder's fresh weight.
+- Merging sends and queues nothing. It doesn't change a `Node`, and in a `Cluster` it only adds one to the report's `merges` if the two were merged.
+- Two references are merged unless "Keeping one reference" lists a reason not to. The first then has exactly the weight of both, and is otherwise the same. If they aren't merged, the first is unchanged and the second comes back unchanged.
+- On a `Node`, a copy that has just been made always merges back. Unless it was too light to halve, the reference is then as it was.
 - A rejected message, even a made-up one, changes no weight, frees nothing and isn't remembered.
 - A message that one node makes is rejected by another as `wrong_run` just if their run numbers differ, and then it changes nothing.
 - An object's id is never that of an object in another run, and a `Node` there gives it no value and no weight.
@@ -177,4 +222,4 @@ These are only tested:
 - That saved samples of each kind of message still read, that a node with no resend wait still writes the same bytes, and that no one changed bit in them makes a node panic, even under a checksum that matches.
 - That a forged message can't free an object while its owner keeps the reference that `create` gave it.
 
-It's checked at run time that a node is only given references that it holds and that are from its own run, that no more weight is credited than is out, that no two messages that it keeps for a peer have the same number, and that a cluster has each node that you name in `create`, `send`, `cut` or `heal`. The compiler refuses to copy a `Ref`, a `Node` or a `Cluster`, or to change the fields of a `Ref` or a `Message`. tests/misuse.tests and test/misuse.sh try those.
+It's checked at run time that a node is only given references that it holds and that are from its own run, that both references in a cluster's merge are from its run and on nodes that it has, that no more weight is credited than is out, that no two messages that it keeps for a peer have the same number, and that a cluster has each node that you name in `create`, `send`, `cut` or `heal`. The compiler refuses to copy a `Ref`, a `Node` or a `Cluster`, to merge a `Ref` with itself, or to change the fields of a `Ref` or a `Message`. tests/misuse.tests and test/misuse.sh try those.

@@ -2,7 +2,7 @@
 
 import random
 import system { FakeLog, FakeStdout }
-import weighted { Cluster, Message, Node, Options, Simulation }
+import weighted { Cluster, Message, Node, ObjectId, Options, Ref, Simulation }
 
 fn simulated_nodes() {
   var cluster = Cluster<Text>.new(3, Simulation { seed: 1, max_delay: 10, repeat_percent: 20 })
@@ -80,4 +80,52 @@ test "the example of a transport that loses messages" {
   var stdout = FakeStdout.new()
   with Console = edit stdout, Log = FakeLog.new() { lossy_transport() }
   expect stdout.out.utf8_lossy().lines() == ["freed atlas", "freed ledger", "freed novel"]
+}
+
+// Leaves a worker with just one reference to the object that has arrived.
+fn keep_one(edit cluster: Cluster<Text>, edit held: Map<ObjectId, Ref>, take arrived: Ref) {
+  var newest = arrived
+  object = newest.object
+  if held.swap_remove(object) is some(older) {
+    if cluster.merge(edit newest, older) is some(refused) { cluster.release(refused) }
+  }
+
+  held[object] = newest
+}
+
+fn merging_worker() {
+  var cluster = Cluster<Text>.new(2), held = Map<ObjectId, Ref>()
+  var map = cluster.create(0, "a shared map")
+  for _ in 0..20 {
+    cluster.send(cluster.split(edit map), 1)
+    cluster.settle()
+    while cluster.next_arrival() is some(arrived) { keep_one(edit cluster, edit held, arrived) }
+  }
+
+  cluster.release(map)
+  for _, ref in take held { cluster.release(ref) }
+  cluster.settle()
+  Console.print("{cluster.report}")  // All 20 went home in one message.
+}
+
+test "the example of a worker that keeps one reference" {
+  var stdout = FakeStdout.new()
+  with Console = edit stdout, Log = FakeLog.new() { merging_worker() }
+  expect stdout.out.utf8_lossy().lines() == [
+    "objects:    1 created, 1 freed",
+    "forwarders: 0 created, 0 freed",
+    "references: 20 copied, 2 dropped, 19 merged",
+    "messages:   20 for references, 1 for 1 returns",
+    "repeats:    0",
+  ]
+}
+
+test "that worker returns weight at its 32nd task, and at every 62nd after that" {
+  var cluster = Cluster<Text>.new(2), held = Map<ObjectId, Ref>(), map = cluster.create(0, "map")
+  for task in 1..=220 {
+    cluster.send(cluster.split(edit map), 1)
+    cluster.settle()
+    while cluster.next_arrival() is some(arrived) { keep_one(edit cluster, edit held, arrived) }
+    expect cluster.report.drops == [32, 94, 156, 218].count(at => at <= task)
+  }
 }

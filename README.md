@@ -184,42 +184,48 @@ test/large.stet runs and times these loads. On one core of a development machine
 A node keeps a small record for each node that it has exchanged a message with. Making or reading an acknowledgement takes a step for every 64 messages since the oldest that's missing, and `cut` looks at every message in transit. A reference that's copied anew at every hop gains a forwarder about every 31 hops, and those last until it's dropped.
 
 ## What's proved, and what's tested
-proved.stet runs any number of real `Node`s through any calls in any order. A message may arrive late, out of order, many times, at the wrong node or never, and among any messages from other runs. So may a resend or an acknowledgement, and each node may have a resend wait or none. These are proved, whatever the calls and their order:
-- An object's weight equals the shares of it that are in references, forwarders, waiting batches and messages in transit. The same goes for a forwarder.
+The proofs in proved.stet cover any number of real `Node`s, and any calls in any order. A `Cluster` is made of those nodes, but how it carries their messages is only tested. A message may arrive late, out of order, many times, at the wrong node or never, and among any messages from other runs. So may a resend or an acknowledgement, and each node may have a resend wait or none. These are proved, whatever the calls and their order:
+- An object's weight equals the shares of it that are in references, forwarders, waiting batches and messages that haven't arrived, including lost ones. The same goes for a forwarder.
 - An object is never freed while a node holds a reference to it or one is on its way, through however many forwarders.
-- If an object has no references left, every node has handed over its returns and every message has arrived, then it has been freed, and so have its forwarders.
+- If an object has no references left, every node has handed over its returns and every message has arrived, then it has been freed, and so have its forwarders. That can take several rounds of flushes, since a batch that frees a forwarder may queue another return.
 - A freed object's id comes out of `next_freed` exactly once, and no other id does. No later object gets the same one.
 - A reference message or a batch is accepted by the node that it's for, and by no other. A repeat of it yields no reference, whatever happened in between, and changes nothing except that an acknowledgement may be owed.
-- A node with a resend wait keeps every message that its receiver hasn't accepted. So if every node has a wait, and none has anything unacknowledged, every reference and batch has arrived.
-- It never gives up. After eight times its wait, `next_resend` hands over every one of those before it gives none. Each resend is a message that was sent before, unchanged.
+- A node with a resend wait keeps each reference message and batch that it has handed over, at least until its receiver has accepted it. So if every node has a wait, and none has anything unacknowledged, all of those have arrived. Returns may still be waiting for `flush` or `next_batch` then, and keeping their objects alive.
+- Such a node never gives up. After eight times its wait, `next_resend` hands over every message that it keeps before it gives none. Each resend is a message that was sent before, unchanged.
 
 These are proved of each call:
 - Copying a reference sends and queues nothing, on a `Node` or in a `Cluster`. On a `Node`, it changes no object's weight, and the two references share exactly what the one had, or else a forwarder's fresh weight.
 - Merging sends and queues nothing. It doesn't change a `Node`, and in a `Cluster` it only adds one to the report's `merges` if the two were merged.
-- Two references are merged unless "Keeping one reference" lists a reason not to. The first then has exactly the weight of both, and is otherwise the same. If they aren't merged, the first is unchanged and the second comes back unchanged.
+- Two references are merged exactly when they're for one object, are on one node, have their weight from the same object or forwarder, and together weigh at most 2^32 - 1. The first then has exactly the weight of both, and is otherwise the same. If they aren't merged, the first is unchanged and the second comes back unchanged.
 - On a `Node`, a copy that has just been made always merges back. Unless it was too light to halve, the reference is then as it was.
 - A rejected message, even a made-up one, changes no weight, frees nothing and isn't remembered.
-- A message that one node makes is rejected by another as `wrong_run` just if their run numbers differ, and then it changes nothing.
+- A message that one node makes is rejected by another as `wrong_run` exactly when their run numbers differ, and then it changes nothing.
 - An object's id is never that of an object in another run, and a `Node` there gives it no value and no weight.
 - After `flush`, `next_batch` gives none only when it has handed over every return and acknowledgement.
-- `receive` leaves a sender newly owed an acknowledgement just if it accepts, or gets a repeat of, a message that asks for one. A flush makes one for each peer that's owed any, which covers exactly what has been accepted from it.
-- An acknowledgement makes its node forget exactly the messages that it covers, and changes no weight.
-- In a `Cluster`'s report, the forwarders created less those freed is the sum of its nodes' `live_forwarders`. Its `unacknowledged` is the sum of theirs.
+- A node comes to owe an acknowledgement when it accepts a reference message or a batch from a sender that resends, or gets a repeat of one, and at no other time. A flush makes one for each peer that's owed any, which covers exactly what has been accepted from it.
+- An acknowledgement makes the node that it's for forget exactly the messages that it covers, and changes no weight.
+- In a `Cluster`'s report, the forwarders created less those freed is the sum of its nodes' `live_forwarders`. A cluster's count of unacknowledged messages is the sum of its nodes'.
 - The bytes from `encode` decode to the same message. With any one byte changed, or anything added at the end, they don't decode.
 
 Where the proofs stop:
-- They're for nodes whose values are Ints, so references inside objects are only tested.
+- They're for nodes whose values are Ints. Other values, such as the examples' Text or objects that hold references, are only tested.
 - They cover calls that return. That correct use never panics is only tested.
 - The calls keep to "What you have to do": each node has its own id, no reference is forgotten, nothing comes from another run with the same number, and no message is forged, or damaged in a way that `decode` misses.
 
 These are only tested:
 - The rest of `Cluster`: that it carries every message between its nodes, and delays, reorders, repeats, loses and waits as its `Simulation` says. Also that it resends on time, that links are cut and healed, that its nodes get its options, that `settle` ends, and that the report's counts are otherwise right.
-- When a batch is full, that returns to one account are merged, and that a light reference reuses a forwarder on its own node. Nodes are compared after every step with a plain version that adds up the shares.
+- That a batch goes once it's full, that returns to one object or forwarder count as one, and that a light reference reuses a forwarder on its own node. Nodes are compared after every step with a plain version that adds up the shares.
 - The exact tick at which a message is resent, and that resends don't pile up. The plain version covers these too. An acknowledgement's size is only tested as well.
 - That `get` and `next_freed` give the value that was stored, and that arrivals and freed objects come oldest first.
 - `live_objects`, `live_forwarders`, `waiting_returns`, `unacknowledged_by` and `owes_acknowledgement`.
 - That bytes which were cut short, damaged in several places or written in the old format don't decode. The figure of once in four billion is that of any 32-bit CRC, and isn't measured.
-- That saved samples of each kind of message still read, that a node with no resend wait still writes the same bytes, and that no one changed bit in them makes a node panic, even under a checksum that matches.
+- That saved samples of each kind of message still read, that a node with no resend wait still writes the same bytes, and that changing any one bit of a sample never makes a node panic, even under a checksum that matches.
 - That a forged message can't free an object while its owner keeps the reference that `create` gave it.
 
-It's checked at run time that a node is only given references that it holds and that are from its own run, that both references in a cluster's merge are from its run and on nodes that it has, that no more weight is credited than is out, that no two messages that it keeps for a peer have the same number, and that a cluster has each node that you name in `create`, `send`, `cut` or `heal`. The compiler refuses to copy a `Ref`, a `Node` or a `Cluster`, to merge a `Ref` with itself, or to change the fields of a `Ref` or a `Message`. tests/misuse.tests and test/misuse.sh try those.
+These are checked on every call, which panics otherwise:
+- A node is only given references that it holds, and that are from its own run.
+- Both references in a cluster's merge are from its run, and on nodes that it has.
+- A cluster has each node that you name in `create`, `send`, `cut` or `heal`.
+- No more weight comes home than is out, and no two messages that a node keeps for a peer have the same number.
+
+The compiler refuses to copy a `Ref`, a `Node` or a `Cluster`, to merge a `Ref` with itself, or to change the fields of a `Ref` or a `Message`. tests/misuse.tests and test/misuse.sh try those.

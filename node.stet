@@ -6,6 +6,7 @@ import ./outbox { Outbox, ResendWait }
 import ./post { BatchSize, Message, Post, Return, Sender, is_all_for, weight_in }
 import ./receipts { Sequence }
 import ./shares { Account, FreshWeight, NodeId, ObjectId, RunNumber, Share }
+import ./sizes { MessageLimit }
 
 pub data Options {
   // The weight of a new object or forwarder. The default can be halved 31 times.
@@ -20,14 +21,18 @@ pub data Options {
   // With a wait, a node keeps each message until it's acknowledged, and first resends it after this
   // many ticks. With none, it never resends.
   resend_wait: ResendWait? = none,
+
+  // With a limit, a node makes no message that's larger, though it accepts larger ones from others.
+  max_message_bytes: MessageLimit? = none,
 }
 
-// The run is left out if it's 0, as it is in an ObjectId, and so is a wait that's none.
+// The run is left out if it's 0, as it is in an ObjectId, and so is a wait or a limit that's none.
 Options is Shown {
   fn text(self) -> Text {
     run = if @run == 0 { "" } else { ", run: {@run}" }
     wait = if @resend_wait is some(ticks) { ", resend_wait: {ticks}" } else { "" }
-    "Options \{ fresh_weight: {@fresh_weight}, batch_size: {@batch_size}{run}{wait} }"
+    limit = if @max_message_bytes is some(most) { ", max_message_bytes: {most}" } else { "" }
+    "Options \{ fresh_weight: {@fresh_weight}, batch_size: {@batch_size}{run}{wait}{limit} }"
   }
 }
 

@@ -342,6 +342,9 @@ expect "{Options { run: 7 }}" == "Options \{ fresh_weight: 2147483648, batch_siz
 expect "{Options { resend_wait: 3 }}"
   == "Options \{ fresh_weight: 2147483648, batch_size: 64, resend_wait: 3 }"
 
+expect "{Options { resend_wait: 3, max_message_bytes: 1472 }}"
+  == "Options \{ fresh_weight: 2147483648, batch_size: 64, resend_wait: 3, max_message_bytes: 1472 }"
+
 expect "{Rejected.wrong_run}" == "the message is from another run"
 expect "{Rejected.wrong_node}" == "the message is for another node"
 
@@ -350,3 +353,4 @@ expect "{Rejected.unknown_weight}"
 
 // README.md gives these defaults.
 expect Options {} == Options { fresh_weight: 1 << 31, batch_size: 64, run: 0, resend_wait: none }
+expect Options {}.max_message_bytes is none

@@ -10,6 +10,7 @@ import ./node
 import ./outbox
 import ./post
 import ./shares
+import ./sizes
 
 // Simulated nodes and their network. Start here.
 pub type Cluster<T: Owned> = cluster.Cluster<T>
@@ -27,6 +28,7 @@ pub type RunNumber = shares.RunNumber
 pub type FreshWeight = shares.FreshWeight
 pub type BatchSize = post.BatchSize
 pub type ResendWait = outbox.ResendWait
+pub type MessageLimit = sizes.MessageLimit
 pub type Message = post.Message
 pub type Rejected = node.Rejected
 

@@ -1,14 +1,11 @@
 // Runs large loads through the built package, checks that nothing is left over, and times them.
 import random
 import weighted { Cluster, Message, Node, Options, Ref, Simulation }
+import ./checks { confirm }
 
 const bad_network = Simulation { seed: 1, max_delay: 50, repeat_percent: 10, batch_wait: 20 }
 const lossy_network = Simulation { ..bad_network, loss_percent: 10 }
 const resending = Options { resend_wait: 120 }
-
-fn confirm(holds: Bool, what: Str) {
-  if not holds { panic("expected that {what}") }
-}
 
 fn timed(title: Str, count: Size, load: fn(Size)) {
   start = Clock.monotonic()

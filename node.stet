@@ -341,7 +341,7 @@ pub fn Node.new(id: NodeId, options: Options = Options {}) -> Node<T> {
     options,
     books: Books { objects: Ledger.new(), forwarders: Ledger.new() },
     freed: Deque(),
-    post: Post.new(options.sender(id), options.batch_size),
+    post: Post.new(options.sender(id), options.batch_size, options.max_message_bytes),
     outbox: Outbox.new(options.resend_wait),
   }
 }

@@ -6,6 +6,7 @@ import crc
 import ./ledger { Amount }
 import ./receipts { Receipts, Sequence, Span, covers }
 import ./shares { Account, NodeId, ObjectId, RunNumber, Share }
+import ./sizes { MessageLimit, frame_size, return_size }
 
 // Weight on its way back to the account that issued it.
 internal data Return { account: Account, amount: Amount }
@@ -127,11 +128,19 @@ internal spec fn Message.is_batch(self) -> Bool {
 // Whether this is a reference or a batch that a node could have made.
 internal spec fn Message.is_well_formed(self) -> Bool { @body is :reference(_, _) or @is_batch() }
 
+// The most bytes that a batch of these returns takes.
+spec fn batch_bytes(batch: [Return]) -> Int {
+  frame_size + batch.sum(one => return_size(one.account, one.amount))
+}
+
 const checksum_size = 4
 
 // Returns the message's fields, followed by their CRC-32C.
 pub fn Message.encode(self) -> List<u8> {
   claim Message.decode(result) == self
+
+  // A proof can't see how a list is written.
+  tested claim if @body is :returns(batch) { result.size <= batch_bytes(batch) }
 
   var encoded = bytes.encode(@to_wire())
   encoded.put_le32(crc.crc32c(0, encoded))
@@ -185,6 +194,7 @@ pub data Sender { node: NodeId, run: RunNumber, resends: Bool }
 pub type Post {
   pub readonly sender: Sender,
   batch_size: BatchSize,
+  pub readonly limit: MessageLimit?,
   links: Map<NodeId, Link> = Map(),
 
   // The nodes that were owed weight since the last flush, which then needn't visit every link.
@@ -216,6 +226,11 @@ pub type Post {
     }
   }
 
+  // No batch is over the limit.
+  claim every message in @closed_batches.items() {
+    if @limit is some(most) and message.body is :returns(batch) { batch_bytes(batch) <= most }
+  }
+
   // A flush overlooks no batch.
   claim every to, link in @links {
     if link.is_listed { @to_flush.has(to) } else { link.batch.is_empty() }
@@ -233,7 +248,9 @@ pub spec fn Post.owed(self, account: Account) -> Int {
   @unflushed(account) + @closed_batches.items().sum(batch => batch.weight_from(account))
 }
 
-pub fn Post.new(sender: Sender, batch_size: BatchSize) -> Post { Post { sender, batch_size } }
+pub fn Post.new(sender: Sender, batch_size: BatchSize, limit: MessageLimit? = none) -> Post {
+  Post { sender, batch_size, limit }
+}
 
 fn Link.number(edit self, sender: Sender, to: NodeId, take body: Body) -> Message {
   sequence = @next_sequence

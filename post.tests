@@ -1,3 +1,4 @@
+import random
 import ./ledger { Handle }
 
 const sender = Sender { node: 0, run: 0, resends: false }
@@ -50,4 +51,62 @@ test "a full batch goes without a flush" {
   post.queue_return(account(1, 0), 5)
   post.flush()
   expect post.drain() == [(1, 2, [5])]
+}
+
+// A number below 2^bits, as likely to take one count of bytes as another.
+fn of_any_width(edit rng: random.Rng, bits: Int) -> Int { rng.below(1 << rng.between(0, bits)) }
+
+fn any_u32(edit rng: random.Rng) -> u32 { u32(of_any_width(edit rng, 32)) }
+
+fn any_limit(edit rng: random.Rng) -> MessageLimit {
+  u16(min(256 + of_any_width(edit rng, 13), 65_535))
+}
+
+fn any_account(edit rng: random.Rng, node: NodeId) -> Account {
+  handle = Handle { slot: any_u32(edit rng), generation: any_u32(edit rng) }
+  Account { node, kind: if rng.chance(0.5) { :object } else { :forwarder }, handle }
+}
+
+// Returns also grow once they're in a batch, as more weight is added to them, and so does the
+// number that the batch will get.
+test "batches keep to any limit, lose no weight, and go early only when they have to" (
+  seed: u32,
+  from: Sender,
+  to: NodeId,
+) {
+  var rng = random.new(seed), accounts = List<Account>(), owed = Map<Account, Int>()
+  limit = any_limit(edit rng)
+  var post = Post.new(from, 1_000_000, limit)
+  post.links[to] = Link {}
+  for _ in 0..600 {
+    if accounts.is_empty() or rng.chance(0.5) { accounts.push(any_account(edit rng, to)) }
+    recent = rng.choice(accounts.last_items(8)) else panic("there's an account")
+    amount = 1 + of_any_width(edit rng, 56)
+    post.queue_return(recent, amount)
+    owed.get_or_insert(recent, 0) += amount
+    post.links[to].next_sequence += of_any_width(edit rng, 46)
+  }
+
+  expect post.waiting == post.links[to].batch.size
+  post.flush()
+  while post.next_batch() is some(message) {
+    expect message.encode().size <= limit
+    expect message.encode().size > limit - 70 or post.closed_batches.is_empty()
+    :returns(returns) = message.body else panic("a batch holds returns")
+    for one in returns { owed[one.account] -= one.amount }
+  }
+
+  expect owed.all((_, amount) => amount == 0)
+}
+
+test "a batch's size is worked out exactly when all its numbers are the largest" {
+  most = u32.max_value()
+  handle = Handle { slot: most, generation: most }
+  one = Return { account: Account { node: most, kind: :object, handle }, amount: Int.max_value() }
+  var link = Link { next_sequence: (1 << 56) - 1 }
+  batch = link.number(Sender { node: most, run: most, resends: true }, most, :returns([one, one]))
+
+  // Only its count and its number could take more.
+  expect return_size(one.account, one.amount) == 39
+  expect batch.encode().size + 8 + 1 == frame_size + 2 * 39
 }

@@ -12,7 +12,8 @@ pub data Options {
   // The weight of a new object or forwarder. The default can be halved 31 times.
   fresh_weight: FreshWeight = 1 << 31,
 
-  // The most returns in one message. With 1, each return goes at once in a message of its own.
+  // The most returns in one message. With 1, each return goes at once in a message of its own. A
+  // batch goes with fewer if another could take it over `max_message_bytes`.
   batch_size: BatchSize = 64,
 
   // Nodes that work together have the same number, and refuse what comes from a run with another.

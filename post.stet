@@ -185,6 +185,7 @@ type Link {
   next_sequence: Sequence = 0,
   received: Receipts = Receipts.new(),
   batch: Map<Account, Amount> = Map(),
+  batch_bytes: u16 = 0,     // What its returns take. They're only counted if there's a limit.
   is_listed: Bool = false,  // Whether it's in `to_flush`.
 }
 
@@ -270,7 +271,14 @@ fn Link.close_batch(edit self, sender: Sender, to: NodeId) -> Message {
 
   returns = @batch.map((account, amount) => Return { account, amount })
   @batch.clear()
+  @batch_bytes = 0
   @number(sender, to, :returns(returns))
+}
+
+// What the batch's returns would take with this weight added. A larger amount may need more bytes.
+fn Link.bytes_with(self, account: Account, amount: Amount) -> Size {
+  earlier = @batch.get(account) else return @batch_bytes + return_size(account, amount)
+  @batch_bytes - return_size(account, earlier) + return_size(account, earlier + amount)
 }
 
 fn Link.acknowledgement(self, sender: Sender, to: NodeId) -> Message {
@@ -293,7 +301,8 @@ pub fn Post.pack(edit self, to: NodeId, object: ObjectId, share: Share) -> Messa
 }
 
 // Adds weight to the batch for its account's node, and closes that batch if it's then full. Weight
-// for an account that's already in the batch is added to that return, and takes no more room.
+// for an account that's already in the batch is added to that return, and doesn't make it fuller.
+// If the weight would take a batch over the limit, it goes in the next one.
 pub fn Post.queue_return(edit self, account: Account, amount: Amount) {
   claim @has_no_traffic_since(old self)
   claim every other: Account {
@@ -301,6 +310,15 @@ pub fn Post.queue_return(edit self, account: Account, amount: Amount) {
   }
 
   edit link = @links.get_or_insert_by(account.node, () => Link {})
+  if @limit is some(most) {
+    if frame_size + link.bytes_with(account, amount) > most {
+      @waiting -= link.batch.size
+      @closed_batches.push_back(link.close_batch(@sender, account.node))
+    }
+
+    link.batch_bytes = u16(link.bytes_with(account, amount))
+  }
+
   size_before = link.batch.size
   at = link.batch.position_or_insert(account, amount)
   if at < size_before {

@@ -38,6 +38,7 @@ fn World.new(options: Options) -> World {
       fresh_weight: options.fresh_weight,
       batch_size: options.batch_size,
       resend_wait: options.resend_wait.map(wait => Int(wait)),
+      limit: options.max_message_bytes.map(most => Int(most)),
     },
     nodes: List.filled_by(node_count, id => Node<Int>.new(u32(id), options)),
   }
@@ -245,6 +246,25 @@ test "they agree when references grow too heavy to merge" (seed: u32) {
   // The first reference and at least two others have the weight of one forwarder.
   expect world.nodes[0].live_forwarders() == 1 and world.refs.count(ref => ref.is_forwarded()) > 2
   for _ in 0..50 { world.run(random_step(edit rng)) }
+  world.wind_down()
+}
+
+test "they agree when batches reach a limit" (seed: u32) {
+  var rng = random.new(seed)
+  var world = World.new(Options {
+    fresh_weight: u32(1 << rng.between(5, 31)),
+    max_message_bytes: u16(rng.between(256, 280)),
+  })
+
+  for _ in 0..12 {
+    world.run(:create(0))
+    world.run(:pack(0, 1))
+    world.run(:deliver(0))
+  }
+
+  for _ in 0..12 { world.run(:split(u8(rng.below(256)))) }
+  while world.refs.size > 0 { world.run(:release(u8(rng.below(256)))) }
+  expect world.messages.size > 12  // With no flush.
   world.wind_down()
 }
 

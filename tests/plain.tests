@@ -28,6 +28,7 @@ pub data Plain {
   fresh_weight: Int,
   batch_size: Int,
   resend_wait: Int?,
+  limit: Int?,
   issuers: List<Issuer> = [],
   refs: List<PlainRef> = [],
   open_batches: List<PlainMessage> = [],
@@ -112,14 +113,26 @@ fn Plain.give_back(edit self, from: Int, share: PlainShare) {
     @open_batches.size - 1
   }
 
-  edit returns = @open_batches[at].returns
+  var returns = @open_batches[at].returns
   if edit returns.first_where(one => one.issuer == share.issuer) is some(earlier) {
     earlier.weight += share.weight
   } else {
     returns.push(share)
   }
 
+  if @limit is some(most) and room_for(returns) > most {
+    @messages.push(@open_batches[at])
+    returns = [share]
+  }
+
+  @open_batches[at].returns = returns
   if returns.size == @batch_size { @messages.push(@open_batches.remove(at)) }
+}
+
+// The bytes that a node allows for a batch, so long as every id, slot and generation is under 24.
+fn room_for(returns: [PlainShare]) -> Int {
+  thresholds = [24, 1 << 8, 1 << 16, 1 << 24, 1 << 32]
+  59 + returns.sum(one => 19 + thresholds.count(least => one.weight >= least))
 }
 
 pub fn Plain.flush(edit self, node: Int) {

@@ -71,4 +71,13 @@ fn full_batches() {
   confirm(traffic.early_batches.all(returns => returns >= 20), "no batch is needlessly small")
 }
 
-fn main() { full_batches() }
+fn many_gaps() {
+  traffic = run(Options { ..framed, batch_size: 16 }, per_tick: 500, ticks: 4000, loss: 0.01)
+  confirm(traffic.resends < 100_000, "{traffic.resends} resends are few")
+  confirm(traffic.most_kept <= 10_000, "{traffic.most_kept} kept messages are few")
+}
+
+fn main() {
+  full_batches()
+  many_gaps()
+}

@@ -47,3 +47,27 @@ test "the least limit is kept with the largest ids, run and weight" {
   expect freed_values(edit owner) == List.filled_by(1000, n => n)
   expect owner.unacknowledged() == 0 and other.unacknowledged() == 0
 }
+
+test "a hundred gaps are acknowledged within the least limit, in any order" {
+  var owner = Node<Int>.new(0, Options { resend_wait: 3 })
+  var other = Node<Int>.new(1, Options { max_message_bytes: 256 }), lost = List<Message>()
+  for n in 0..10_000 {
+    message = owner.pack(owner.create(n), 1)
+    if n % 100 == 0 { lost.push(message) } else { expect other.receive(message) is not none }
+  }
+
+  for acknowledgement in reverse flushed(edit other) {
+    for _ in 0..2 { _ = owner.receive(carried(acknowledgement, 256)) }
+  }
+
+  expect owner.unacknowledged() == 100
+  for _ in 0..3 { owner.tick() }
+  for message in lost {
+    expect owner.next_resend() == message
+    expect other.receive(message) is not none
+  }
+
+  expect owner.next_resend() is none
+  for acknowledgement in flushed(edit other) { _ = owner.receive(carried(acknowledgement, 256)) }
+  expect owner.unacknowledged() == 0
+}

@@ -202,6 +202,14 @@ pub unique type Node<T: Owned> {
   internal readonly outbox: Outbox,
 }
   claim @post.sender == @options.sender(@id) and @outbox.first_wait == @options.resend_wait
+  claim @post.limit == @options.max_message_bytes
+
+  // Nothing that it keeps to resend is over its limit.
+  claim every to: NodeId {
+    every sequence: Sequence {
+      if @outbox.get(to, sequence) is some(kept) { kept.fits(@options.max_message_bytes) }
+    }
+  }
 
   // A message that has counted is never forgotten, so a repeat is known however late it comes.
   claim every pub method except [get] { @post.remembers(old @post) }
@@ -507,7 +515,7 @@ fn Node.give_back(edit self, first_account: Account, first_amount: Amount) {
 pub fn Node.pack(edit self, take ref: Ref, to: NodeId) -> Message {
   require @holds(ref)
 
-  claim @post.has_only_sent(old @post, result)
+  claim @post.has_only_sent(old @post, result) and result.fits(@options.max_message_bytes)
   claim @unacknowledged() == (old self).unacknowledged() + Int(result.is_kept)
   claim result.is_from(@post.sender) and @outbox.has_only_gained(old @outbox, result)
 
@@ -680,7 +688,7 @@ pub fn Node.owes_acknowledgement(self) -> Bool { not @post.to_acknowledge.is_emp
 // `message.to`.
 pub fn Node.next_batch(edit self) -> Message? {
   claim if result is some(message) {
-    message.from == @id and message.run == @run()
+    message.from == @id and message.run == @run() and message.fits(@options.max_message_bytes)
   } else {
     identical(self, old self)
   }
@@ -732,7 +740,11 @@ internal fn Node.advance_to(edit self, now: Size) { @outbox.advance_to(now) }
 
 // Hands over the next unacknowledged message whose wait is up, for the caller to deliver again. Its
 // next wait runs from now.
-pub fn Node.next_resend(edit self) -> Message? { @outbox.next_resend() }
+pub fn Node.next_resend(edit self) -> Message? {
+  claim if result is some(message) { message.fits(@options.max_message_bytes) }
+
+  @outbox.next_resend()
+}
 
 // The number of messages that have been handed over, and are kept until they're acknowledged.
 pub fn Node.unacknowledged(self) -> Size { @outbox.size }

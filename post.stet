@@ -6,7 +6,7 @@ import crc
 import ./ledger { Amount }
 import ./receipts { Receipts, Sequence, Span, covers }
 import ./shares { Account, NodeId, ObjectId, RunNumber, Share }
-import ./sizes { MessageLimit, frame_size, return_size }
+import ./sizes { MessageLimit, frame_size, reference_size, return_size, span_size }
 
 // Weight on its way back to the account that issued it.
 internal data Return { account: Account, amount: Amount }
@@ -128,9 +128,17 @@ internal spec fn Message.is_batch(self) -> Bool {
 // Whether this is a reference or a batch that a node could have made.
 internal spec fn Message.is_well_formed(self) -> Bool { @body is :reference(_, _) or @is_batch() }
 
-// The most bytes that a batch of these returns takes.
-spec fn batch_bytes(batch: [Return]) -> Int {
-  frame_size + batch.sum(one => return_size(one.account, one.amount))
+// The most bytes that `encode` gives for this message.
+spec fn Message.most_bytes(self) -> Int {
+  match @body {
+    :reference(_, _) => reference_size
+    :returns(batch) => frame_size + batch.sum(one => return_size(one.account, one.amount))
+    :acknowledgement(summary) => frame_size + summary.sum(span => span_size(span))
+  }
+}
+
+internal spec fn Message.fits(self, limit: MessageLimit?) -> Bool {
+  if limit is some(most) { @most_bytes() <= most } else { true }
 }
 
 const checksum_size = 4
@@ -140,7 +148,7 @@ pub fn Message.encode(self) -> List<u8> {
   claim Message.decode(result) == self
 
   // A proof can't see how a list is written.
-  tested claim if @body is :returns(batch) { result.size <= batch_bytes(batch) }
+  tested claim result.size <= @most_bytes()
 
   var encoded = bytes.encode(@to_wire())
   encoded.put_le32(crc.crc32c(0, encoded))
@@ -227,10 +235,9 @@ pub type Post {
     }
   }
 
-  // No batch is over the limit.
-  claim every message in @closed_batches.items() {
-    if @limit is some(most) and message.body is :returns(batch) { batch_bytes(batch) <= most }
-  }
+  // Nothing is over the limit.
+  claim every batch in @closed_batches.items() { batch.fits(@limit) }
+  claim every one in @acknowledgements.items() { one.fits(@limit) }
 
   // A flush overlooks no batch.
   claim every to, link in @links {

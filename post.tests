@@ -99,6 +99,38 @@ test "batches keep to any limit, lose no weight, and go early only when they hav
   expect owed.all((_, amount) => amount == 0)
 }
 
+// Gaps are rare or common, and now and then very long.
+test "acknowledgements keep to any limit, and together cover just what has arrived" (
+  seed: u32,
+  from: Sender,
+  to: NodeId,
+) {
+  var rng = random.new(seed), arrived = List<Sequence>(), next = 0
+  limit = any_limit(edit rng)
+  var post = Post.new(from, 1, limit)
+  post.links[to] = Link {}
+  for _ in 0..rng.between(1, 100) {
+    next += of_any_width(edit rng, if rng.chance(0.1) { 48 } else { 8 })
+    for _ in 0..=of_any_width(edit rng, 8) {
+      post.links[to].received.add(next)
+      arrived.push(next)
+      next += 1
+    }
+  }
+
+  post.to_acknowledge.add(to)
+  post.flush()
+  var covered = List<Sequence>()
+  while post.next_acknowledgement() is some(message) {
+    expect message.encode().size <= limit
+    expect message.encode().size > limit - 70 or post.acknowledgements.is_empty()
+    :acknowledgement(summary) = message.body else panic("an acknowledgement holds spans")
+    covered.append(Receipts.new().news_in(summary, 1 << 56))
+  }
+
+  expect covered == arrived
+}
+
 test "a batch's size is worked out exactly when all its numbers are the largest" {
   most = u32.max_value()
   handle = Handle { slot: most, generation: most }
@@ -109,4 +141,26 @@ test "a batch's size is worked out exactly when all its numbers are the largest"
   // Only its count and its number could take more.
   expect return_size(one.account, one.amount) == 39
   expect batch.encode().size + 8 + 1 == frame_size + 2 * 39
+}
+
+test "so are a reference's and a span's" {
+  most = u32.max_value()
+  handle = Handle { slot: most, generation: most }
+  sender_at_most = Sender { node: most, run: most, resends: true }
+  share = Share { account: Account { node: most, kind: :forwarder, handle }, weight: most }
+  var link = Link { next_sequence: (1 << 56) - 1 }
+  body: Body = :reference(ObjectId { owner: most, handle, run: most }, share)
+  message = link.number(sender_at_most, most, body)
+  expect message.encode().size + 1 == reference_size
+
+  span = Span { first: 1 << 56, count: 1 << 56, bits: u64.max_value() }
+  acknowledgement = Message {
+    ..message,
+    sequence: 0,
+    body: :acknowledgement([span, span]),
+    is_kept: false,
+  }
+
+  expect span_size(span) == 27
+  expect acknowledgement.encode().size == 42 + 2 * 27 and 42 + 8 <= frame_size
 }

@@ -1,6 +1,7 @@
 // How many bytes a message may have, and how many its parts take.
 
 import ./ledger { Amount }
+import ./receipts { Span }
 import ./shares { Account }
 
 // The most bytes in a message, counting its checksum.
@@ -8,8 +9,11 @@ pub type MessageLimit = u16 where it >= 256
 
 // The rest follows Stet's binary format (`stet doc BYTES.binary`), for the types in a `Wire`.
 
-// The most that a batch takes apart from its returns. That's its nodes, run, number, count and
-// checksum at their largest, and the names of its fields and cases.
+// The most that a message with a reference takes, which is within any limit.
+pub const reference_size = 117
+
+// The most that a batch or an acknowledgement takes apart from its returns or spans. That's its
+// nodes, run, number, count and checksum at their largest, and the names of its fields and cases.
 pub const frame_size = 59
 
 // What a return adds to a batch. Its names and its account's kind take 15 bytes.
@@ -21,6 +25,13 @@ pub fn return_size(account: Account, amount: Amount) -> Size {
     + number_size(account.handle.slot)
     + number_size(account.handle.generation)
     + number_size(u64(amount))
+}
+
+// What a span adds to an acknowledgement.
+pub fn span_size(span: Span) -> Size {
+  claim 3 <= result <= 27
+
+  number_size(u64(span.first)) + number_size(u64(span.count)) + number_size(span.bits)
 }
 
 // A number under 24 takes one byte, and any other takes one more than it needs.

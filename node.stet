@@ -667,7 +667,7 @@ pub fn Node.receive(edit self, message: Message) -> Ref? fails Rejected {
 }
 
 // Closes the batches that aren't full yet, and makes one acknowledgement for each node that's owed
-// any, so that `next_batch` hands them over.
+// any, so that `next_batch` hands them over. If one would be over the limit, it makes several.
 pub fn Node.flush(edit self) {
   claim @post.has_made_acknowledgements(old @post)
   claim @post.has_no_traffic_since(old @post)

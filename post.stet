@@ -288,13 +288,46 @@ fn Link.bytes_with(self, account: Account, amount: Amount) -> Size {
   @batch_bytes - return_size(account, earlier) + return_size(account, earlier + amount)
 }
 
-fn Link.acknowledgement(self, sender: Sender, to: NodeId) -> Message {
-  claim result.from == sender.node and result.to == to and result.run == sender.run
-  claim result.is_acknowledgement()
-  claim every sequence: Sequence { result.acknowledges(sequence) == @received.has(sequence) }
+// Acknowledges all that has arrived, in as many messages as the limit calls for. A span says which
+// messages it's about, so each of those can be read without the others.
+fn Link.acknowledge(
+  self,
+  sender: Sender,
+  to: NodeId,
+  limit: MessageLimit?,
+  edit made: Deque<Message>,
+) {
+  summary = @received.summary()
+  most = limit else {
+    made.push_back(sender.acknowledgement(to, summary))
+    return
+  }
 
-  body: Body = :acknowledgement(@received.summary())
-  Message { from: sender.node, to, run: sender.run, sequence: 0, body, is_kept: false }
+  var start = 0
+  while start < summary.size {
+    end = start + spans_that_fit(summary[start..], most)
+    made.push_back(sender.acknowledgement(to, copy summary[start..end]))
+    start = end
+  }
+}
+
+fn Sender.acknowledgement(self, to: NodeId, take summary: List<Span>) -> Message {
+  body: Body = :acknowledgement(summary)
+  Message { from: @node, to, run: @run, sequence: 0, body, is_kept: false }
+}
+
+// How many spans from the start of a summary fit in one acknowledgement.
+fn spans_that_fit(summary: [Span], limit: MessageLimit) -> Size {
+  claim min(1, summary.size) <= result <= summary.size
+  claim frame_size + summary[..result].sum(span => span_size(span)) <= limit
+
+  var size = frame_size
+  for at, span in summary {
+    size += span_size(span)
+    if size > limit { return at }
+  }
+
+  summary.size
 }
 
 pub fn Post.pack(edit self, to: NodeId, object: ObjectId, share: Share) -> Message {
@@ -380,11 +413,9 @@ fn Post.make_acknowledgements(edit self) {
   claim @has_made_acknowledgements(old self)
 
   for to in @to_acknowledge {
-    invariant every done in @to_acknowledge {
-      _rest.has(done) or @has_full_acknowledgement_for(done)
-    }
+    invariant every done in @to_acknowledge { _rest.has(done) or @has_acknowledged(done) }
 
-    @acknowledgements.push_back(@links[to].acknowledgement(@sender, to))
+    @links[to].acknowledge(@sender, to, @limit, edit @acknowledgements)
   }
 
   @to_acknowledge.clear()
@@ -430,20 +461,38 @@ pub fn Post.owe_acknowledgement(edit self, message: Message) {
   if message.is_kept { @to_acknowledge.add(message.from) }
 }
 
-// Whether an acknowledgement is waiting to be handed over that covers all that a node has sent
-// here.
-spec fn Post.has_full_acknowledgement_for(self, to: NodeId) -> Bool {
-  any one in @acknowledgements.items() {
-    one.to == to
-      and every sequence: Sequence { one.acknowledges(sequence) == @has_received(to, sequence) }
+// Whether these acknowledgements cover all that has arrived on a link. With no limit, one of them
+// does that alone.
+spec fn Link.is_acknowledged_in(self, made: [Message], to: NodeId, limit: MessageLimit?) -> Bool {
+  if limit is none {
+    any one in made {
+      one.to == to
+        and every sequence: Sequence { one.acknowledges(sequence) == @received.has(sequence) }
+    }
+  } else {
+    every sequence: Sequence {
+      if @received.has(sequence) {
+        any one in made { one.to == to and one.acknowledges(sequence) }
+      }
+    }
   }
 }
 
-// Whether it has made one such acknowledgement for each node that was owed any, and no others.
+spec fn Post.has_acknowledged(self, to: NodeId) -> Bool {
+  @links.get(to) is some(link) and link.is_acknowledged_in(@acknowledgements.items(), to, @limit)
+}
+
+// Whether it has made those for each node that was owed any, and for no others. With no limit,
+// that's one for each.
 pub spec fn Post.has_made_acknowledgements(self, before: Post) -> Bool {
   @to_acknowledge.is_empty()
-    and @acknowledgements.size == before.acknowledgements.size + before.to_acknowledge.size
-    and every to in before.to_acknowledge { @has_full_acknowledgement_for(to) }
+    and (every to in before.to_acknowledge { @has_acknowledged(to) })
+    and (every one in @acknowledgements.items() {
+      before.acknowledgements.items().has(one) or before.to_acknowledge.has(one.to)
+    })
+    and if @limit is none {
+      @acknowledgements.size == before.acknowledgements.size + before.to_acknowledge.size
+    }
 }
 
 pub spec fn Post.differs_only_in_whom_to_acknowledge(self, before: Post) -> Bool {

@@ -1,6 +1,7 @@
 // Nodes with a limit on the bytes in a message.
 
-import weighted { Message, Node, Options }
+import random
+import weighted { Cluster, Message, Node, Options, Simulation }
 
 fn collect(edit node: Node<Int>) -> List<Message> {
   var messages = List<Message>()
@@ -70,4 +71,57 @@ test "a hundred gaps are acknowledged within the least limit, in any order" {
   expect owner.next_resend() is none
   for acknowledgement in flushed(edit other) { _ = owner.receive(carried(acknowledgement, 256)) }
   expect owner.unacknowledged() == 0
+}
+
+test "a node accepts messages that are over its own limit" {
+  var owner = Node<Int>.new(0, Options { max_message_bytes: 256 }), other = Node<Int>.new(1)
+  for n in 0..64 {
+    other.release(other.receive(owner.pack(owner.create(n), 1)) else panic("it arrives"))
+  }
+
+  [batch] = collect(edit other) else panic("there's one batch")
+  expect batch.encode().size > 256
+  _ = owner.receive(carried(batch, 2000))
+  expect freed_values(edit owner).size == 64
+}
+
+test "with any limit, whatever is lost, each reference arrives once and each object is freed once" (
+  seed: u32,
+) {
+  var rng = random.new(seed)
+  simulation = Simulation { seed, repeat_percent: 20, loss_percent: u8(rng.below(60)) }
+  options = Options {
+    fresh_weight: u32(1 << rng.between(1, 31)),
+    resend_wait: 25,
+    max_message_bytes: u16(256 + rng.below(1 << rng.below(12))),
+  }
+
+  // That's enough messages on one link for their gaps to need several acknowledgements.
+  var cluster = Cluster<Int>.new(2, simulation, options), arrivals = List.filled(700, 0)
+  for n in 0..700 {
+    var ref = cluster.create(0, n)
+    for _ in 0..3 { cluster.send(cluster.split(edit ref), 1) }
+    cluster.release(ref)
+  }
+
+  cluster.settle()
+  while cluster.next_arrival() is some(ref) {
+    arrivals[cluster.get(ref.object) else panic("its object is alive")] += 1
+    cluster.release(ref)
+  }
+
+  cluster.settle()
+  var freed = List<Int>()
+  while cluster.next_freed() is some(one) { freed.push(one.value) }
+  expect arrivals.all(count => count == 3) and freed.sorted() == List.filled_by(700, n => n)
+  expect cluster.unacknowledged() == 0
+}
+
+test "a cluster's nodes get its limit" {
+  var cluster = Cluster<Int>.new(2, options: Options { max_message_bytes: 256 })
+  for n in 0..64 { cluster.send(cluster.create(0, n), 1) }
+  cluster.settle()
+  while cluster.next_arrival() is some(ref) { cluster.release(ref) }
+  cluster.settle()
+  expect cluster.report.return_messages == 8 and cluster.report.objects_freed == 64
 }

@@ -1,0 +1,64 @@
+// Times loads against easier ones that should cost about as much.
+import weighted { Message, MessageLimit, Node, Options }
+import ./checks { confirm }
+
+// Confirms that a load takes at most this many times as long as an easier one. Each returns how
+// long it took, and may give up once it's over the time that it's allowed. A busy machine can slow
+// either of them, so there are three tries.
+fn compare(title: Str, times: Int, easy: fn(Duration) -> Duration, hard: fn(Duration) -> Duration) {
+  for _ in 0..3 {
+    usual = easy(60s)
+    taken = hard(usual * times)
+    Console.print("{title}: {taken.ms()} ms, against {usual.ms()} ms")
+    if taken <= usual * times { return }
+  }
+
+  confirm(false, "{title} takes at most {times} times as long")
+}
+
+fn deliver(edit node: Node<Int>, message: Message) {
+  arrived = node.receive(message) catch e { panic("{e}") }
+  if take arrived is some(ref) { node.release(ref) }
+}
+
+// The other node receives a message, drops its reference and flushes, and the owner receives all
+// that this gives.
+fn exchange(edit owner: Node<Int>, edit other: Node<Int>, message: Message) {
+  deliver(edit other, message)
+  other.flush()
+  while other.next_batch() is some(reply) { deliver(edit owner, reply) }
+}
+
+// Each of two million references is acknowledged on its own.
+fn burst(limit: MessageLimit?, is_first_lost: Bool, allowed: Duration) -> Duration {
+  start = Clock.monotonic()
+  var owner = Node<Int>.new(0, Options { resend_wait: 120, max_message_bytes: limit })
+  var other = Node<Int>.new(1, Options { max_message_bytes: limit })
+  messages = List.filled_by(2_000_000, n => owner.pack(owner.create(n), 1))
+  for at in Int(is_first_lost)..messages.size {
+    exchange(edit owner, edit other, messages[at])
+    if at % 1000 == 0 and Clock.monotonic() - start > allowed { return Clock.monotonic() - start }
+  }
+
+  if is_first_lost {
+    confirm(owner.unacknowledged() == 1 and owner.live_objects() == 1, "only the lost one is left")
+    for _ in 0..120 { owner.tick() }
+    confirm(owner.next_resend() == messages[0] and owner.next_resend() is none, "it's resent")
+    exchange(edit owner, edit other, messages[0])
+  }
+
+  confirm(owner.unacknowledged() == 0 and owner.live_objects() == 0, "nothing is left")
+  Clock.monotonic() - start
+}
+
+fn main() {
+  limits: [MessageLimit?; 2] = [none, 256]
+  for limit in limits {
+    compare(
+      "a burst whose first message is lost",
+      times: 3,
+      allowed => burst(limit, is_first_lost: false, allowed),
+      allowed => burst(limit, is_first_lost: true, allowed),
+    )
+  }
+}

@@ -58,6 +58,46 @@ test "the news in a summary is what has arrived and wasn't known" (seed: u32) {
     == arrived.filter(sequence => sequence < end and not known.has(sequence)).sorted()
 }
 
+// Runs of any length up to about 2,000, with gaps between them, in any order.
+fn some_runs(edit rng: random.Rng) -> List<Sequence> {
+  var runs = List<List<Sequence>>(), next = 0
+  for _ in 0..rng.below(12) {
+    run: List<Sequence> = List.filled_by(rng.below(1 << rng.below(12)), n => next + n)
+    next += run.size + if rng.chance(0.5) { 0 } else { rng.below(1 << rng.below(9)) }
+    runs.push(run)
+  }
+
+  rng.shuffle(edit runs)
+  runs.flat_map(run => run)
+}
+
+// The first span is for the full words at the start, and the second for the next word, even if
+// they stand for nothing. Any other empty word is left out.
+fn plain_summary(arrived: [Sequence]) -> List<Span> {
+  var words = List.filled((arrived.max() else 0) / 64 + 2, u64(0))
+  for sequence in arrived { words[sequence / 64] |= u64(1) << (sequence % 64) }
+
+  open = words.find_where(bits => bits != full_word) else panic("the last word is empty")
+  var spans: List<Span> = [Span { first: 0, count: open, bits: full_word }], first = open
+  for same in words[open..].chunks_by(bits => bits) {
+    if same[0] != 0 { spans.push(Span { first, count: same.size, bits: same[0] }) }
+    if same[0] == 0 and first == open { spans.push(Span { first, count: 1, bits: 0 }) }
+    first += same.size
+  }
+
+  spans
+}
+
+test "a summary depends on which messages have arrived, and not on their order" (seed: u32) {
+  var rng = random.new(seed)
+  arrived = some_runs(edit rng)
+  known = some_runs(edit rng)
+  summary = receipts_for(arrived).summary()
+  expect summary == plain_summary(arrived)
+  expect receipts_for(known).news_in(summary, 1 << 56)
+    == Set.of(arrived).difference(Set.of(known)).keys().sorted()
+}
+
 test "messages that came in order take one span on each side of a gap" {
   var receipts = Receipts.new()
   for sequence in 0..64_000 {

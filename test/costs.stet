@@ -1,4 +1,5 @@
 // Times loads against easier ones that should cost about as much.
+import random
 import weighted { Message, MessageLimit, Node, Options }
 import ./checks { confirm }
 
@@ -51,9 +52,51 @@ fn burst(limit: MessageLimit?, is_first_lost: Bool, allowed: Duration) -> Durati
   Clock.monotonic() - start
 }
 
+// Times acknowledgements with some gaps, each of which has about this many messages behind it. Some
+// of the gaps are then filled, in any order, so that the earlier acknowledgements start and end in
+// the middle of what their reader knows. Those are delivered again and again, among new ones.
+fn acknowledge_gaps(seed: Int, limit: MessageLimit?, behind: Size) -> Duration {
+  var rng = random.new(seed), lost = List<Message>(), made = List<Message>()
+  var owner = Node<Int>.new(0, Options { resend_wait: 120 })
+  var other = Node<Int>.new(1, Options { max_message_bytes: limit })
+  for _ in 0..rng.between(2, 12) {
+    for _ in 0..1 << rng.below(8) { lost.push(owner.pack(owner.create(0), 1)) }
+    for _ in 0..behind + rng.below(64) { deliver(edit other, owner.pack(owner.create(0), 1)) }
+  }
+
+  rng.shuffle(edit lost[1..])
+  found = lost.split_off(rng.between(1, lost.size - 1))
+  for message in found {
+    deliver(edit other, message)
+    other.flush()
+    while other.next_batch() is some(reply) {
+      deliver(edit owner, reply)
+      if reply.is_acknowledgement() { made.push(reply) }
+    }
+  }
+
+  start = Clock.monotonic()
+  for _ in 0..10_000 {
+    exchange(edit owner, edit other, found[0])
+    deliver(edit owner, made[rng.below(made.size)])
+  }
+
+  confirm(owner.unacknowledged() == lost.size, "just the lost messages are kept")
+  Clock.monotonic() - start
+}
+
 fn main() {
   limits: [MessageLimit?; 2] = [none, 256]
   for limit in limits {
+    for seed in 0..8 {
+      compare(
+        "acknowledging with 200 times as many messages behind each gap",
+        times: 3,
+        _ => acknowledge_gaps(seed, limit, behind: 256),
+        _ => acknowledge_gaps(seed, limit, behind: 200 * 256),
+      )
+    }
+
     compare(
       "a burst whose first message is lost",
       times: 3,

@@ -1,6 +1,8 @@
 // Remembers which of one sender's messages have arrived, so that a repeat can be ignored however
-// late it comes. The memory that this takes depends on how far out of order they are, and not on
-// how many there have been. A summary of them goes back to a sender that resends.
+// late it comes. The memory that this takes depends on the gaps among them, and not on how many
+// there have been. A summary of them goes back to a sender that resends.
+
+import sorted { SortedMap }
 
 // A sender numbers its messages to each node from 0.
 pub type Sequence = Size
@@ -9,11 +11,20 @@ const word_size = 64
 const full_word: u64 = 0xffff_ffff_ffff_ffff
 
 // Messages are grouped in words of 64, with a bit for each. All the words before `first_open` are
-// full, so they aren't stored. That word is kept outside the map, as it's nearly always the one
+// full, so they aren't stored. That word is kept outside the maps, as it's nearly always the one
 // that's needed.
-pub type Receipts { first_open: Size, open_bits: u64, later: Map<Size, u64> }
+pub type Receipts {
+  first_open: Size = 0,
+  open_bits: u64 = 0,
 
-pub fn Receipts.new() -> Receipts { Receipts { first_open: 0, open_bits: 0, later: Map() } }
+  // The later words that have some of their messages, but not all.
+  partial: Map<Size, u64> = Map(),
+
+  // The later words that are full. Those in a row make one span, which is kept under its end.
+  full: SortedMap<Size, Span> = SortedMap.new(),
+}
+
+pub fn Receipts.new() -> Receipts { Receipts {} }
 
 pub fn Receipts.has(self, sequence: Sequence) -> Bool {
   (@bits_of(sequence / word_size) & bit_for(sequence)) != 0
@@ -21,7 +32,15 @@ pub fn Receipts.has(self, sequence: Sequence) -> Bool {
 
 fn Receipts.bits_of(self, word: Size) -> u64 {
   if word < @first_open { return full_word }
-  if word == @first_open { @open_bits } else { @later.get(word) else 0 }
+  if word == @first_open { return @open_bits }
+  @partial.get(word) else if span_at(@full, word) is none { 0 } else { full_word }
+}
+
+// The span that a word is in, if any.
+fn span_at(full: SortedMap<Size, Span>, word: Size) -> Span? {
+  var later = full.iter().greater_than(word)
+  span = (try later.next()).value
+  if span.first <= word { span } else { none }
 }
 
 fn bit_for(sequence: Sequence) -> u64 { u64(1) << (sequence % word_size) }
@@ -30,25 +49,44 @@ pub fn Receipts.add(edit self, sequence: Sequence) {
   claim every other: Sequence { @has(other) == (other == sequence or (old self).has(other)) }
 
   word = sequence / word_size
-  if word > @first_open {
-    @later.get_or_insert(word, 0) |= bit_for(sequence)
-  } else if word == @first_open {
+  if word == @first_open {
     @open_bits |= bit_for(sequence)
-    @drop_full_words()
+    if @open_bits == full_word { @drop_full_words() }
+    return
+  }
+
+  if edit @partial.get(word) is some(bits) {
+    bits |= bit_for(sequence)
+    if bits != full_word { return }
+    @partial.swap_remove(word)
+    add_full_word(edit @full, word)
+  } else if @bits_of(word) == 0 {
+    @partial[word] = bit_for(sequence)
   }
 }
 
+// Moves on from an open word that has filled, and from any full words that follow it.
 fn Receipts.drop_full_words(edit self) {
-  while @open_bits == full_word {
-    decreases @later.size + Int(@open_bits == full_word)
-
-    @first_open += 1
-    @open_bits = @later.swap_remove(@first_open) else 0
+  @first_open += 1
+  if span_at(@full, @first_open) is some(span) {
+    @first_open = span.end()
+    _ = @full.remove(span.end())
   }
+
+  @open_bits = @partial.swap_remove(@first_open) else 0
+}
+
+// Joins a word to the spans on either side of it.
+fn add_full_word(edit full: SortedMap<Size, Span>, word: Size) {
+  first = full.remove(word)?.first else word
+  end = span_at(full, word + 1)?.end() else word + 1
+  _ = full.put(end, Span { first, count: end - first, bits: full_word })
 }
 
 // Some words in a row that all have the same bits.
 pub data Span { first: Size, count: Size, bits: u64 }
+
+fn Span.end(self) -> Int { @first + @count }
 
 // Whether a summary says that a message has arrived.
 pub spec fn covers(summary: [Span], sequence: Sequence) -> Bool {
@@ -56,7 +94,7 @@ pub spec fn covers(summary: [Span], sequence: Sequence) -> Bool {
 }
 
 spec fn Span.has(self, sequence: Sequence) -> Bool {
-  @first <= sequence / word_size < @first + @count and (@bits & bit_for(sequence)) != 0
+  @first <= sequence / word_size < @end() and (@bits & bit_for(sequence)) != 0
 }
 
 // Describes every message that has arrived. Full words in a row make one span, so messages that
@@ -65,36 +103,29 @@ pub fn Receipts.summary(self) -> List<Span> {
   claim every sequence: Sequence { covers(result, sequence) == @has(sequence) }
 
   var spans: List<Span> = [Span { first: 0, count: @first_open, bits: full_word }]
-  add_word(edit spans, @first_open, @open_bits)
-  words = @later.keys().sorted()
-  for at, word in words {
-    invariant every sequence: Sequence {
-      covers(spans, sequence)
-        == (@has(sequence)
-          and (sequence / word_size <= @first_open or words[..at].has(sequence / word_size)))
-    }
-
-    add_word(edit spans, word, @bits_of(word))
-  }
+  add_span(edit spans, Span { first: @first_open, count: 1, bits: @open_bits })
+  var later = @full.values()
+  for first, bits in @partial { later.push(Span { first, count: 1, bits }) }
+  later.sort_by(span => span.first)
+  for span in later { add_span(edit spans, span) }
 
   spans
 }
 
-fn add_word(edit spans: List<Span>, word: Size, bits: u64) {
+fn add_span(edit spans: List<Span>, span: Span) {
   claim every sequence: Sequence {
-    covers(spans, sequence) == (covers(old spans, sequence) or is_in_word(sequence, word, bits))
+    covers(spans, sequence) == (covers(old spans, sequence) or span.has(sequence))
   }
 
-  if edit spans.last() is some(last) and last.bits == bits and last.first + last.count == word {
-    last.count += 1
+  if edit spans.last() is some(last) and last.bits == span.bits and last.end() == span.first {
+    last.count += span.count
   } else {
-    spans.push(Span { first: word, count: 1, bits })
+    spans.push(span)
   }
 }
 
 // Lists the messages before `end` that a summary has and these receipts don't. Each summary repeats
-// the last, so this passes over what's known a word at a time, and skips the full words at the
-// start.
+// the last, so this passes over any number of full words in one step.
 pub fn Receipts.news_in(self, summary: [Span], end: Sequence) -> List<Sequence> {
   claim every sequence: Sequence {
     result.has(sequence) == (sequence < end and covers(summary, sequence) and not @has(sequence))
@@ -113,15 +144,21 @@ fn Receipts.add_news_in(self, span: Span, end: Sequence, edit news: List<Sequenc
         or (sequence < end and span.has(sequence) and not @has(sequence)))
   }
 
-  end_word = min(span.first + span.count, end.ceil_div(word_size))
-  for word in max(span.first, @first_open)..end_word {
+  end_word = min(span.end(), end.ceil_div(word_size))
+  var word = max(span.first, @first_open)
+  while word < end_word {
     invariant every sequence: Sequence {
       news.has(sequence)
         == ((old news).has(sequence)
           or (sequence < min(word * word_size, end) and span.has(sequence) and not @has(sequence)))
     }
 
-    add_sequences(edit news, word, span.bits & ~@bits_of(word), end)
+    if span_at(@full, word) is some(known) {
+      word = known.end()
+    } else {
+      add_sequences(edit news, word, span.bits & ~@bits_of(word), end)
+      word += 1
+    }
   }
 }
 

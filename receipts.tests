@@ -24,10 +24,10 @@ test "it agrees with a set as messages arrive out of order, and twice" (seed: u3
 test "what was kept behind a late message is let go when it arrives" {
   var receipts = Receipts.new()
   for sequence in 1..6400 { receipts.add(sequence) }
-  expect not receipts.has(0) and receipts.later.size == 99
+  expect not receipts.has(0) and receipts.partial.is_empty() and receipts.full.size == 1
 
   receipts.add(0)
-  expect receipts.later.is_empty()
+  expect receipts.partial.is_empty() and receipts.full.is_empty()
   expect receipts.has(0) and receipts.has(6399) and not receipts.has(6400)
 }
 
@@ -106,7 +106,6 @@ test "messages that came in order take one span on each side of a gap" {
 
   expect receipts.summary().map(span => span.count) == [10, 1, 89, 1, 899]
 
-  // This leaves the words that remain out of order in the map.
   receipts.add(640)
   expect receipts.summary().map(span => span.count) == [100, 1, 899]
 }

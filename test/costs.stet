@@ -76,7 +76,7 @@ fn acknowledge_gaps(seed: Int, limit: MessageLimit?, behind: Size) -> Duration {
   }
 
   start = Clock.monotonic()
-  for _ in 0..10_000 {
+  for _ in 0..100_000 {
     exchange(edit owner, edit other, found[0])
     deliver(edit owner, made[rng.below(made.size)])
   }

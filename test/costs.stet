@@ -1,6 +1,6 @@
 // Times loads against easier ones that should cost about as much.
 import random
-import weighted { Message, MessageLimit, Node, Options }
+import weighted { Cluster, Message, MessageLimit, Node, Options }
 import ./checks { confirm }
 
 // Confirms that a load takes at most this many times as long as an easier one. Each returns how
@@ -85,7 +85,46 @@ fn acknowledge_gaps(seed: Int, limit: MessageLimit?, behind: Size) -> Duration {
   Clock.monotonic() - start
 }
 
+// Sends a million references among 1,000 nodes, which are split into halves before or after that.
+fn split_in_two(is_split_first: Bool, allowed: Duration) -> Duration {
+  start = Clock.monotonic()
+  var cluster = Cluster<Int>.new(1000), rng = random.new(1)
+  if is_split_first { cut_between_halves(edit cluster, start + allowed) }
+  for _ in 0..1_000_000 {
+    cluster.send(cluster.create(u32(rng.below(1000)), 0), u32(rng.below(1000)))
+  }
+
+  if not is_split_first { cut_between_halves(edit cluster, start + allowed) }
+  if Clock.monotonic() - start > allowed { return Clock.monotonic() - start }
+  confirm(cluster.report.lost == 500_165, "the messages between the halves are lost at once")
+
+  cluster.settle()
+  var arrivals = 0
+  while cluster.next_arrival() is some(ref) {
+    confirm((ref.object.owner < 500) == (ref.holder < 500), "nothing crosses between the halves")
+    arrivals += 1
+    cluster.release(ref)
+  }
+
+  confirm(arrivals == 499_835, "all the others arrive")
+  Clock.monotonic() - start
+}
+
+fn cut_between_halves(edit cluster: Cluster<Int>, deadline: MonotonicTime) {
+  for a in 0..500 {
+    if Clock.monotonic() > deadline { return }
+    for b in 500..1000 { cluster.cut(u32(a), u32(b)) }
+  }
+}
+
 fn main() {
+  compare(
+    "splitting a busy cluster",
+    times: 5,
+    allowed => split_in_two(is_split_first: true, allowed),
+    allowed => split_in_two(is_split_first: false, allowed),
+  )
+
   limits: [MessageLimit?; 2] = [none, 256]
   for limit in limits {
     for seed in 0..8 {

@@ -131,6 +131,21 @@ test "a cut loses what's in transit both ways, even if it's healed at once" {
   expect arrivals == Set.of([(0, 2), (1, 1)])
 }
 
+test "what's lost in a cut is counted at once, and stays lost when the link is used again" {
+  var cluster = Cluster<Int>.new(3)
+  for n in 1..=10 { cluster.send(cluster.create(0, n), 1) }
+  cluster.cut(1, 0)
+  expect cluster.report.lost == 10 and cluster.is_quiet()
+
+  cluster.heal(1, 0)
+  cluster.send(cluster.create(0, 11), 1)
+  cluster.cut(0, 2)
+  cluster.settle()
+  arrived = cluster.next_arrival() else panic("the last one arrives")
+  expect cluster.get(arrived.object) == 11 and cluster.next_arrival() is none
+  expect cluster.report.lost == 10
+}
+
 test "cutting or healing twice is harmless, even between a node and itself" {
   to: u32 = each(0, 1)
   var cluster = Cluster<Int>.new(2, options: Options { resend_wait: 30 })

@@ -1,6 +1,6 @@
 // Times loads against easier ones that should cost about as much.
 import random
-import weighted { Cluster, Message, MessageLimit, Node, Options }
+import weighted { Cluster, Message, MessageLimit, Node, Options, Simulation }
 import ./checks { confirm }
 
 // Confirms that a load takes at most this many times as long as an easier one. Each returns how
@@ -117,7 +117,40 @@ fn cut_between_halves(edit cluster: Cluster<Int>, deadline: MonotonicTime) {
   }
 }
 
+// Keeps a network busy while links are cut and healed, in rounds of any size between ticks.
+fn flap(seed: Int, is_cutting: Bool, allowed: Duration) -> Duration {
+  start = Clock.monotonic()
+  var rng = random.new(seed)
+  max_delay = [10, 1000, 65_535][seed % 3]
+  node_count = 1 << rng.between(4, 9)
+  round = 1 << rng.between(6, 16)
+  var cluster = Cluster<Int>.new(u32(node_count), Simulation { seed, max_delay: u16(max_delay) })
+  for n in 0..400_000 {
+    cluster.send(cluster.create(u32(rng.below(node_count)), 0), u32(rng.below(node_count)))
+    (a, b) = (u32(rng.below(node_count)), u32(rng.below(node_count)))
+    if is_cutting and n > 200_000 {
+      cluster.cut(a, b)
+      cluster.heal(a, b)
+    }
+
+    if n % round == 0 { cluster.tick() }
+    if n % 1000 == 0 and Clock.monotonic() - start > allowed { break }
+  }
+
+  cluster.settle()
+  Clock.monotonic() - start
+}
+
 fn main() {
+  for seed in 0..9 {
+    compare(
+      "cutting and healing a link after each send",
+      times: 5,
+      allowed => flap(seed, is_cutting: false, allowed),
+      allowed => flap(seed, is_cutting: true, allowed),
+    )
+  }
+
   compare(
     "splitting a busy cluster",
     times: 5,

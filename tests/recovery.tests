@@ -1,5 +1,6 @@
 // Clusters that lose messages, and whose nodes resend them.
 
+import random
 import weighted { Cluster, LossPercent, Options, Ref, Report, ResendWait, Simulation }
 
 const object_count = 5000
@@ -144,6 +145,45 @@ test "what's lost in a cut is counted at once, and stays lost when the link is u
   arrived = cluster.next_arrival() else panic("the last one arrives")
   expect cluster.get(arrived.object) == 11 and cluster.next_arrival() is none
   expect cluster.report.lost == 10
+}
+
+// Ticks may be common or rare, and a link may be cut many times in a row.
+test "what's in transit on a link when it's cut never arrives, and all else does" (seed: u32) {
+  var rng = random.new(seed), cut_links = Set<(u32, u32)>(), lost = 0
+  var cluster = Cluster<Int>.new(6, Simulation { seed, max_delay: u16(rng.between(1, 20)) })
+  var in_transit = Map<Int, (u32, u32)>(), step = 0
+  tick_chance = rng.float().powi(3)
+  while step < 400 or not cluster.is_quiet() {
+    step += 1
+    (a, b) = (u32(rng.below(6)), u32(rng.below(6)))
+    link = (min(a, b), max(a, b))
+    if step >= 400 or rng.chance(tick_chance) {
+      cluster.tick()
+    } else if rng.chance(0.7) {
+      cluster.send(cluster.create(a, step), b)
+      if cut_links.has(link) { lost += 1 } else { in_transit[step] = link }
+    } else {
+      for _ in 0..1 << rng.below(7) {
+        cluster.heal(a, b)
+        cluster.cut(a, b)
+      }
+
+      cut_links.add(link)
+      lost += in_transit.count((_, its_link) => its_link == link)
+      in_transit.retain((_, its_link) => its_link != link)
+      if rng.chance(0.9) {
+        cluster.heal(b, a)
+        cut_links.swap_remove(link)
+      }
+    }
+
+    while cluster.next_arrival() is some(ref) {
+      number = cluster.get(ref.object) else panic("its object is alive")
+      expect in_transit.swap_remove(number) is not none
+    }
+
+    expect cluster.report.lost == lost and cluster.is_quiet() == in_transit.is_empty()
+  }
 }
 
 test "cutting or healing twice is harmless, even between a node and itself" {

@@ -1,6 +1,6 @@
 // Simulated nodes on a simulated network, with a count of what they did and what it cost.
 
-import ./network { LossPercent, Network, RepeatPercent, Ticks }
+import ./network { Link, LossPercent, Network, RepeatPercent, Routed, Ticks }
 import ./node { Freed, Node, Options, Ref, can_merge }
 import ./post { Message }
 import ./shares { NodeId, ObjectId }
@@ -91,12 +91,6 @@ type Member<T: Owned> {
 type Timer { due: Size, node: NodeId }
 
 fn is_earlier(a: Timer, b: Timer) -> Bool { (a.due, a.node) < (b.due, b.node) }
-
-// The link between two nodes, which carries messages both ways.
-data Link { low: NodeId, high: NodeId }
-
-fn Link.between(a: NodeId, b: NodeId) -> Link { Link { low: min(a, b), high: max(a, b) } }
-fn Link.of(message: Message) -> Link { Link.between(message.from, message.to) }
 
 pub unique type Cluster<T: Owned> {
   members: List<Member<T>>,
@@ -246,7 +240,8 @@ pub fn Cluster.release(edit self, take ref: Ref) {
 // Moves on one tick: delivers the messages that are due, sends the batches and acknowledgements
 // that have waited long enough, and then resends the messages whose wait is up.
 pub fn Cluster.tick(edit self) {
-  for message in take @network.tick() {
+  for due in take @network.tick() {
+    message = take due else continue
     if @network.loses_delivery() {
       @report.lost += 1
       continue
@@ -328,14 +323,14 @@ fn Cluster.send_batches(edit self, id: NodeId) {
 fn Cluster.send_new(edit self, take message: Message) {
   if message.is_kept {
     @set_alarm(message.from)
-    if @cut_links.has(Link.of(message)) { @stranded += 1 }
+    if @cut_links.has(message.link()) { @stranded += 1 }
   }
 
   @transmit(message)
 }
 
 fn Cluster.transmit(edit self, take message: Message) {
-  if @cut_links.has(Link.of(message)) { @report.lost += 1 } else { @network.send(message) }
+  if @cut_links.has(message.link()) { @report.lost += 1 } else { @network.send(message) }
 }
 
 fn Cluster.resend_from(edit self, id: NodeId) {
@@ -367,7 +362,7 @@ pub fn Cluster.cut(edit self, a: NodeId, b: NodeId) {
   link = Link.between(a, b)
   if not @cut_links.add(link) { return }
   @stranded += @unacknowledged_on(link)
-  @report.lost += @network.lose_where(message => Link.of(message) == link)
+  @report.lost += @network.cut(link)
 }
 
 // Lets messages through between two nodes again. An unacknowledged one goes when its wait is next

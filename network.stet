@@ -1,6 +1,8 @@
 // A simulated network that delays, reorders, repeats and loses what it carries.
 
 import random
+import ./post { Message }
+import ./shares { NodeId }
 
 // A span of simulated time. The network keeps a list for each tick of its longest delay.
 pub type Ticks = u16 where it >= 1
@@ -11,13 +13,42 @@ pub type RepeatPercent = u8 where it < 100
 // At 100, nothing would ever arrive.
 pub type LossPercent = u8 where it < 100
 
-// What's due at a tick is in `wheel[tick % wheel.size]`.
-pub type Network<Item: Owned> {
+// The link between two nodes, which carries messages both ways.
+pub data Link { low: NodeId, high: NodeId }
+
+pub fn Link.between(a: NodeId, b: NodeId) -> Link { Link { low: min(a, b), high: max(a, b) } }
+
+// What a network carries.
+pub trait Routed { link(self) -> Link }
+
+pub Message is Routed {
+  fn link(self) -> Link { Link.between(@from, @to) }
+}
+
+// Where an item was put in the wheel.
+data Place { due: Size, at: Size }
+
+// Listing the items by link takes about as long as this many scans of them.
+const max_scans = 50
+
+// Cuts that come close together. The first few each scan what's in transit, and the rest look it up
+// by link. Sends then have to list their items too, so a burst ends once it has seen enough sends
+// to pay for another. That keeps one cut cheap, and a million, and sends that have none near them.
+type Burst {
+  sends_left: Size,
+  scans_left: Size = max_scans,
+  places: Map<Link, List<Place>> = Map(),
+}
+
+// What's due at a tick is in `wheel[tick % wheel.size]`. An item that's lost may leave a none
+// there, so that the others keep their places.
+pub type Network<Item: Owned + Routed> {
   max_delay: Ticks,
   repeat_percent: RepeatPercent,
   loss_percent: LossPercent,
   rng: random.Rng,
-  wheel: List<List<Item>>,
+  wheel: List<List<Item?>>,
+  burst: Burst? = none,
   pub readonly now: Size = 0,
   pub readonly in_transit: Size = 0,
 } where wheel.size == Int(max_delay) + 1
@@ -28,22 +59,33 @@ pub fn Network.new(
   repeat_percent: RepeatPercent,
   loss_percent: LossPercent,
 ) -> Network<Item> {
-  wheel = List.filled_by(Int(max_delay) + 1, _ => List<Item>())
+  wheel = List.filled_by(Int(max_delay) + 1, _ => List<Item?>())
   Network { max_delay, repeat_percent, loss_percent, rng: random.new(seed), wheel }
 }
 
 // Sends an item, which is due from 1 to `max_delay` ticks from now.
 pub fn Network.send(edit self, take item: Item) {
   due = @now + 1 + @rng.below(@max_delay)
-  @wheel[due % @wheel.size].push(item)
+  edit items = @wheel[due % @wheel.size]
+  if @burst?.sends_left == 0 { @burst = none }
+  if edit @burst is some(burst) {
+    burst.sends_left -= 1
+    if burst.scans_left == 0 { burst.list(item, Place { due, at: items.size }) }
+  }
+
+  items.push(item)
   @in_transit += 1
 }
 
-// Moves on one tick, and returns what's due.
-pub fn Network.tick(edit self) -> List<Item> {
+fn Burst.list(edit self, item: any Routed, place: Place) {
+  @places.get_or_insert(item.link(), []).push(place)
+}
+
+// Moves on one tick, and returns what's due, with a none for some of what was lost.
+pub fn Network.tick(edit self) -> List<Item?> {
   @now += 1
   due = replace(edit @wheel[@now % @wheel.size], [])
-  @in_transit -= due.size
+  @in_transit -= due.count(item => item is not none)
   due
 }
 
@@ -60,14 +102,43 @@ pub fn Network.maybe_repeat(edit self, take item: Item) -> Bool {
   is_repeated
 }
 
-// Loses the items in transit that pass a test, and returns how many there were.
-pub fn Network.lose_where(edit self, is_lost: fn(Item) -> Bool) -> Size {
+// Loses the items in transit on a link, and returns how many there were.
+pub fn Network.cut(edit self, link: Link) -> Size {
   before = @in_transit
-  for edit due in @wheel {
-    @in_transit -= due.size
-    due.retain(item => not is_lost(item))
-    @in_transit += due.size
+  var burst = @burst.take() else Burst { sends_left: before + @wheel.size }
+  if burst.scans_left == 0 {
+    @lose_at(burst.places.swap_remove(link) else [])
+  } else {
+    @lose_by_scan(link)
+    burst.scans_left -= 1
+    if burst.scans_left == 0 { @list_all(edit burst) }
   }
 
+  @burst = burst
   before - @in_transit
+}
+
+fn Network.lose_by_scan(edit self, link: Link) {
+  for edit items in @wheel {
+    items.retain(one => one is some(item) and item.link() != link)
+  }
+
+  @in_transit = @wheel.sum(items => items.size)
+}
+
+fn Network.list_all(self, edit burst: Burst) {
+  for due in @now + 1..@now + @wheel.size {
+    for at, one in @wheel[due % @wheel.size] {
+      if one is some(item) { burst.list(item, Place { due, at }) }
+    }
+  }
+}
+
+// Loses the items that were put in these places, unless they have already arrived.
+fn Network.lose_at(edit self, places: [Place]) {
+  for place in places {
+    if place.due <= @now { continue }
+    @wheel[place.due % @wheel.size][place.at] = none
+    @in_transit -= 1
+  }
 }

@@ -1,8 +1,16 @@
-fn deliveries(edit network: Network<Int>) -> List<Int> {
+data Parcel { number: Int, to: u32 = 0 }
+
+Parcel is Routed {
+  fn link(self) -> Link { Link.between(0, @to) }
+}
+
+fn present(items: [Parcel?]) -> List<Parcel> { items.filter_map(item => item) }
+
+fn deliveries(edit network: Network<Parcel>) -> List<Int> {
   var delivered = List<Int>()
   while network.in_transit > 0 {
-    for item in network.tick() {
-      delivered.push(item)
+    for item in present(network.tick()) {
+      delivered.push(item.number)
       _ = network.maybe_repeat(item)
     }
   }
@@ -15,9 +23,9 @@ fn sending(
   seed: Int,
   max_delay: Ticks,
   repeat_percent: RepeatPercent,
-) -> Network<Int> {
-  var network = Network<Int>.new(seed, max_delay, repeat_percent, 0)
-  for item in 0..count { network.send(item) }
+) -> Network<Parcel> {
+  var network = Network<Parcel>.new(seed, max_delay, repeat_percent, 0)
+  for number in 0..count { network.send(Parcel { number }) }
   network
 }
 
@@ -42,4 +50,31 @@ test "the seed decides the order" {
   var first = sending(50, 7, 9, 20), same = sending(50, 7, 9, 20), other = sending(50, 8, 9, 20)
   order = deliveries(edit first)
   expect deliveries(edit same) == order and deliveries(edit other) != order
+}
+
+// Whether a cut scans or looks its items up, the same seed has to give the same run.
+test "cuts change nothing about when the other items arrive, or in what order" (seed: u32) {
+  var rng = random.new(seed), lost = Set<Int>(), number = 0
+  max_delay = u16(rng.between(1, 20))
+  var network = sending(0, seed, max_delay, 0), uncut = sending(0, seed, max_delay, 0)
+  for _ in 0..20 {
+    for _ in 0..rng.below(1 << rng.below(7)) {
+      number += 1
+      parcel = Parcel { number, to: u32(rng.below(100)) }
+      network.send(parcel)
+      uncut.send(parcel)
+    }
+
+    carried = uncut.wheel.flat_map(items => present(items))
+    for _ in 0..rng.below(1 << rng.below(7)) {
+      to = u32(rng.below(100))
+      on_link = carried.filter(one => one.to == to and not lost.has(one.number))
+      expect network.cut(Link.between(to, 0)) == on_link.size
+      lost.extend(on_link.map(one => one.number))
+    }
+
+    expect present(network.tick()) == present(uncut.tick()).filter(one => not lost.has(one.number))
+  }
+
+  expect deliveries(edit network) == deliveries(edit uncut).filter(one => not lost.has(one))
 }

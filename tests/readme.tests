@@ -129,3 +129,32 @@ test "that worker returns weight at its 32nd task, and at every 62nd after that"
     expect cluster.report.drops == [32, 94, 156, 218].count(at => at <= task)
   }
 }
+
+// Node 0 creates an object, and sends each other sender a copy. For each task, one of them sends
+// the worker a copy of its own. Returns the messages for returns, once all have been dropped.
+fn cost_of_tasks(sender_count: u32, senders: [Int]) -> Int {
+  var cluster = Cluster<Text>.new(sender_count + 1), held = Map<ObjectId, Ref>()
+  var refs: List<Ref> = [cluster.create(0, "map")]
+  for id in 1..sender_count {
+    cluster.send(cluster.split(edit refs[0]), u32(id))
+    cluster.settle()
+    refs.push(cluster.next_arrival() else panic("the copy arrives"))
+  }
+
+  for sender in senders {
+    cluster.send(cluster.split(edit refs[sender]), sender_count)
+    cluster.settle()
+    while cluster.next_arrival() is some(arrived) { keep_one(edit cluster, edit held, arrived) }
+  }
+
+  for ref in take refs { cluster.release(ref) }
+  for _, ref in take held { cluster.release(ref) }
+  cluster.settle()
+  expect cluster.next_freed()?.value == "map" and cluster.next_freed() is none
+  cluster.report.return_messages
+}
+
+test "that worker stays cheap when up to four senders take turns" {
+  count = each(1..=4)
+  expect cost_of_tasks(u32(count), List.filled_by(1000, task => task % count)) <= 30
+}

@@ -158,3 +158,16 @@ test "that worker stays cheap when up to four senders take turns" {
   count = each(1..=4)
   expect cost_of_tasks(u32(count), List.filled_by(1000, task => task % count)) <= 30
 }
+
+// A sender may send a long run of tasks, or be seldom heard from.
+test "it returns weight at no more than one task in ten, in whatever order they send" (seed: u32) {
+  var rng = random.new(seed), senders = List<Int>()
+  count = rng.between(1, 4)
+  longest_run = 1 << rng.below(6)
+  while senders.size < 1000 {
+    sender = rng.below(if rng.chance(0.5) { count } else { rng.between(1, count) })
+    senders.grow_by(rng.between(1, longest_run), sender)
+  }
+
+  expect cost_of_tasks(u32(count), senders[..1000]) <= 100
+}

@@ -1,9 +1,7 @@
 # Notes
 
 ## Open questions
-- **Should every two references to one object on one node merge?** The ticket doesn't list all the pairs that can't. Today two more kinds are refused, and I get the second back.
-  - Their weights come from different places: the object and a forwarder, or two forwarders. Adding them would break rule 1, and sending one home could break rule 11. A new forwarder could hold both, but a worker would then gain one with each such merge, and keep them all until its last drop.
-  - Together they weigh more than 2^32 - 1, which is the most that a message can carry, so the merged one would break rule 12. Only a forwarder's references can get there. A wider weight would be a message that older builds can't decode.
+None.
 
 ## Rules that must always hold
 1. An object's weight always equals the shares held by nodes plus those in transit. The same goes for a forwarder.
@@ -23,6 +21,7 @@
 - When an odd weight is split, the original keeps the larger half. Sending a reference moves all its weight, and splits nothing.
 - A light reference that already points at a forwarder on its own node gets its fresh weight from that forwarder, and no second one is made.
 - A forwarder only stands between a reference and the weight. The reference still names the object itself, so finding the owner never follows a chain.
+- A merge is refused for weights from different places, since adding them would break rule 1, and for a total over 2^32 - 1, which would break rule 12.
 - A merge makes and frees no forwarder, even if the merged reference has all of one's weight.
 - A cluster checks that both references are its run's, and are held by nodes that it has, before it decides whether they merge. So a stray panics even if the two are on different nodes.
 - Weight that's dropped on the node that issued it is home at once, with no message.

@@ -41,33 +41,38 @@ fn main() {
 
 `Simulation` sets the `seed` (0), `max_delay` (10 ticks), `repeat_percent` (0), `batch_wait` (5 ticks) and `loss_percent` (0). `Options`, the third argument, sets the `fresh_weight` (2^31), the `batch_size` (64), the `run` number (0) and the `resend_wait` (none). With a resend wait, the cluster resends and acknowledges for you. Without one, what's lost stays lost, and keeps its objects alive. demo/main.stet is a longer example, which `stet build demo/main.stet -o tmp/demo` builds.
 
-## Keeping one reference
+## Keeping few references
 A worker that's sent the same object with each task can merge the references, where dropping them could cost a message each.
 ```
 import scope/weighted { Cluster, ObjectId, Ref }
 
-// Leaves a worker with just one reference to the object that has arrived.
-fn keep_one(edit cluster: Cluster<Text>, edit held: Map<ObjectId, Ref>, take arrived: Ref) {
+// Leaves a worker with at most four references to the object that has arrived, the newest last.
+fn keep_few(edit cluster: Cluster<Text>, edit held: Map<ObjectId, List<Ref>>, take arrived: Ref) {
   var newest = arrived
-  object = newest.object
-  if held.swap_remove(object) is some(older) {
-    if cluster.merge(edit newest, older) is some(refused) { cluster.release(refused) }
+  edit refs = held.get_or_insert(newest.object, [])
+  for at in reverse 0..refs.size {
+    refused = cluster.merge(edit newest, refs.remove(at)) else break
+    refs.insert(at, refused)
   }
 
-  held[object] = newest
+  if refs.size == 4 { cluster.release(refs.remove(0)) }
+  refs.push(newest)
 }
 
 fn main() {
-  var cluster = Cluster<Text>.new(2), held = Map<ObjectId, Ref>()
+  var cluster = Cluster<Text>.new(2), held = Map<ObjectId, List<Ref>>()
   var map = cluster.create(0, "a shared map")
   for _ in 0..20 {
     cluster.send(cluster.split(edit map), 1)
     cluster.settle()
-    while cluster.next_arrival() is some(arrived) { keep_one(edit cluster, edit held, arrived) }
+    while cluster.next_arrival() is some(arrived) { keep_few(edit cluster, edit held, arrived) }
   }
 
   cluster.release(map)
-  for _, ref in take held { cluster.release(ref) }
+  for _, kept in take held {
+    for ref in take kept { cluster.release(ref) }
+  }
+
   cluster.settle()
   Console.print("{cluster.report}")  // All 20 went home in one message.
 }
@@ -79,7 +84,9 @@ A lender can merge too. If each copy comes back and is merged before the next is
 - one has the object's own weight and the other a forwarder's, or they have two different forwarders'. Each weight has to go back to where it came from.
 - together they weigh more than 2^32 - 1, the most that a message can carry. Only a forwarder's references can.
 
-So two references to one object may not merge. Keep the newer then, as the example does, since the next to arrive is likelier to merge with it. With the default weight, that worker drops a reference at its 32nd task, and at every 62nd after that. If it kept the older, it would drop one at every task from the 32nd on.
+So two references to one object may not merge. After about 30 copies, each sender's weight comes from a forwarder of its own, so a worker needs a reference for each sender. The example keeps four, and drops the one that has gone longest without a merge. With the default weight, 1,000 tasks cost 14 messages for returns from one sender, and 20 from four that take turns. In any order, up to four cost a message for no more than one task in ten.
+
+With more than four senders it's still correct, but may drop a sender's reference before that sender's next task. Five that take turns cost a message for nearly every task, once they all have forwarders: 861 for 1,000 tasks. So raise the 4 to the number of senders that you expect.
 
 ## Your own transport
 A `Node` is one participant, and does no input or output. It has the same `create`, `split`, `merge`, `release`, `get` and `next_freed`, and you carry its messages.

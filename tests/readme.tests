@@ -82,33 +82,38 @@ test "the example of a transport that loses messages" {
   expect stdout.out.utf8_lossy().lines() == ["freed atlas", "freed ledger", "freed novel"]
 }
 
-// Leaves a worker with just one reference to the object that has arrived.
-fn keep_one(edit cluster: Cluster<Text>, edit held: Map<ObjectId, Ref>, take arrived: Ref) {
+// Leaves a worker with at most four references to the object that has arrived, the newest last.
+fn keep_few(edit cluster: Cluster<Text>, edit held: Map<ObjectId, List<Ref>>, take arrived: Ref) {
   var newest = arrived
-  object = newest.object
-  if held.swap_remove(object) is some(older) {
-    if cluster.merge(edit newest, older) is some(refused) { cluster.release(refused) }
+  edit refs = held.get_or_insert(newest.object, [])
+  for at in reverse 0..refs.size {
+    refused = cluster.merge(edit newest, refs.remove(at)) else break
+    refs.insert(at, refused)
   }
 
-  held[object] = newest
+  if refs.size == 4 { cluster.release(refs.remove(0)) }
+  refs.push(newest)
 }
 
 fn merging_worker() {
-  var cluster = Cluster<Text>.new(2), held = Map<ObjectId, Ref>()
+  var cluster = Cluster<Text>.new(2), held = Map<ObjectId, List<Ref>>()
   var map = cluster.create(0, "a shared map")
   for _ in 0..20 {
     cluster.send(cluster.split(edit map), 1)
     cluster.settle()
-    while cluster.next_arrival() is some(arrived) { keep_one(edit cluster, edit held, arrived) }
+    while cluster.next_arrival() is some(arrived) { keep_few(edit cluster, edit held, arrived) }
   }
 
   cluster.release(map)
-  for _, ref in take held { cluster.release(ref) }
+  for _, kept in take held {
+    for ref in take kept { cluster.release(ref) }
+  }
+
   cluster.settle()
   Console.print("{cluster.report}")  // All 20 went home in one message.
 }
 
-test "the example of a worker that keeps one reference" {
+test "the example of a worker that keeps few references" {
   var stdout = FakeStdout.new()
   with Console = edit stdout, Log = FakeLog.new() { merging_worker() }
   expect stdout.out.utf8_lossy().lines() == [
@@ -120,20 +125,22 @@ test "the example of a worker that keeps one reference" {
   ]
 }
 
-test "that worker returns weight at its 32nd task, and at every 62nd after that" {
-  var cluster = Cluster<Text>.new(2), held = Map<ObjectId, Ref>(), map = cluster.create(0, "map")
-  for task in 1..=220 {
+test "with one sender, that worker returns weight at its 218th task, and at every 62nd after that" {
+  var cluster = Cluster<Text>.new(2)
+  var held = Map<ObjectId, List<Ref>>()
+  var map = cluster.create(0, "map")
+  for task in 1..=400 {
     cluster.send(cluster.split(edit map), 1)
     cluster.settle()
-    while cluster.next_arrival() is some(arrived) { keep_one(edit cluster, edit held, arrived) }
-    expect cluster.report.drops == [32, 94, 156, 218].count(at => at <= task)
+    while cluster.next_arrival() is some(arrived) { keep_few(edit cluster, edit held, arrived) }
+    expect cluster.report.drops == [218, 280, 342].count(at => at <= task)
   }
 }
 
 // Node 0 creates an object, and sends each other sender a copy. For each task, one of them sends
 // the worker a copy of its own. Returns the messages for returns, once all have been dropped.
 fn cost_of_tasks(sender_count: u32, senders: [Int]) -> Int {
-  var cluster = Cluster<Text>.new(sender_count + 1), held = Map<ObjectId, Ref>()
+  var cluster = Cluster<Text>.new(sender_count + 1), held = Map<ObjectId, List<Ref>>()
   var refs: List<Ref> = [cluster.create(0, "map")]
   for id in 1..sender_count {
     cluster.send(cluster.split(edit refs[0]), u32(id))
@@ -144,11 +151,15 @@ fn cost_of_tasks(sender_count: u32, senders: [Int]) -> Int {
   for sender in senders {
     cluster.send(cluster.split(edit refs[sender]), sender_count)
     cluster.settle()
-    while cluster.next_arrival() is some(arrived) { keep_one(edit cluster, edit held, arrived) }
+    while cluster.next_arrival() is some(arrived) { keep_few(edit cluster, edit held, arrived) }
+    expect held.all((_, kept) => kept.size <= 4)
   }
 
   for ref in take refs { cluster.release(ref) }
-  for _, ref in take held { cluster.release(ref) }
+  for _, kept in take held {
+    for ref in take kept { cluster.release(ref) }
+  }
+
   cluster.settle()
   expect cluster.next_freed()?.value == "map" and cluster.next_freed() is none
   cluster.report.return_messages
@@ -170,4 +181,8 @@ test "it returns weight at no more than one task in ten, in whatever order they 
   }
 
   expect cost_of_tasks(u32(count), senders[..1000]) <= 100
+}
+
+test "five senders that take turns cost it a message for most tasks" {
+  expect cost_of_tasks(5, List.filled_by(1000, task => task % 5)) == 861
 }

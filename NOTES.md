@@ -16,6 +16,9 @@ None.
 10. However often a message is lost, resent or acknowledged, its weight counts once, and nothing is freed while it can still be reached.
 11. Merging never sends or queues a message.
 12. The reference that I keep from a merge can be copied, sent, merged and dropped like any other.
+13. A node with a limit never makes a message that's larger.
+14. With any limit, if every node resends and messages of that size get through, every reference arrives exactly once, and every object with no references left is freed exactly once.
+15. Nothing that was in transit on a link when it was cut ever arrives, unless it's resent.
 
 ## Other rules
 - When an odd weight is split, the original keeps the larger half. Sending a reference moves all its weight, and splits nothing.
@@ -26,6 +29,8 @@ None.
 - A cluster checks that both references are its run's, and are held by nodes that it has, before it decides whether they merge. So a stray panics even if the two are on different nodes.
 - Weight that's dropped on the node that issued it is home at once, with no message.
 - A batch is for one node. Returns to the same object or forwarder are added together, and count as one toward `batch_size` and in the report.
+- With a limit, weight that would take a batch over it goes in the next batch, even if this one has a return to the same object or forwarder. The two then count as two returns.
+- With a limit, a flush's acknowledgements for a peer together cover all that has been accepted from it, including what earlier ones covered. A cluster's report counts each.
 - Without a resend wait, the transport has to deliver each message at least once. One that's lost keeps its objects alive, and frees nothing early.
 - A batch is unacknowledged, and its wait runs, from when `next_batch` hands it over, and not from when it's closed.
 - Resends come out in the order that they fell due. One that's acknowledged before I collect it doesn't come out.
@@ -34,7 +39,7 @@ None.
 - Freed objects, and a cluster's arrivals, are handed over oldest first.
 - An object's id is never given to a later object. A node has room for 2^32 objects and as many forwarders, and panics beyond that.
 - An id prints as `owner:slot.generation`, followed by `@run` unless its run is 0. An id's bytes from before there were run numbers read as run 0's.
-- `Options` prints its run only if it isn't 0, and its resend wait only if it has one. `Simulation` prints its loss only if it isn't 0. A report prints its resends, acknowledgements and lost deliveries only if one of the three isn't 0.
+- `Options` prints its run only if it isn't 0, and its resend wait and its limit only if it has them. `Simulation` prints its loss only if it isn't 0. A report prints its resends, acknowledgements and lost deliveries only if one of the three isn't 0.
 - In a cluster, a reference that a node sends to itself goes through the network like any other. Sending to a node that doesn't exist, or creating on one, panics. An id with such an owner has no value and no weight.
 - A cluster's `batch_wait` runs from the first return that a node queues or acknowledgement that it owes, and then all of that node's batches and acknowledgements go.
 - Within a cluster's tick, deliveries come before resends, so an acknowledgement that arrives just as the wait is up prevents one.

@@ -39,7 +39,7 @@ fn main() {
 | `get(ref.object)`, `weight_of(ref.object)` | Looks at an object's value, and at its weight that isn't home |
 | `report` | Counts objects, forwarders, copies, drops, merges and messages, and apart from those, `resends`, `acknowledgements` and `lost` deliveries |
 
-`Simulation` sets the `seed` (0), `max_delay` (10 ticks), `repeat_percent` (0), `batch_wait` (5 ticks) and `loss_percent` (0). `Options`, the third argument, sets the `fresh_weight` (2^31), the `batch_size` (64), the `run` number (0) and the `resend_wait` (none). With a resend wait, the cluster resends and acknowledges for you. Without one, what's lost stays lost, and keeps its objects alive. demo/main.stet is a longer example, which `stet build demo/main.stet -o tmp/demo` builds.
+`Simulation` sets the `seed` (0), `max_delay` (10 ticks), `repeat_percent` (0), `batch_wait` (5 ticks) and `loss_percent` (0). `Options`, the third argument, sets the `fresh_weight` (2^31), the `batch_size` (64), the `run` number (0), the `resend_wait` (none) and `max_message_bytes` (none). With a resend wait, the cluster resends and acknowledges for you. Without one, what's lost stays lost, and keeps its objects alive. demo/main.stet is a longer example, which `stet build demo/main.stet -o tmp/demo` builds.
 
 ## Keeping few references
 A worker that's sent the same object with each task can merge the references, where dropping them could cost a message each.
@@ -117,7 +117,8 @@ import random
 import scope/weighted { Message, Node, Options }
 
 fn main() {
-  var nodes = List.filled_by(2, id => Node<Text>.new(u32(id), Options { resend_wait: 3 }))
+  options = Options { resend_wait: 3, max_message_bytes: 1472 }  // UDP in one Ethernet frame.
+  var nodes = List.filled_by(2, id => Node<Text>.new(u32(id), options))
   var outgoing = List<List<u8>>(), rng = random.new(1)
   for name in ["atlas", "ledger", "novel"] {
     outgoing.push(nodes[0].pack(nodes[0].create(name), 1).encode())
@@ -151,11 +152,23 @@ fn main() {
 | `owes_acknowledgement()` | Says whether a flush would make one |
 | `message.is_acknowledgement()` | Tells one from a batch |
 
-Whatever its own options, a node owes an acknowledgement when it accepts a message from a sender that resends, or gets a repeat of one. So every node has to flush, even one that drops nothing. A flush makes one for each peer that's owed any, which covers all that has been accepted from it. That's about 50 bytes, and up to about 30 more for each gap. It may be lost, late or repeated, and is never itself acknowledged or resent.
+Whatever its own options, a node owes an acknowledgement when it accepts a message from a sender that resends, or gets a repeat of one. So every node has to flush, even one that drops nothing. A flush makes one for each peer that's owed any, which covers all that has been accepted from it, or several if one would be over the node's limit. Each may be lost, late or repeated, and is never itself acknowledged or resent.
 
 A node with no resend wait writes the same bytes as before there was one. But a build from before then can't decode a message that asks for an acknowledgement, so upgrade every node before you give any a wait.
 
 **Choosing the wait.** Make it a little longer than the slowest usual round trip: the time there, the time until the receiver's next flush, and the time back. In a cluster, `2 * max_delay + batch_wait`, which is 25 by default, is enough that nothing is resent unless something is lost. A shorter wait is safe, but resends messages that did arrive. A longer one delays each lost reference, and the freeing of objects, by that much more.
+
+**Limiting a message's size.** If your transport drops large messages, set `max_message_bytes`, from 256 to 65,535, on every node. Otherwise a message that's too large is resent unchanged forever, and its objects are never freed. A node with a limit makes no message that's larger, counting its checksum, but still accepts larger ones. It sends a batch before it's full if the next return might not fit, which leaves less than 70 bytes unused. A build from before there was a limit reads all of these messages.
+
+With no limit, messages can be this large:
+
+| Message | Usually | At most |
+|-|-|-|
+| A reference | Under 100 bytes | 117 bytes |
+| A batch | About 25 bytes a return, or 1,600 for a full batch of 64 | 59 bytes and 39 a return, or 2,555 for 64 |
+| An acknowledgement | About 50 bytes, with 20 for each short gap and 45 for each long one | 88 bytes and 65 for each gap |
+
+A gap is any number of messages in a row that haven't arrived. It stays within those 65 bytes, however long it is and however many messages are behind it. Nothing bounds the number of gaps, and a hundred make about 1,900 bytes.
 
 **What a dead peer costs.** A node never gives up. It keeps every message for that peer, at about 130 bytes each and more for a batch, and resends each one every eight waits for as long as it runs. The weight in them never comes home, so their objects stay alive. Ticks on which none is due take no longer. If `unacknowledged_by(peer)` only grows, stop sending references there. Batches will still go to it as you drop references to its objects.
 
@@ -188,7 +201,7 @@ test/large.stet runs and times these loads. On one core of a development machine
 | 2 million references unacknowledged at once, and acknowledged one at a time | 780 ns |
 | 10 million references to one object, sent to a simulated worker that merges them | 80 ns |
 
-A node keeps a small record for each node that it has exchanged a message with. Making or reading an acknowledgement takes a step for every 64 messages since the oldest that's missing, and `cut` looks at every message in transit. A reference that's copied anew at every hop gains a forwarder about every 31 hops, and those last until it's dropped.
+A node keeps a small record for each node that it has exchanged a message with. Making or reading an acknowledgement takes longer with more gaps, but not with more messages behind them. One `cut` looks at every message in transit, but many together cost little more than a hundred do. test/costs.stet checks both. A reference that's copied anew at every hop gains a forwarder about every 31 hops, and those last until it's dropped.
 
 ## What's proved, and what's tested
 The proofs in proved.stet cover any number of real `Node`s, and any calls in any order. A `Cluster` is made of those nodes, but how it carries their messages is only tested. A message may arrive late, out of order, many times, at the wrong node or never, and among any messages from other runs. So may a resend or an acknowledgement, and each node may have a resend wait or none. These are proved, whatever the calls and their order:

@@ -131,6 +131,25 @@ test "acknowledgements keep to any limit, and together cover just what has arriv
   expect covered == arrived
 }
 
+test "with no limit, an acknowledgement takes at most 88 bytes, and 65 for each gap" (
+  seed: u32,
+  from: Sender,
+  to: NodeId,
+) {
+  var rng = random.new(seed), link = Link {}, next = 0, made = Deque<Message>()
+  gaps = rng.below(4)
+  for at in 0..=gaps {
+    if at > 0 { next += 1 + of_any_width(edit rng, 52) }
+    for _ in 0..=of_any_width(edit rng, 9) {
+      link.received.add(next)
+      next += 1
+    }
+  }
+
+  link.acknowledge(from, to, none, edit made)
+  expect made.size == 1 and made[0].encode().size <= 88 + 65 * gaps
+}
+
 test "a batch's size is worked out exactly when all its numbers are the largest" {
   most = u32.max_value()
   handle = Handle { slot: most, generation: most }

@@ -51,7 +51,8 @@ test "the example of your own transport" {
 }
 
 fn lossy_transport() {
-  var nodes = List.filled_by(2, id => Node<Text>.new(u32(id), Options { resend_wait: 3 }))
+  options = Options { resend_wait: 3, max_message_bytes: 1472 }  // UDP in one Ethernet frame.
+  var nodes = List.filled_by(2, id => Node<Text>.new(u32(id), options))
   var outgoing = List<List<u8>>(), rng = random.new(1)
   for name in ["atlas", "ledger", "novel"] {
     outgoing.push(nodes[0].pack(nodes[0].create(name), 1).encode())

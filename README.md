@@ -204,7 +204,7 @@ test/large.stet runs and times these loads. On one core of a development machine
 A node keeps a small record for each node that it has exchanged a message with. Making or reading an acknowledgement takes longer with more gaps, but not with more messages behind them. One `cut` looks at every message in transit, but many together cost little more than a hundred do. test/costs.stet checks both. A reference that's copied anew at every hop gains a forwarder about every 31 hops, and those last until it's dropped.
 
 ## What's proved, and what's tested
-The proofs in proved.stet cover any number of real `Node`s, and any calls in any order. A `Cluster` is made of those nodes, but how it carries their messages is only tested. A message may arrive late, out of order, many times, at the wrong node or never, and among any messages from other runs. So may a resend or an acknowledgement, and each node may have a resend wait or none. These are proved, whatever the calls and their order:
+The proofs in proved.stet cover any number of real `Node`s, and any calls in any order. A `Cluster` is made of those nodes, but how it carries their messages is only tested. A message may arrive late, out of order, many times, at the wrong node or never, and among any messages from other runs. So may a resend or an acknowledgement, and each node may have a resend wait or none, and any limit or none. These are proved, whatever the calls and their order:
 - An object's weight equals the shares of it that are in references, forwarders, waiting batches and messages that haven't arrived, including lost ones. The same goes for a forwarder.
 - An object is never freed while a node holds a reference to it or one is on its way, through however many forwarders.
 - If an object has no references left, every node has handed over its returns and every message has arrived, then it has been freed, and so have its forwarders. That can take several rounds of flushes, since a batch that frees a forwarder may queue another return.
@@ -222,7 +222,8 @@ These are proved of each call:
 - A message that one node makes is rejected by another as `wrong_run` exactly when their run numbers differ, and then it changes nothing.
 - An object's id is never that of an object in another run, and a `Node` there gives it no value and no weight.
 - After `flush`, `next_batch` gives none only when it has handed over every return and acknowledgement.
-- A node comes to owe an acknowledgement when it accepts a reference message or a batch from a sender that resends, or gets a repeat of one, and at no other time. A flush makes one for each peer that's owed any, which covers exactly what has been accepted from it.
+- A node comes to owe an acknowledgement when it accepts a reference message or a batch from a sender that resends, or gets a repeat of one, and at no other time. A flush makes acknowledgements for just the peers that are owed any, and each peer's together cover exactly what has been accepted from it. With no limit, that's one for each.
+- Every message that `pack`, `next_batch` or `next_resend` hands over is within the node's limit, by the node's own count of its bytes. That `encode` never writes more than that count is only tested.
 - An acknowledgement makes the node that it's for forget exactly the messages that it covers, and changes no weight.
 - In a `Cluster`'s report, the forwarders created less those freed is the sum of its nodes' `live_forwarders`. A cluster's count of unacknowledged messages is the sum of its nodes'.
 - The bytes from `encode` decode to the same message. With any one byte changed, or anything added at the end, they don't decode.
@@ -233,9 +234,10 @@ Where the proofs stop:
 - The calls keep to "What you have to do": each node has its own id, no reference is forgotten, nothing comes from another run with the same number, and no message is forged, or damaged in a way that `decode` misses.
 
 These are only tested:
-- The rest of `Cluster`: that it carries every message between its nodes, and delays, reorders, repeats, loses and waits as its `Simulation` says. Also that it resends on time, that links are cut and healed, that its nodes get its options, that `settle` ends, and that the report's counts are otherwise right.
-- That a batch goes once it's full, that returns to one object or forwarder count as one, and that a light reference reuses a forwarder on its own node. Nodes are compared after every step with a plain version that adds up the shares.
-- The exact tick at which a message is resent, and that resends don't pile up. The plain version covers these too. An acknowledgement's size is only tested as well.
+- The rest of `Cluster`: that it carries every message between its nodes, and delays, reorders, repeats, loses and waits as its `Simulation` says. Also that it resends on time, that links are cut and healed, that nothing in transit on a link arrives once it's cut, that its nodes get its options, that `settle` ends, and that the report's counts are otherwise right.
+- That a batch goes once it's full, and no earlier than its limit calls for, that returns to one object or forwarder count as one, and that a light reference reuses a forwarder on its own node. Nodes are compared after every step with a plain version that adds up the shares.
+- The exact tick at which a message is resent, and that resends don't pile up. The plain version covers these too.
+- The sizes of messages, with ids, weights and gaps of every width. Also what acknowledgements and cuts cost in time, and what the example's worker costs in messages.
 - That `get` and `next_freed` give the value that was stored, and that arrivals and freed objects come oldest first.
 - `live_objects`, `live_forwarders`, `waiting_returns`, `unacknowledged_by` and `owes_acknowledgement`.
 - That bytes which were cut short, damaged in several places or written in the old format don't decode. The figure of once in four billion is that of any 32-bit CRC, and isn't measured.

@@ -197,6 +197,16 @@ type Link {
   is_listed: Bool = false,  // Whether it's in `to_flush`.
 }
 
+// Whether its count of bytes is right, and within the limit.
+spec fn Link.fits(self, limit: MessageLimit?) -> Bool {
+  if limit is some(most) {
+    @batch_bytes == @batch.entry_list().sum(entry => return_size(entry.key, entry.value))
+      and frame_size + @batch_bytes <= most
+  } else {
+    true
+  }
+}
+
 // What every message from one node says about that node.
 pub data Sender { node: NodeId, run: RunNumber, resends: Bool }
 
@@ -236,6 +246,7 @@ pub type Post {
   }
 
   // Nothing is over the limit.
+  claim every _, link in @links { link.fits(@limit) }
   claim every batch in @closed_batches.items() { batch.fits(@limit) }
   claim every one in @acknowledgements.items() { one.fits(@limit) }
 
@@ -273,7 +284,11 @@ fn Link.close_batch(edit self, sender: Sender, to: NodeId) -> Message {
   }
 
   claim if every account, _ in old @batch { account.node == to } { result.is_batch() }
-  claim @batch.is_empty() and @next_sequence == old @next_sequence + 1
+  claim every limit: MessageLimit? {
+    if (old self).fits(limit) { result.fits(limit) and @fits(limit) }
+  }
+
+  claim @batch.is_empty() and @batch_bytes == 0 and @next_sequence == old @next_sequence + 1
   claim @is_listed == old @is_listed and identical(@received, old @received)
 
   returns = @batch.map((account, amount) => Return { account, amount })
@@ -297,6 +312,13 @@ fn Link.acknowledge(
   limit: MessageLimit?,
   edit made: Deque<Message>,
 ) {
+  spec before = (old made).items()
+
+  claim made.size >= before.size and made.items()[..before.size] == before
+  claim limit is not none or made.size == before.size + 1
+  claim @is_acknowledged_in(made.items(), to, limit)
+  claim every one in made.items()[before.size..] { @is_fair(one, sender, to, limit) }
+
   summary = @received.summary()
   most = limit else {
     made.push_back(sender.acknowledgement(to, summary))
@@ -305,10 +327,32 @@ fn Link.acknowledge(
 
   var start = 0
   while start < summary.size {
+    decreases summary.size - start
+    invariant 0 <= start <= summary.size
+    invariant made.size >= before.size and made.items()[..before.size] == before
+    invariant every one in made.items()[before.size..] { @is_fair(one, sender, to, limit) }
+    invariant every sequence: Sequence {
+      if covers(summary[..start], sequence) {
+        any one in made.items() { one.to == to and one.acknowledges(sequence) }
+      }
+    }
+
     end = start + spans_that_fit(summary[start..], most)
     made.push_back(sender.acknowledgement(to, copy summary[start..end]))
     start = end
   }
+}
+
+// Whether a message is an acknowledgement on this link that fits, and only covers what has arrived.
+spec fn Link.is_fair(self, one: Message, sender: Sender, to: NodeId, limit: MessageLimit?) -> Bool {
+  one.from == sender.node
+    and one.to == to
+    and one.run == sender.run
+    and one.is_acknowledgement()
+    and one.fits(limit)
+    and every sequence: Sequence {
+      if one.acknowledges(sequence) { @received.has(sequence) }
+    }
 }
 
 fn Sender.acknowledgement(self, to: NodeId, take summary: List<Span>) -> Message {

@@ -23,6 +23,22 @@ pub type Receipts {
   // The later words that are full. Those in a row make one span, which is kept under its end.
   full: SortedMap<Size, Span> = SortedMap.new(),
 }
+  claim are_apart(@full)
+  claim every entry in @full.entries() { entry.value.first > @first_open }
+  claim every word, _ in @partial { word > @first_open and not is_in(@full, word) }
+
+// Whether these are spans of full words, each under its end, and no two of them touch.
+spec fn are_apart(full: SortedMap<Size, Span>) -> Bool {
+  full.is_valid() and every one in full.entries() {
+    one.value.bits == full_word
+      and one.value.first < one.key == one.value.end()
+      and every later in full.entries() { later.key <= one.key or later.value.first > one.key }
+  }
+}
+
+spec fn is_in(full: SortedMap<Size, Span>, word: Int) -> Bool {
+  any entry in full.entries() { entry.value.first <= word < entry.key }
+}
 
 pub fn Receipts.new() -> Receipts { Receipts {} }
 
@@ -31,6 +47,15 @@ pub fn Receipts.has(self, sequence: Sequence) -> Bool {
 }
 
 fn Receipts.bits_of(self, word: Size) -> u64 {
+  claim result
+    == if word < @first_open or is_in(@full, word) {
+      full_word
+    } else if word == @first_open {
+      @open_bits
+    } else {
+      @partial.get(word) else 0
+    }
+
   if word < @first_open { return full_word }
   if word == @first_open { return @open_bits }
   @partial.get(word) else if span_at(@full, word) is none { 0 } else { full_word }
@@ -38,6 +63,14 @@ fn Receipts.bits_of(self, word: Size) -> u64 {
 
 // The span that a word is in, if any.
 fn span_at(full: SortedMap<Size, Span>, word: Size) -> Span? {
+  claim if are_apart(full) {
+    if result is some(span) {
+      span.first <= word < span.end() and any entry in full.entries() { entry.value == span }
+    } else {
+      not is_in(full, word)
+    }
+  }
+
   var later = full.iter().greater_than(word)
   span = (try later.next()).value
   if span.first <= word { span } else { none }
@@ -78,6 +111,12 @@ fn Receipts.drop_full_words(edit self) {
 
 // Joins a word to the spans on either side of it.
 fn add_full_word(edit full: SortedMap<Size, Span>, word: Size) {
+  claim if are_apart(old full) and not is_in(old full, word) {
+    are_apart(full) and every other: Int {
+      is_in(full, other) == (other == word or is_in(old full, other))
+    }
+  }
+
   first = full.remove(word)?.first else word
   end = span_at(full, word + 1)?.end() else word + 1
   _ = full.put(end, Span { first, count: end - first, bits: full_word })
@@ -105,9 +144,33 @@ pub fn Receipts.summary(self) -> List<Span> {
   var spans: List<Span> = [Span { first: 0, count: @first_open, bits: full_word }]
   add_span(edit spans, Span { first: @first_open, count: 1, bits: @open_bits })
   var later = @full.values()
-  for first, bits in @partial { later.push(Span { first, count: 1, bits }) }
+  prove every sequence: Sequence {
+    covers(later, sequence) == is_in(@full, sequence / word_size)
+  }
+
+  for first, bits in @partial {
+    invariant every sequence: Sequence {
+      word = sequence / word_size
+      covers(later, sequence) == (word > @first_open and @has(sequence) and not _rest.has(word))
+    }
+
+    later.push(Span { first, count: 1, bits })
+  }
+
   later.sort_by(span => span.first)
-  for span in later { add_span(edit spans, span) }
+  prove every sequence: Sequence {
+    covers(later, sequence) == (sequence / word_size > @first_open and @has(sequence))
+  }
+
+  for at, span in later {
+    invariant every sequence: Sequence {
+      covers(spans, sequence)
+        == ((sequence / word_size <= @first_open and @has(sequence))
+          or covers(later[..at], sequence))
+    }
+
+    add_span(edit spans, span)
+  }
 
   spans
 }
@@ -147,10 +210,12 @@ fn Receipts.add_news_in(self, span: Span, end: Sequence, edit news: List<Sequenc
   end_word = min(span.end(), end.ceil_div(word_size))
   var word = max(span.first, @first_open)
   while word < end_word {
+    decreases end_word - word
+    invariant word >= max(span.first, @first_open)
     invariant every sequence: Sequence {
+      is_passed = sequence / word_size < word and sequence < end
       news.has(sequence)
-        == ((old news).has(sequence)
-          or (sequence < min(word * word_size, end) and span.has(sequence) and not @has(sequence)))
+        == ((old news).has(sequence) or (is_passed and span.has(sequence) and not @has(sequence)))
     }
 
     if span_at(@full, word) is some(known) {

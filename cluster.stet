@@ -240,8 +240,7 @@ pub fn Cluster.release(edit self, take ref: Ref) {
 // Moves on one tick: delivers the messages that are due, sends the batches and acknowledgements
 // that have waited long enough, and then resends the messages whose wait is up.
 pub fn Cluster.tick(edit self) {
-  for due in take @network.tick() {
-    message = take due else continue
+  for message in take @network.tick() {
     if @network.loses_delivery() {
       @report.lost += 1
       continue

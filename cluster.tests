@@ -6,10 +6,6 @@ fn Cluster.move_to(edit self, take ref: Ref, to: NodeId) -> Ref {
   @next_arrival() else panic("a reference that's sent arrives")
 }
 
-fn Cluster.carried(self) -> List<Message> {
-  @network.wheel.flat_map(items => items.filter_map(item => item))
-}
-
 test "an object is freed on its owner after its last reference is dropped elsewhere" {
   var cluster = Cluster<Text>.new(2, Simulation { max_delay: 1, batch_wait: 3 })
   ref = cluster.move_to(cluster.create(0, "map"), 1)
@@ -109,7 +105,7 @@ test "the report counts the messages that were really on the network" (seed: Int
     }
 
     // With no longer delay, all of these are due at the next tick.
-    for message in cluster.carried() {
+    for message in cluster.network.wheel.flat_map(due => due) {
       seen[(message.from, message.to, message.sequence)] = message
       deliveries += 1
     }
@@ -139,7 +135,7 @@ test "the report counts resends and acknowledgements apart from the rest" (seed:
   }
 
   while not cluster.is_quiet() {
-    sent.append(cluster.carried())
+    sent.append(cluster.network.wheel.flat_map(due => due))
     cluster.tick()
     while cluster.next_arrival() is some(ref) { cluster.release(ref) }
   }
@@ -456,7 +452,7 @@ fn Cluster.check_resending(self) {
     }
   }
 
-  in_transit = @carried()
+  in_transit = @network.wheel.flat_map(due => due)
   expect in_transit.all(message => not @cut_links.has(message.link()))
   expect @unacknowledged() == @members.sum(member => member.node.unacknowledged())
   expect @is_quiet() == (in_transit.is_empty() and @timers.is_empty() and on_open_links == 0)

@@ -38,16 +38,31 @@ type Burst {
   sends_left: Size,
   scans_left: Size = max_scans,
   places: Map<Link, List<Place>> = Map(),
+
+  // An item that was looked up stays in the wheel until it's due or the burst ends, so that the
+  // others keep their places.
+  lost: Set<Place> = Set(),
 }
 
-// What's due at a tick is in `wheel[tick % wheel.size]`. An item that's lost may leave a none
-// there, so that the others keep their places.
+fn Burst.list(edit self, item: any Routed, place: Place) {
+  @places.get_or_insert(item.link(), []).push(place)
+}
+
+// Takes the lost items out of those that are due at a tick.
+fn Burst.sweep<Item: Owned>(self, due: Size, edit items: List<Item>) {
+  if @lost.is_empty() { return }
+  for at, item in take replace(edit items, []) {
+    if not @lost.has(Place { due, at }) { items.push(item) }
+  }
+}
+
+// What's due at a tick is in `wheel[tick % wheel.size]`.
 pub type Network<Item: Owned + Routed> {
   max_delay: Ticks,
   repeat_percent: RepeatPercent,
   loss_percent: LossPercent,
   rng: random.Rng,
-  wheel: List<List<Item?>>,
+  wheel: List<List<Item>>,
   burst: Burst? = none,
   pub readonly now: Size = 0,
   pub readonly in_transit: Size = 0,
@@ -59,33 +74,39 @@ pub fn Network.new(
   repeat_percent: RepeatPercent,
   loss_percent: LossPercent,
 ) -> Network<Item> {
-  wheel = List.filled_by(Int(max_delay) + 1, _ => List<Item?>())
+  wheel = List.filled_by(Int(max_delay) + 1, _ => List<Item>())
   Network { max_delay, repeat_percent, loss_percent, rng: random.new(seed), wheel }
 }
 
 // Sends an item, which is due from 1 to `max_delay` ticks from now.
 pub fn Network.send(edit self, take item: Item) {
   due = @now + 1 + @rng.below(@max_delay)
-  edit items = @wheel[due % @wheel.size]
-  if @burst?.sends_left == 0 { @burst = none }
-  if edit @burst is some(burst) {
-    burst.sends_left -= 1
-    if burst.scans_left == 0 { burst.list(item, Place { due, at: items.size }) }
-  }
-
-  items.push(item)
+  if @burst is not none { @note_send(item, due) }
+  @wheel[due % @wheel.size].push(item)
   @in_transit += 1
 }
 
-fn Burst.list(edit self, item: any Routed, place: Place) {
-  @places.get_or_insert(item.link(), []).push(place)
+// Lists an item that's about to be sent, if cuts are looking items up. It may end the burst.
+fn Network.note_send(edit self, item: Item, due: Size) {
+  edit burst = @burst else return
+  if burst.sends_left == 0 {
+    for tick in @now + 1..@now + @wheel.size { burst.sweep(tick, edit @wheel[tick % @wheel.size]) }
+    @burst = none
+    return
+  }
+
+  burst.sends_left -= 1
+  if burst.scans_left == 0 {
+    burst.list(item, Place { due, at: @wheel[due % @wheel.size].size })
+  }
 }
 
-// Moves on one tick, and returns what's due, with a none for some of what was lost.
-pub fn Network.tick(edit self) -> List<Item?> {
+// Moves on one tick, and returns what's due.
+pub fn Network.tick(edit self) -> List<Item> {
   @now += 1
-  due = replace(edit @wheel[@now % @wheel.size], [])
-  @in_transit -= due.count(item => item is not none)
+  var due = replace(edit @wheel[@now % @wheel.size], [])
+  if @burst is some(burst) { burst.sweep(@now, edit due) }
+  @in_transit -= due.size
   due
 }
 
@@ -107,9 +128,14 @@ pub fn Network.cut(edit self, link: Link) -> Size {
   before = @in_transit
   var burst = @burst.take() else Burst { sends_left: before + @wheel.size }
   if burst.scans_left == 0 {
-    @lose_at(burst.places.swap_remove(link) else [])
+    for place in burst.places.swap_remove(link) else [] {
+      if place.due <= @now { continue }
+      burst.lost.add(place)
+      @in_transit -= 1
+    }
   } else {
-    @lose_by_scan(link)
+    for edit items in @wheel { items.retain(item => item.link() != link) }
+    @in_transit = @wheel.sum(items => items.size)
     burst.scans_left -= 1
     if burst.scans_left == 0 { @list_all(edit burst) }
   }
@@ -118,27 +144,8 @@ pub fn Network.cut(edit self, link: Link) -> Size {
   before - @in_transit
 }
 
-fn Network.lose_by_scan(edit self, link: Link) {
-  for edit items in @wheel {
-    items.retain(one => one is some(item) and item.link() != link)
-  }
-
-  @in_transit = @wheel.sum(items => items.size)
-}
-
 fn Network.list_all(self, edit burst: Burst) {
   for due in @now + 1..@now + @wheel.size {
-    for at, one in @wheel[due % @wheel.size] {
-      if one is some(item) { burst.list(item, Place { due, at }) }
-    }
-  }
-}
-
-// Loses the items that were put in these places, unless they have already arrived.
-fn Network.lose_at(edit self, places: [Place]) {
-  for place in places {
-    if place.due <= @now { continue }
-    @wheel[place.due % @wheel.size][place.at] = none
-    @in_transit -= 1
+    for at, item in @wheel[due % @wheel.size] { burst.list(item, Place { due, at }) }
   }
 }

@@ -4,12 +4,10 @@ Parcel is Routed {
   fn link(self) -> Link { Link.between(0, @to) }
 }
 
-fn present(items: [Parcel?]) -> List<Parcel> { items.filter_map(item => item) }
-
 fn deliveries(edit network: Network<Parcel>) -> List<Int> {
   var delivered = List<Int>()
   while network.in_transit > 0 {
-    for item in present(network.tick()) {
+    for item in network.tick() {
       delivered.push(item.number)
       _ = network.maybe_repeat(item)
     }
@@ -65,7 +63,7 @@ test "cuts change nothing about when the other items arrive, or in what order" (
       uncut.send(parcel)
     }
 
-    carried = uncut.wheel.flat_map(items => present(items))
+    carried = uncut.wheel.flat_map(items => items)
     for _ in 0..rng.below(1 << rng.below(7)) {
       to = u32(rng.below(100))
       on_link = carried.filter(one => one.to == to and not lost.has(one.number))
@@ -73,7 +71,7 @@ test "cuts change nothing about when the other items arrive, or in what order" (
       lost.extend(on_link.map(one => one.number))
     }
 
-    expect present(network.tick()) == present(uncut.tick()).filter(one => not lost.has(one.number))
+    expect network.tick() == uncut.tick().filter(one => not lost.has(one.number))
   }
 
   expect deliveries(edit network) == deliveries(edit uncut).filter(one => not lost.has(one))

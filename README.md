@@ -199,6 +199,7 @@ test/large.stet runs and times these loads. On one core of a development machine
 | 2 million among 16 simulated nodes that resend, with 10% lost | 1 µs |
 | 2 million ticks while a million messages wait for a dead peer, with their 5 million resends | 600 ns |
 | 2 million references unacknowledged at once, and acknowledged one at a time | 780 ns |
+| 2 million references with a third lost, then returned and acknowledged under a limit | 1 µs |
 | 10 million references to one object, sent to a simulated worker that merges them | 80 ns |
 
 A node keeps a small record for each node that it has exchanged a message with. Making or reading an acknowledgement takes longer with more gaps, but not with more messages behind them. One `cut` looks at every message in transit, but many together cost little more than a hundred do. test/costs.stet checks both. A reference that's copied anew at every hop gains a forwarder about every 31 hops, and those last until it's dropped.

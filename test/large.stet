@@ -1,6 +1,6 @@
 // Runs large loads through the built package, checks that nothing is left over, and times them.
 import random
-import weighted { Cluster, Message, Node, Options, Ref, Simulation }
+import weighted { Cluster, Message, MessageLimit, Node, Options, Ref, Simulation }
 import ./checks { confirm }
 
 const bad_network = Simulation { seed: 1, max_delay: 50, repeat_percent: 10, batch_wait: 20 }
@@ -109,6 +109,32 @@ fn carry_as_bytes(count: Size) {
   confirm(owner.live_objects() == 0, "one batch frees every object")
 }
 
+// A third of the references are lost at first, so that one flush has a gap in every word to
+// acknowledge, and far more to return than one message can hold.
+fn split_by_limit(count: Size, limit: MessageLimit) {
+  options = Options { ..resending, batch_size: count, max_message_bytes: limit }
+  var owner = Node<Int>.new(0, options), other = Node<Int>.new(1, options), rng = random.new(1)
+  var sent = List.filled_by(count, n => owner.pack(owner.create(n), 1))
+  sent.retain(_ => not rng.chance(0.33))
+  for _ in 0..2 {
+    for message in replace(edit sent, []) {
+      arrived = other.receive(message) catch _ { none }
+      other.release(take arrived else panic("the reference arrives"))
+    }
+
+    other.flush()
+    while other.next_batch() is some(reply) {
+      confirm(reply.encode().size <= limit, "no message is over the limit")
+      _ = owner.receive(reply) catch e { panic("{e}") }
+    }
+
+    for _ in 0..120 { owner.tick() }
+    while owner.next_resend() is some(message) { sent.push(message) }
+  }
+
+  confirm(sent.is_empty() and owner.live_objects() == 0, "one resend each frees every object")
+}
+
 // Each of 1,000 nodes has 1,000 messages for a dead peer, and resends them five times. If a tick
 // visited each message, this would take hours.
 fn tick_while_stranded(count: Size) {
@@ -174,5 +200,7 @@ fn main() {
   )
   timed("ticks with a million messages unacknowledged", 2_000_000, tick_while_stranded)
   timed("references acknowledged one at a time", 2_000_000, acknowledge_singly)
+  timed("references with a third lost, and the least limit", 2_000_000, n => split_by_limit(n, 256))
+  timed("the same, with the greatest limit", 2_000_000, n => split_by_limit(n, 65_535))
   timed("references sent to a worker that merges them", 10_000_000, merge_arrivals)
 }

@@ -84,7 +84,7 @@ A lender can merge too. If each copy comes back and is merged before the next is
 - one has the object's own weight and the other a forwarder's, or they have two different forwarders'. Each weight has to go back to where it came from.
 - together they weigh more than 2^32 - 1, the most that a message can carry. Only a forwarder's references can.
 
-So two references to one object may not merge. After about 30 copies, each sender's weight comes from a forwarder of its own, so a worker needs a reference for each sender. The example keeps four, and drops the one that has gone longest without a merge. With the default weight, 1,000 tasks cost 14 messages for returns from one sender, and 20 from four that take turns. In any order, up to four cost a message for no more than one task in ten.
+So two references to one object may not merge. After about 30 copies, each sender's weight comes from a forwarder of its own, so a worker needs a reference for each sender. The example keeps four, and drops the one that has gone longest without a merge. With the default weight, 1,000 tasks cost 14 messages for returns from one sender, and 20 from four that take turns. From up to four in any order, they cost no more than 100.
 
 With more than four senders it's still correct, but may drop a sender's reference before that sender's next task. Five that take turns cost a message for nearly every task, once they all have forwarders: 861 for 1,000 tasks. So raise the 4 to the number of senders that you expect.
 
@@ -202,7 +202,7 @@ test/large.stet runs and times these loads. On one core of a development machine
 | 2 million references with a third lost, then returned and acknowledged under a limit | 1 µs |
 | 10 million references to one object, sent to a simulated worker that merges them | 80 ns |
 
-A node keeps a small record for each node that it has exchanged a message with. Making or reading an acknowledgement takes longer with more gaps, but not with more messages behind them. One `cut` looks at every message in transit, but many together cost little more than a hundred do. test/costs.stet checks both. A reference that's copied anew at every hop gains a forwarder about every 31 hops, and those last until it's dropped.
+A node keeps a small record for each node that it has exchanged a message with. Making or reading an acknowledgement takes longer with more gaps, but not with more messages behind them. A `cut` looks at every message in transit, but after 50 that come close together, each looks only at those on its link. test/costs.stet times both. A reference that's copied anew at every hop gains a forwarder about every 31 hops, and those last until it's dropped.
 
 ## What's proved, and what's tested
 The proofs in proved.stet cover any number of real `Node`s, and any calls in any order. A `Cluster` is made of those nodes, but how it carries their messages is only tested. A message may arrive late, out of order, many times, at the wrong node or never, and among any messages from other runs. So may a resend or an acknowledgement, and each node may have a resend wait or none, and any limit or none. These are proved, whatever the calls and their order:

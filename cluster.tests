@@ -1,14 +1,9 @@
 import random
-
-fn Cluster.move_to(edit self, take ref: Ref, to: NodeId) -> Ref {
-  @send(ref, to)
-  @settle()
-  @next_arrival() else panic("a reference that's sent arrives")
-}
+import ./tests/helpers { move_to }
 
 test "an object is freed on its owner after its last reference is dropped elsewhere" {
   var cluster = Cluster<Text>.new(2, Simulation { max_delay: 1, batch_wait: 3 })
-  ref = cluster.move_to(cluster.create(0, "map"), 1)
+  ref = move_to(edit cluster, cluster.create(0, "map"), 1)
   object = ref.object
   expect ref.holder == 1 and cluster.now() == 1
   cluster.release(ref)
@@ -23,7 +18,7 @@ test "an object is freed on its owner after its last reference is dropped elsewh
 
 test "copies cost no messages, and their returns are added together" {
   var cluster = Cluster<Text>.new(2, options: Options { batch_size: 2 })
-  var ref = cluster.move_to(cluster.create(0, "map"), 1), copies = List<Ref>()
+  var ref = move_to(edit cluster, cluster.create(0, "map"), 1), copies = List<Ref>()
   for _ in 0..100 { copies.push(cluster.split(edit ref)) }
   expect cluster.is_quiet()
 
@@ -46,8 +41,8 @@ test "copies cost no messages, and their returns are added together" {
 test "copying doesn't hurry a return that's waiting" {
   simulation = Simulation { max_delay: 1, batch_wait: 3 }
   var cluster = Cluster<Text>.new(2, simulation, Options { fresh_weight: 2 })
-  var kept = cluster.move_to(cluster.create(0, "map"), 1)
-  cluster.release(cluster.move_to(cluster.create(0, "key"), 1))
+  var kept = move_to(edit cluster, cluster.create(0, "map"), 1)
+  cluster.release(move_to(edit cluster, cluster.create(0, "key"), 1))
 
   // The first copy halves the weight, and the others need a forwarder.
   for _ in 0..3 {
@@ -196,7 +191,7 @@ test "a reference that a node sends to itself goes through the network" {
 
 test "nodes whose waits end at the same tick all send their batches then" {
   var cluster = Cluster<Int>.new(3, Simulation { max_delay: 1, batch_wait: 1 })
-  refs = List.filled_by(2, n => cluster.move_to(cluster.create(0, n), u32(n + 1)))
+  refs = List.filled_by(2, n => move_to(edit cluster, cluster.create(0, n), u32(n + 1)))
   for ref in take refs { cluster.release(ref) }
   cluster.tick()
   expect cluster.report.return_messages == 2
@@ -291,8 +286,8 @@ test "batch_wait runs from a node's first return, and then all of its batches go
 
   // The second round shows that the wait starts anew.
   for _ in 0..2 {
-    early = cluster.move_to(cluster.create(0, 10), 2)
-    late = cluster.move_to(cluster.create(1, 11), 2)
+    early = move_to(edit cluster, cluster.create(0, 10), 2)
+    late = move_to(edit cluster, cluster.create(1, 11), 2)
     cluster.release(early)
     cluster.tick()
     cluster.release(late)
@@ -320,7 +315,7 @@ test "arrivals and freed objects are handed over oldest first" {
 
 test "objects that one batch frees are handed over in the order that they were dropped" {
   var cluster = Cluster<Int>.new(2)
-  refs = List.filled_by(3, n => cluster.move_to(cluster.create(0, n), 1))
+  refs = List.filled_by(3, n => move_to(edit cluster, cluster.create(0, n), 1))
   for ref in take refs { cluster.release(ref) }
   cluster.settle()
   expect cluster.report.return_messages == 1
@@ -348,7 +343,7 @@ test "an object can hold references, which its freeing hands back" {
   var cluster = Cluster<Cell>.new(3), head = cluster.create(0, Cell { next: none })
   for n in 1..9 {
     owner = u32(n % 3)
-    head = cluster.create(owner, Cell { next: cluster.move_to(head, owner) })
+    head = cluster.create(owner, Cell { next: move_to(edit cluster, head, owner) })
   }
 
   cluster.release(head)
@@ -408,7 +403,7 @@ test "nodes that merge all that arrives keep an object alive until their last dr
   simulation = Simulation { seed, max_delay: 6, repeat_percent: 20, loss_percent: 20 }
   options = Options { fresh_weight: u32(rng.between(2, 64)), resend_wait: 10 }
   var cluster = Cluster<Text>.new(3, simulation, options), first = cluster.create(0, "map")
-  var kept = List.filled_by(3, id => cluster.move_to(cluster.split(edit first), u32(id)))
+  var kept = List.filled_by(3, id => move_to(edit cluster, cluster.split(edit first), u32(id)))
   cluster.release(first)
 
   var sent = 0, merges = 0

@@ -2,6 +2,7 @@ import ./ledger { Handle }
 import ./post { Body }
 import ./receipts { Span }
 import ./shares { Kind }
+import ./tests/helpers { flush_one, hand_over }
 
 test "a copy takes half of a reference's weight" {
   var node = Node<Text>.new(0, Options { fresh_weight: 7 })
@@ -82,21 +83,10 @@ test "a forwarder that can count no more weight gets another in front of it" {
   expect node.next_freed()?.value == "map" and node.live_forwarders() == 0
 }
 
-fn Node.hand_to(edit self, take ref: Ref, edit other: Node<T>) -> Ref {
-  other.receive(@pack(ref, other.id)) else panic("a reference arrives the first time")
-}
-
-fn Node.only_batch(edit self) -> Message {
-  @flush()
-  batch = @next_batch() else panic("there's a batch")
-  expect @next_batch() is none
-  batch
-}
-
 test "copying a reference on another node sends nothing, even when it's too light" {
   var owner = Node<Text>.new(0, Options { fresh_weight: 2 })
   var other = Node<Text>.new(1, Options { fresh_weight: 2, batch_size: 1 })
-  var ref = owner.hand_to(owner.create("map"), edit other)
+  var ref = hand_over(owner.create("map"), edit owner, edit other)
   for _ in 0..100 { _ = other.split(edit ref) }
   other.flush()
   expect other.next_batch() is none and owner.weight_of(ref.object) == 2
@@ -105,30 +95,30 @@ test "copying a reference on another node sends nothing, even when it's too ligh
 // This is the race that breaks an ordinary count.
 test "a return that overtakes a copy doesn't free the object" {
   var owner = Node<Text>.new(0), ann = Node<Text>.new(1), bo = Node<Text>.new(2)
-  var ref = owner.hand_to(owner.create("map"), edit ann)
+  var ref = hand_over(owner.create("map"), edit owner, edit ann)
   slow_copy = ann.pack(ann.split(edit ref), bo.id)
   ann.release(ref)
-  _ = owner.receive(ann.only_batch())
+  _ = owner.receive(flush_one(edit ann))
   expect owner.next_freed() is none
 
   bo.release(bo.receive(slow_copy) else panic("the copy arrives"))
-  _ = owner.receive(bo.only_batch())
+  _ = owner.receive(flush_one(edit bo))
   expect owner.next_freed()?.value == "map"
 }
 
 test "a repeated return counts once" {
   var owner = Node<Text>.new(0, Options { fresh_weight: 8 }), other = Node<Text>.new(1)
   var kept = owner.create("map")
-  other.release(owner.hand_to(owner.split(edit kept), edit other))
-  batch = other.only_batch()
+  other.release(hand_over(owner.split(edit kept), edit owner, edit other))
+  batch = flush_one(edit other)
   for _ in 0..3 { _ = owner.receive(batch) }
   expect owner.weight_of(kept.object) == 4 and owner.next_freed() is none
 }
 
 test "a repeated return doesn't touch the object that took its slot" {
   var owner = Node<Text>.new(0), other = Node<Text>.new(1)
-  other.release(owner.hand_to(owner.create("map"), edit other))
-  batch = other.only_batch()
+  other.release(hand_over(owner.create("map"), edit owner, edit other))
+  batch = flush_one(edit other)
   _ = owner.receive(batch)
   expect owner.next_freed()?.value == "map"
 
@@ -148,17 +138,17 @@ test "a forwarder's weight goes back to its node, which then returns the share t
   options = Options { fresh_weight: 2 }
   var owner = Node<Text>.new(0, options), ann = Node<Text>.new(1, options), bo = Node<Text>.new(2)
   var first = owner.create("map")
-  var light = owner.hand_to(owner.split(edit first), edit ann)
+  var light = hand_over(owner.split(edit first), edit owner, edit ann)
   owner.release(first)
-  bo.release(ann.hand_to(ann.split(edit light), edit bo))
+  bo.release(hand_over(ann.split(edit light), edit ann, edit bo))
   ann.release(light)
   expect ann.waiting_returns() == 0
 
-  batch = bo.only_batch()
+  batch = flush_one(edit bo)
   expect batch.to == ann.id
   _ = ann.receive(batch)
   expect ann.live_forwarders() == 0
-  _ = owner.receive(ann.only_batch())
+  _ = owner.receive(flush_one(edit ann))
   expect owner.next_freed()?.value == "map"
 }
 
@@ -169,7 +159,7 @@ test "a message can be carried as bytes" {
 
   message = Message.decode(encoded) else panic("it decodes")
   other.release(other.receive(message) else panic("it arrives"))
-  _ = owner.receive(Message.decode(other.only_batch().encode()) else panic("it decodes"))
+  _ = owner.receive(Message.decode(flush_one(edit other).encode()) else panic("it decodes"))
   expect owner.next_freed()?.value == "map"
 }
 
@@ -192,8 +182,8 @@ fn forged(sequence: Size, take body: Body) -> Message {
 test "a batch with one bad return changes nothing" {
   var owner = Node<Text>.new(0, Options { fresh_weight: 8 }), other = Node<Text>.new(1)
   var kept = owner.create("map")
-  other.release(owner.hand_to(owner.split(edit kept), edit other))
-  batch = other.only_batch()
+  other.release(hand_over(owner.split(edit kept), edit owner, edit other))
+  batch = flush_one(edit other)
 
   // Only 4 of the 8 went away, so the rest can't come back in a message.
   good = Return { account: kept.share.account, amount: 4 }
@@ -237,7 +227,7 @@ test "a forged reference that names one object and has another's weight merges w
 
 test "a rejected reference isn't remembered, so an intact copy of it still arrives" {
   var owner = Node<Text>.new(0, Options { fresh_weight: 8 }), other = Node<Text>.new(1)
-  ref = owner.hand_to(owner.create("map"), edit other)
+  ref = hand_over(owner.create("map"), edit owner, edit other)
   too_heavy = forged(0, :reference(ref.object, Share { ..ref.share, weight: 9 }))
   intact = other.pack(ref, owner.id)
   expect intact.sequence == too_heavy.sequence
@@ -269,7 +259,7 @@ test "a message whose weight is rejected isn't acknowledged, even with a later o
   expect not owner.owes_acknowledgement()
 
   _ = owner.receive(other.pack(other.create("b"), 0))
-  _ = other.receive(owner.only_batch())
+  _ = other.receive(flush_one(edit owner))
   for _ in 0..3 { other.tick() }
   expect other.next_resend()?.sequence == damaged.sequence and other.next_resend() is none
 }
@@ -279,16 +269,16 @@ test "what an acknowledgement says of messages that haven't been handed over is 
   everything = forged(0, :acknowledgement([Span { first: 0, count: 1 << 56, bits: ~u64(0) }]))
 
   // The batch has a lower number than the reference, but is handed over later.
-  owner.release(other.hand_to(other.create("key"), edit owner))
+  owner.release(hand_over(other.create("key"), edit other, edit owner))
   owner.flush()
   _ = owner.pack(owner.create("a"), 1)
   _ = owner.receive(everything)
   expect owner.unacknowledged() == 0
 
-  messages: List<Message> = [owner.only_batch(), owner.pack(owner.create("b"), 1)]
+  messages: List<Message> = [flush_one(edit owner), owner.pack(owner.create("b"), 1)]
   expect owner.unacknowledged() == 2
   for message in messages { _ = other.receive(message) }
-  _ = owner.receive(other.only_batch())
+  _ = owner.receive(flush_one(edit other))
   expect owner.unacknowledged() == 0
 }
 
@@ -324,10 +314,10 @@ test "a forged batch can free an object that its owner reaches through another n
   options = Options { fresh_weight: 2 }
   var owner = Node<Text>.new(0, options), other = Node<Text>.new(2, options)
   var first = owner.create("map")
-  var light = owner.hand_to(owner.split(edit first), edit other)
+  var light = hand_over(owner.split(edit first), edit owner, edit other)
   owner.release(first)
   in_forwarder = Return { account: light.share.account, amount: 1 }
-  kept = other.hand_to(other.split(edit light), edit owner)
+  kept = hand_over(other.split(edit light), edit other, edit owner)
   expect kept.holder == owner.id and owner.get(kept.object) == "map"
 
   _ = owner.receive(forged(0, :returns([in_forwarder])))

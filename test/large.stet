@@ -2,6 +2,7 @@
 import random
 import weighted { Cluster, Message, MessageLimit, Node, Options, Ref, Simulation }
 import ./checks { confirm }
+import ../tests/helpers { carried }
 
 const bad_network = Simulation { seed: 1, max_delay: 50, repeat_percent: 10, batch_wait: 20 }
 const lossy_network = Simulation { ..bad_network, loss_percent: 10 }
@@ -84,10 +85,6 @@ fn build_chain(count: Size) {
   confirm(cluster.get(ref.object) == 7, "the object is alive")
   cluster.release(ref)
   wind_down(edit cluster)
-}
-
-fn carried(message: Message) -> Message {
-  Message.decode(message.encode()) else panic("intact bytes decode")
 }
 
 // Each reference goes as bytes, and all their weight comes back in the bytes of one batch.

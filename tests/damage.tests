@@ -1,6 +1,7 @@
 // Messages whose bytes are damaged on the way.
 
 import weighted { FreshWeight, Message, Node, Options }
+import ./helpers { decoded, flush_one }
 
 fn with_bit_changed(intact: [u8], bit: Size) -> List<u8> {
   var damaged = copy intact
@@ -11,13 +12,6 @@ fn with_bit_changed(intact: [u8], bit: Size) -> List<u8> {
 fn bits_that_get_through(intact: [u8]) -> Size {
   bits = List.filled_by(intact.size * 8, bit => bit)
   bits.count(bit => Message.decode(with_bit_changed(intact, bit)) is not none)
-}
-
-fn decoded(intact: [u8]) -> Message { Message.decode(intact) else panic("intact bytes decode") }
-
-fn flushed(edit node: Node<Text>) -> List<u8> {
-  node.flush()
-  (node.next_batch() else panic("there's a batch")).encode()
 }
 
 // Returns the bytes that give nodes 1 and 2 half of a new object's weight each.
@@ -32,14 +26,14 @@ test "a batch with a changed bit doesn't decode, and its intact copy counts once
   (for_ann, for_bo) = share_out(edit owner)
   held = bo.receive(decoded(for_bo)) else panic("it arrives")
   ann.release(ann.receive(decoded(for_ann)) else panic("it arrives"))
-  batch = flushed(edit ann)
+  batch = flush_one(edit ann).encode()
   expect bits_that_get_through(batch) == 0
 
   for _ in 0..2 { _ = owner.receive(decoded(batch)) }
   expect owner.get(held.object) == "map" and owner.weight_of(held.object) == 1 << 30
 
   bo.release(held)
-  _ = owner.receive(decoded(flushed(edit bo)))
+  _ = owner.receive(decoded(flush_one(edit bo).encode()))
   expect owner.next_freed()?.value == "map" and owner.next_freed() is none
 }
 
@@ -85,7 +79,7 @@ fn any_message(from: u32, to: u32, weight: FreshWeight, extra_returns: u8?) -> L
     sender.release(sender.receive(owner.pack(owner.create("map"), from)) else panic("it arrives"))
   }
 
-  flushed(edit sender)
+  flush_one(edit sender).encode()
 }
 
 // A position wraps around at the end of the bytes.

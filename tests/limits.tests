@@ -2,29 +2,12 @@
 
 import random
 import weighted { Cluster, Message, Node, Options, Simulation }
-
-fn collect(edit node: Node<Int>) -> List<Message> {
-  var messages = List<Message>()
-  while node.next_batch() is some(message) { messages.push(message) }
-  messages
-}
-
-fn flushed(edit node: Node<Int>) -> List<Message> {
-  node.flush()
-  collect(edit node)
-}
+import ./helpers { carried, collect, flush_all, freed_values }
 
 // Takes a message across a transport that carries up to this many bytes.
-fn carried(message: Message, limit: Int) -> Message {
-  wire = message.encode()
-  expect wire.size <= limit
-  Message.decode(wire) else panic("intact bytes decode")
-}
-
-fn freed_values(edit node: Node<Int>) -> List<Int> {
-  var values = List<Int>()
-  while node.next_freed() is some(freed) { values.push(freed.value) }
-  values
+fn carried_within(message: Message, limit: Int) -> Message {
+  expect message.encode().size <= limit
+  carried(message)
 }
 
 test "the least limit is kept with the largest ids, run and weight" {
@@ -39,13 +22,13 @@ test "the least limit is kept with the largest ids, run and weight" {
 
   var owner = Node<Int>.new(most, options), other = Node<Int>.new(most - 1, options)
   for n in 0..1000 {
-    message = carried(owner.pack(owner.create(n), other.id), 256)
+    message = carried_within(owner.pack(owner.create(n), other.id), 256)
     other.release(other.receive(message) else panic("it arrives"))
   }
 
-  for message in flushed(edit other) { _ = owner.receive(carried(message, 256)) }
-  for message in flushed(edit owner) { _ = other.receive(carried(message, 256)) }
-  expect freed_values(edit owner) == List.filled_by(1000, n => n)
+  for message in flush_all(edit other) { _ = owner.receive(carried_within(message, 256)) }
+  for message in flush_all(edit owner) { _ = other.receive(carried_within(message, 256)) }
+  expect freed_values(() => owner.next_freed()) == List.filled_by(1000, n => n)
   expect owner.unacknowledged() == 0 and other.unacknowledged() == 0
 }
 
@@ -57,8 +40,8 @@ test "a hundred gaps are acknowledged within the least limit, in any order" {
     if n % 100 == 0 { lost.push(message) } else { expect other.receive(message) is not none }
   }
 
-  for acknowledgement in reverse flushed(edit other) {
-    for _ in 0..2 { _ = owner.receive(carried(acknowledgement, 256)) }
+  for acknowledgement in reverse flush_all(edit other) {
+    for _ in 0..2 { _ = owner.receive(carried_within(acknowledgement, 256)) }
   }
 
   expect owner.unacknowledged() == 100
@@ -69,7 +52,10 @@ test "a hundred gaps are acknowledged within the least limit, in any order" {
   }
 
   expect owner.next_resend() is none
-  for acknowledgement in flushed(edit other) { _ = owner.receive(carried(acknowledgement, 256)) }
+  for acknowledgement in flush_all(edit other) {
+    _ = owner.receive(carried_within(acknowledgement, 256))
+  }
+
   expect owner.unacknowledged() == 0
 }
 
@@ -81,8 +67,8 @@ test "a node accepts messages that are over its own limit" {
 
   [batch] = collect(edit other) else panic("there's one batch")
   expect batch.encode().size > 256
-  _ = owner.receive(carried(batch, 2000))
-  expect freed_values(edit owner).size == 64
+  _ = owner.receive(carried_within(batch, 2000))
+  expect freed_values(() => owner.next_freed()).size == 64
 }
 
 test "with any limit, whatever is lost, each reference arrives once and each object is freed once" (
@@ -111,8 +97,7 @@ test "with any limit, whatever is lost, each reference arrives once and each obj
   }
 
   cluster.settle()
-  var freed = List<Int>()
-  while cluster.next_freed() is some(one) { freed.push(one.value) }
+  freed = freed_values(() => cluster.next_freed())
   expect arrivals.all(count => count == 3) and freed.sorted() == List.filled_by(700, n => n)
   expect cluster.unacknowledged() == 0
 }

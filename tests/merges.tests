@@ -1,19 +1,7 @@
 // Merging two references into one. tests/misuse.tests has the merges that panic.
 
-import weighted { Cluster, Message, Node, Options, Ref }
-
-fn carried(message: Message) -> Message {
-  Message.decode(message.encode()) else panic("intact bytes decode")
-}
-
-fn hand_over(edit from: Node<Text>, take ref: Ref, edit to: Node<Text>) -> Ref {
-  to.receive(carried(from.pack(ref, to.id))) else panic("a reference arrives the first time")
-}
-
-fn send_returns(edit from: Node<Text>, edit to: Node<Text>) {
-  from.flush()
-  while from.next_batch() is some(batch) { _ = to.receive(carried(batch)) }
-}
+import weighted { Cluster, Node, Options, Ref }
+import ./helpers { carried, flush_one, hand_over, move_to }
 
 test "a reference regains the weight of its copies, even a heavier one's" {
   var node = Node<Text>.new(0), first = node.create("map")
@@ -35,8 +23,8 @@ test "references that were merged don't arrive again when they're resent" {
   var owner = Node<Text>.new(0, options), worker = Node<Text>.new(1, options)
   var first = owner.create("map")
   second = owner.split(edit first)
-  var kept = hand_over(edit owner, first, edit worker)
-  later = hand_over(edit owner, second, edit worker)
+  var kept = hand_over(first, edit owner, edit worker)
+  later = hand_over(second, edit owner, edit worker)
   expect worker.merge(edit kept, later) is none
 
   for _ in 0..3 { owner.tick() }
@@ -45,7 +33,7 @@ test "references that were merged don't arrive again when they're resent" {
   }
 
   expect kept.weight() == 1 << 31
-  back = hand_over(edit worker, kept, edit owner)
+  back = hand_over(kept, edit worker, edit owner)
   expect back.weight() == 1 << 31
   owner.release(back)
   expect owner.next_freed()?.value == "map"
@@ -104,19 +92,13 @@ test "a forwarder's references merge up to the most weight that a message can ca
   owner.release(refused)
 
   // The heaviest reference can still be sent, copied, merged and dropped.
-  var arrived = hand_over(edit owner, heavy, edit worker)
+  var arrived = hand_over(heavy, edit owner, edit worker)
   half = worker.split(edit arrived)
   expect worker.merge(edit arrived, half) is none and arrived.weight() == (1 << 32) - 1
   worker.release(arrived)
   expect owner.next_freed() is none
-  send_returns(edit worker, edit owner)
+  _ = owner.receive(carried(flush_one(edit worker)))
   expect owner.next_freed()?.value == "map" and owner.live_forwarders() == 0
-}
-
-fn move_to(edit cluster: Cluster<Text>, take ref: Ref, to: u32) -> Ref {
-  cluster.send(ref, to)
-  cluster.settle()
-  cluster.next_arrival() else panic("a reference that's sent arrives")
 }
 
 fn copy_to(edit cluster: Cluster<Text>, edit ref: Ref, to: u32) -> Ref {

@@ -2,6 +2,7 @@
 
 import random
 import weighted { Cluster, LossPercent, Options, Ref, Report, ResendWait, Simulation }
+import ./helpers { freed_values }
 
 const object_count = 5000
 
@@ -24,12 +25,6 @@ fn lossy_cluster(loss_percent: LossPercent, resend_wait: ResendWait?) -> Cluster
   Cluster<Int>.new(8, simulation, Options { fresh_weight: 2, resend_wait })
 }
 
-fn freed_values(edit cluster: Cluster<Int>) -> List<Int> {
-  var values = List<Int>()
-  while cluster.next_freed() is some(freed) { values.push(freed.value) }
-  values
-}
-
 test "whatever is lost, every reference arrives once and every object is freed once" {
   loss_percent: LossPercent = each(0, 1, 30, 90)
   var cluster = lossy_cluster(loss_percent, 30)
@@ -38,7 +33,7 @@ test "whatever is lost, every reference arrives once and every object is freed o
 
   for ref in take arrived { cluster.release(ref) }
   cluster.settle()
-  expect freed_values(edit cluster).sorted() == List.filled_by(object_count, n => n)
+  expect freed_values(() => cluster.next_freed()).sorted() == List.filled_by(object_count, n => n)
 
   report = cluster.report
   expect report.forwarders_created > 0 and report.forwarders_freed == report.forwarders_created

@@ -1,34 +1,21 @@
 // Nodes that resend what isn't acknowledged. The messages are carried as bytes.
 
-import weighted { Message, Node, Options, Ref, ResendWait }
+import weighted { Message, Node, Options, ResendWait }
+import ./helpers { accept, carried, collect, flush_all, flush_one }
 
 const resending = Options { resend_wait: 3 }
 
-fn decoded(wire: [u8]) -> Message { Message.decode(wire) else panic("intact bytes decode") }
-
 // Creates an object, and returns the message with its only reference.
-fn send_new(edit node: Node<Text>, value: Str, to: u32) -> List<u8> {
-  node.pack(node.create(value), to).encode()
-}
-
-fn accept(edit node: Node<Text>, wire: [u8]) -> Ref {
-  node.receive(decoded(wire)) else panic("a reference arrives the first time")
-}
-
-// Takes all that a node has to hand over.
-fn collect(edit node: Node<Text>) -> List<List<u8>> {
-  var wires = List<List<u8>>()
-  while node.next_batch() is some(message) { wires.push(message.encode()) }
-  while node.next_resend() is some(message) { wires.push(message.encode()) }
-  wires
+fn send_new(edit node: Node<Text>, value: Str, to: u32) -> Message {
+  node.pack(node.create(value), to)
 }
 
 // Collects after each tick, and lists each message with the tick that it came out after.
-fn run_for(edit node: Node<Text>, ticks: Size) -> List<(Int, List<u8>)> {
-  var events = List<(Int, List<u8>)>()
+fn run_for(edit node: Node<Text>, ticks: Size) -> List<(Int, Message)> {
+  var events = List<(Int, Message)>()
   for tick in 1..=ticks {
     node.tick()
-    for wire in collect(edit node) { events.push((tick, wire)) }
+    for message in collect(edit node) { events.push((tick, message)) }
   }
 
   events
@@ -38,7 +25,7 @@ test "a lost reference is resent unchanged, with a wait that doubles up to eight
   var owner = Node<Text>.new(0, resending)
   ref = owner.create("map")
   object = ref.object
-  lost = owner.pack(ref, 1).encode()
+  lost = owner.pack(ref, 1)
   expect run_for(edit owner, 100) == [3, 9, 21, 45, 69, 93].map(tick => (tick, lost))
   expect owner.weight_of(object) == 1 << 31 and owner.unacknowledged() == 1
 }
@@ -85,18 +72,12 @@ test "a node with no resend wait keeps nothing, and never resends" {
   expect owner.unacknowledged() == 0 and run_for(edit owner, 100).is_empty()
 }
 
-// Flushes a node that has just one message to hand over.
-fn flushed(edit node: Node<Text>) -> List<u8> {
-  node.flush()
-  [wire] = collect(edit node) else panic("there's one message")
-  wire
+fn deliver(edit node: Node<Text>, message: Message) {
+  expect node.receive(carried(message)) is none
 }
 
-fn deliver(edit node: Node<Text>, wire: [u8]) { expect node.receive(decoded(wire)) is none }
-
 fn is_silent(edit node: Node<Text>) -> Bool {
-  node.flush()
-  collect(edit node).is_empty() and run_for(edit node, 100).is_empty()
+  flush_all(edit node).is_empty() and run_for(edit node, 100).is_empty()
 }
 
 test "a reference that gets through at last is acknowledged, and forgotten" {
@@ -107,20 +88,20 @@ test "a reference that gets through at last is acknowledged, and forgotten" {
 
   // It waits for a flush.
   expect other.owes_acknowledgement() and collect(edit other).is_empty()
-  deliver(edit owner, flushed(edit other))
+  deliver(edit owner, flush_one(edit other))
   expect not other.owes_acknowledgement()
   expect owner.unacknowledged() == 0 and is_silent(edit owner)
 }
 
 test "a lost acknowledgement is made again, and is never itself acknowledged or resent" {
   var owner = Node<Text>.new(0, resending), other = Node<Text>.new(1, resending)
-  wire = send_new(edit owner, "map", 1)
-  _ = accept(edit other, wire)
-  expect decoded(flushed(edit other)).is_acknowledgement() and other.unacknowledged() == 0
+  message = send_new(edit owner, "map", 1)
+  _ = accept(edit other, message)
+  expect carried(flush_one(edit other)).is_acknowledgement() and other.unacknowledged() == 0
 
-  expect run_for(edit owner, 3) == [(3, wire)]
-  deliver(edit other, wire)
-  acknowledgement = flushed(edit other)
+  expect run_for(edit owner, 3) == [(3, message)]
+  deliver(edit other, message)
+  acknowledgement = flush_one(edit other)
   for _ in 0..2 { deliver(edit owner, acknowledgement) }
   expect owner.unacknowledged() == 0 and not owner.owes_acknowledgement()
   expect is_silent(edit owner) and is_silent(edit other)
@@ -130,14 +111,14 @@ test "a lost batch is resent though a later one was acknowledged, and counts onc
   var owner = Node<Text>.new(0, resending), other = Node<Text>.new(1, resending)
   a = accept(edit other, send_new(edit owner, "a", 1))
   b = accept(edit other, send_new(edit owner, "b", 1))
-  deliver(edit owner, flushed(edit other))
+  deliver(edit owner, flush_one(edit other))
 
   other.release(a)
-  lost = flushed(edit other)
+  lost = flush_one(edit other)
   other.release(b)
-  deliver(edit owner, flushed(edit other))
+  deliver(edit owner, flush_one(edit other))
   expect owner.next_freed()?.value == "b" and owner.next_freed() is none
-  deliver(edit other, flushed(edit owner))
+  deliver(edit other, flush_one(edit owner))
 
   expect run_for(edit other, 3) == [(3, lost)]
   for _ in 0..2 { deliver(edit owner, lost) }
@@ -146,52 +127,53 @@ test "a lost batch is resent though a later one was acknowledged, and counts onc
 
 test "one small acknowledgement covers 10,000 messages, on both sides of a gap" {
   var owner = Node<Text>.new(0, resending), other = Node<Text>.new(1, resending)
-  wires = List.filled_by(10_000, _ => send_new(edit owner, "map", 1))
-  for at, wire in wires {
-    if at != 4999 { _ = accept(edit other, wire) }
+  messages = List.filled_by(10_000, _ => send_new(edit owner, "map", 1))
+  for at, message in messages {
+    if at != 4999 { _ = accept(edit other, message) }
   }
 
-  around_gap = flushed(edit other)
+  around_gap = flush_one(edit other)
   deliver(edit owner, around_gap)
   expect owner.unacknowledged_by(1) == 1 and owner.unacknowledged_by(2) == 0
-  expect run_for(edit owner, 3) == [(3, wires[4999])]
+  expect run_for(edit owner, 3) == [(3, messages[4999])]
 
-  _ = accept(edit other, wires[4999])
-  whole = flushed(edit other)
-  expect whole.size < 100 and around_gap.size < 120
+  _ = accept(edit other, messages[4999])
+  whole = flush_one(edit other)
+  expect whole.encode().size < 100 and around_gap.encode().size < 120
 
   // The first one comes again, late.
-  for wire in [whole, around_gap] { deliver(edit owner, wire) }
+  for message in [whole, around_gap] { deliver(edit owner, message) }
   expect owner.unacknowledged() == 0 and is_silent(edit owner)
 }
 
 test "the sender's options decide what's acknowledged, and that's refused as other messages are" {
   var owner = Node<Text>.new(0, resending), other = Node<Text>.new(1)
   var bystander = Node<Text>.new(2, resending)
-  wire = send_new(edit owner, "map", 1)
-  expect bystander.receive(decoded(wire)) fails :wrong_node
+  message = send_new(edit owner, "map", 1)
+  expect bystander.receive(carried(message)) fails :wrong_node
   expect is_silent(edit bystander)
 
-  ref = accept(edit other, wire)
-  acknowledgement = flushed(edit other)
-  for at, byte in acknowledgement {
-    var damaged = copy acknowledgement
+  ref = accept(edit other, message)
+  acknowledgement = flush_one(edit other)
+  intact = acknowledgement.encode()
+  for at, byte in intact {
+    var damaged = copy intact
     for change in 1..256 {
       damaged[at] = byte ^ u8(change)
       expect Message.decode(damaged) is none
     }
   }
 
-  expect bystander.receive(decoded(acknowledgement)) fails :wrong_node
+  expect bystander.receive(carried(acknowledgement)) fails :wrong_node
   var stranger = Node<Text>.new(0, Options { ..resending, run: 7 })
   _ = send_new(edit stranger, "map", 1)
-  expect stranger.receive(decoded(acknowledgement)) fails :wrong_run
+  expect stranger.receive(carried(acknowledgement)) fails :wrong_run
   expect stranger.unacknowledged() == 1
   deliver(edit owner, acknowledgement)
   expect owner.unacknowledged() == 0
 
   other.release(ref)
-  batch = flushed(edit other)
+  batch = flush_one(edit other)
   for _ in 0..2 { deliver(edit owner, batch) }
   expect owner.next_freed()?.value == "map" and not owner.owes_acknowledgement()
   expect is_silent(edit owner) and is_silent(edit other)
@@ -200,22 +182,21 @@ test "the sender's options decide what's acknowledged, and that's refused as oth
 test "a flush makes one acknowledgement for each peer, itself included" {
   var nodes = List.filled_by(3, id => Node<Text>.new(u32(id), resending))
   for id in [1, 0, 2, 1, 1] {
-    wire = send_new(edit nodes[id], "map", 0)
-    _ = accept(edit nodes[0], wire)
+    message = send_new(edit nodes[id], "map", 0)
+    _ = accept(edit nodes[0], message)
   }
 
-  nodes[0].flush()
-  acknowledgements = collect(edit nodes[0])
-  expect acknowledgements.map(wire => decoded(wire).to) == [1, 0, 2]
-  for wire in acknowledgements { deliver(edit nodes[decoded(wire).to], wire) }
+  acknowledgements = flush_all(edit nodes[0])
+  expect acknowledgements.map(message => message.to) == [1, 0, 2]
+  for message in acknowledgements { deliver(edit nodes[message.to], message) }
   expect nodes.all(node => node.unacknowledged() == 0)
 }
 
 test "a resend that's acknowledged before it's collected doesn't come out" {
   var owner = Node<Text>.new(0, resending), other = Node<Text>.new(1)
-  wires = List.filled_by(3, _ => send_new(edit owner, "map", 1))
+  messages = List.filled_by(3, _ => send_new(edit owner, "map", 1))
   for _ in 0..3 { owner.tick() }
-  _ = accept(edit other, wires[1])
-  deliver(edit owner, flushed(edit other))
-  expect collect(edit owner) == [wires[0], wires[2]]
+  _ = accept(edit other, messages[1])
+  deliver(edit owner, flush_one(edit other))
+  expect collect(edit owner) == [messages[0], messages[2]]
 }

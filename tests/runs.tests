@@ -3,18 +3,14 @@
 import bytes
 import codec
 import weighted { Cluster, Message, Node, ObjectId, Options }
+import ./helpers { accept, carried, flush_one }
 
 fn node_in(run: u32, id: u32) -> Node<Text> { Node<Text>.new(id, Options { run }) }
 
-fn carried(message: Message) -> Message {
-  Message.decode(message.encode()) else panic("intact bytes decode")
-}
-
 // Has a node drop the reference that's in a message, and returns the batch with its weight.
 fn return_of(edit node: Node<Text>, reference: Message) -> Message {
-  node.release(node.receive(reference) else panic("it arrives"))
-  node.flush()
-  carried(node.next_batch() else panic("there's a batch"))
+  node.release(accept(edit node, reference))
+  carried(flush_one(edit node))
 }
 
 // Returns the first reference that node 0 sent in run 1, and the batch that node 1 sent back.

@@ -4,6 +4,7 @@
 import codec
 import crc
 import weighted { Message, Node, Options }
+import ./helpers { decoded }
 
 const options = Options { run: 7 }
 const resending = Options { ..options, resend_wait: 3 }
@@ -40,7 +41,7 @@ const samples: List<Text> = [
 
 fn bytes_of(hex: Str) -> List<u8> { codec.from_hex(hex) else panic("a sample is hex") }
 
-fn message_in(hex: Str) -> Message { Message.decode(bytes_of(hex)) else panic("a sample decodes") }
+fn message_in(hex: Str) -> Message { decoded(bytes_of(hex)) }
 
 // Makes node 3 as it was after it sent the two references, and returns it with those messages.
 fn owner_and_messages() -> (Node<Text>, List<Message>) {

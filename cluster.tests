@@ -355,48 +355,6 @@ test "an object can hold references, which its freeing hands back" {
   expect cluster.report.objects_freed == 9
 }
 
-// The count here is an ordinary one, which works because the test sees every node at once.
-test "on any network, each object is freed once, and only after its last drop" (
-  seed: Int,
-  repeat_percent: RepeatPercent,
-) {
-  var rng = random.new(seed), held = List<Ref>(), counts = List<Int>(), freed = Set<Int>()
-  options = Options { fresh_weight: u32(rng.between(2, 9)), batch_size: rng.between(1, 5) }
-  var cluster = Cluster<Int>.new(4, Simulation { seed, max_delay: 6, repeat_percent }, options)
-  var step = 0
-  while step < 1000 or not held.is_empty() or not cluster.is_quiet() {
-    step += 1
-    node = u32(rng.below(4))
-    if step < 1000 and (held.is_empty() or rng.below(30) == 0) {
-      held.push(cluster.create(node, counts.size))
-      counts.push(1)
-    } else if not held.is_empty() {
-      var ref = held.swap_remove(rng.below(held.size))
-      number = cluster.get(ref.object) else panic("an object that's referred to is alive")
-      if step < 1000 and rng.below(5) < 3 {
-        counts[number] += 1
-        cluster.send(cluster.split(edit ref), node)
-        held.push(ref)
-      } else {
-        counts[number] -= 1
-        cluster.release(ref)
-      }
-    }
-
-    cluster.tick()
-    while cluster.next_arrival() is some(ref) { held.push(ref) }
-    while cluster.next_freed() is some(one) {
-      expect counts[one.value] == 0 and freed.add(one.value)
-    }
-  }
-
-  report = cluster.report
-  expect freed.size == counts.size and report.objects_freed == counts.size
-  expect report.forwarders_created > 0 and report.forwarders_freed == report.forwarders_created
-  expect cluster.members.all(member => member.node.live_forwarders() == 0)
-  expect report.drops == report.objects_created + report.copies
-}
-
 // Each node keeps one reference, and hands out copies of it, so forwarders' weights meet often.
 test "nodes that merge all that arrives keep an object alive until their last drop" (seed: Int) {
   var rng = random.new(seed)
@@ -435,6 +393,74 @@ test "nodes that merge all that arrives keep an object alive until their last dr
   expect report.merges == merges and report.drops + merges == 1 + report.copies
 }
 
+// Nodes that create, copy, send and drop references at random. An object's value is its position in
+// `counts`. The count is an ordinary one, which works because the test sees every node at once.
+type Workload {
+  cluster: Cluster<Int>,
+  held: List<Ref> = [],
+  counts: List<Int> = [],
+  freed: Set<Int> = Set(),
+}
+
+// Creates an object on this node, sends it a copy of a reference, or drops a reference. Once it's
+// winding down, it only drops.
+fn Workload.act(edit self, edit rng: random.Rng, node: NodeId, is_winding_down: Bool) {
+  if not is_winding_down and (@held.is_empty() or rng.below(30) == 0) {
+    @held.push(@cluster.create(node, @counts.size))
+    @counts.push(1)
+  } else if not @held.is_empty() {
+    var ref = @held.swap_remove(rng.below(@held.size))
+    number = @cluster.get(ref.object) else panic("an object that's referred to is alive")
+    if not is_winding_down and rng.below(5) < 3 {
+      @counts[number] += 1
+      @cluster.send(@cluster.split(edit ref), node)
+      @held.push(ref)
+    } else {
+      @counts[number] -= 1
+      @cluster.release(ref)
+    }
+  }
+}
+
+// Expects that what the tick frees has no references left, and hasn't been freed before.
+fn Workload.tick(edit self) {
+  @cluster.tick()
+  while @cluster.next_arrival() is some(ref) { @held.push(ref) }
+  while @cluster.next_freed() is some(one) {
+    expect @counts[one.value] == 0 and @freed.add(one.value)
+  }
+}
+
+fn Workload.is_done(self) -> Bool { @held.is_empty() and @cluster.is_quiet() }
+
+fn Workload.expect_nothing_left(self) {
+  report = @cluster.report
+  expect @freed.size == @counts.size and report.objects_freed == @counts.size
+  expect report.forwarders_freed == report.forwarders_created
+  expect @cluster.members.all(member => member.node.live_forwarders() == 0)
+  expect report.drops == report.objects_created + report.copies
+  expect @cluster.unacknowledged() == 0
+}
+
+test "on any network, each object is freed once, and only after its last drop" (
+  seed: Int,
+  repeat_percent: RepeatPercent,
+) {
+  var rng = random.new(seed)
+  simulation = Simulation { seed, max_delay: 6, repeat_percent }
+  options = Options { fresh_weight: u32(rng.between(2, 9)), batch_size: rng.between(1, 5) }
+  var load = Workload { cluster: Cluster.new(4, simulation, options) }, step = 0
+  while step < 1000 or not load.is_done() {
+    step += 1
+    node = u32(rng.below(4))
+    load.act(edit rng, node, is_winding_down: step >= 1000)
+    load.tick()
+  }
+
+  load.expect_nothing_left()
+  expect load.cluster.report.forwarders_created > 0
+}
+
 // Works out the slow way what the cluster keeps running counts and alarms for.
 fn Cluster.check_resending(self) {
   var on_open_links = 0
@@ -454,7 +480,7 @@ fn Cluster.check_resending(self) {
 }
 
 test "through loss and cuts, each object is freed once, and only after its last drop" (seed: Int) {
-  var rng = random.new(seed), held = List<Ref>(), counts = List<Int>(), freed = Set<Int>()
+  var rng = random.new(seed)
   simulation = Simulation {
     seed,
     max_delay: 6,
@@ -468,41 +494,22 @@ test "through loss and cuts, each object is freed once, and only after its last 
     resend_wait: u16(rng.between(1, 20)),
   }
 
-  var cluster = Cluster<Int>.new(3, simulation, options), step = 0
-  while step < 300 or not held.is_empty() or not cluster.is_quiet() {
+  var load = Workload { cluster: Cluster.new(3, simulation, options) }, step = 0
+  while step < 300 or not load.is_done() {
     step += 1
     node = u32(rng.below(3))
     if step == 300 {
-      for link in cluster.cut_links.keys() { cluster.heal(link.high, link.low) }
+      for link in load.cluster.cut_links.keys() { load.cluster.heal(link.high, link.low) }
     } else if step < 300 and rng.chance(0.1) {
       other = u32(rng.below(3))
-      if rng.chance(0.4) { cluster.cut(node, other) } else { cluster.heal(node, other) }
-    } else if step < 300 and (held.is_empty() or rng.below(30) == 0) {
-      held.push(cluster.create(node, counts.size))
-      counts.push(1)
-    } else if not held.is_empty() {
-      var ref = held.swap_remove(rng.below(held.size))
-      number = cluster.get(ref.object) else panic("an object that's referred to is alive")
-      if step < 300 and rng.below(5) < 3 {
-        counts[number] += 1
-        cluster.send(cluster.split(edit ref), node)
-        held.push(ref)
-      } else {
-        counts[number] -= 1
-        cluster.release(ref)
-      }
+      if rng.chance(0.4) { load.cluster.cut(node, other) } else { load.cluster.heal(node, other) }
+    } else {
+      load.act(edit rng, node, is_winding_down: step >= 300)
     }
 
-    cluster.tick()
-    cluster.check_resending()
-    while cluster.next_arrival() is some(ref) { held.push(ref) }
-    while cluster.next_freed() is some(one) {
-      expect counts[one.value] == 0 and freed.add(one.value)
-    }
+    load.tick()
+    load.cluster.check_resending()
   }
 
-  report = cluster.report
-  expect freed.size == counts.size and cluster.unacknowledged() == 0
-  expect report.forwarders_freed == report.forwarders_created
-  expect report.drops == report.objects_created + report.copies
+  load.expect_nothing_left()
 }

@@ -2,7 +2,7 @@
 
 import random
 import weighted { Cluster, Message, Node, Options, Simulation }
-import ./helpers { carried, collect, flush_all, freed_values }
+import ./helpers { accept, carried, collect, flush_all, flush_one, freed_values, hand_over }
 
 // Takes a message across a transport that carries up to this many bytes.
 fn carried_within(message: Message, limit: Int) -> Message {
@@ -32,6 +32,29 @@ test "the least limit is kept with the largest ids, run and weight" {
   expect owner.unacknowledged() == 0 and other.unacknowledged() == 0
 }
 
+test "weight that would take a batch over the limit goes in the next, though its object is in both" {
+  var owner = Node<Int>.new(0, Options { fresh_weight: 32 })
+  var other = Node<Int>.new(1, Options { max_message_bytes: 256 })
+  var refs = List.filled_by(10, n => hand_over(owner.create(n), edit owner, edit other))
+  eighth = refs[7].object
+  for _ in 0..7 { other.release(refs.remove(0)) }
+  for edit ref in refs { other.release(other.split(edit ref)) }
+  expect other.waiting_returns() == 10 and other.next_batch() is none
+
+  // A return of 32 takes a byte more than the return of 16 that's in the batch.
+  other.release(refs.remove(0))
+  [early] = collect(edit other) else panic("one batch goes with no flush")
+  expect early.return_count() == 10 and other.waiting_returns() == 1
+  _ = owner.receive(carried_within(early, 256))
+  expect freed_values(() => owner.next_freed()) == [0, 1, 2, 3, 4, 5, 6]
+  expect owner.weight_of(eighth) == 16
+
+  for ref in take refs { other.release(ref) }
+  last = flush_one(edit other)
+  _ = owner.receive(carried_within(last, 256))
+  expect last.return_count() == 3 and freed_values(() => owner.next_freed()) == [7, 8, 9]
+}
+
 test "a hundred gaps are acknowledged within the least limit, in any order" {
   var owner = Node<Int>.new(0, Options { resend_wait: 3 })
   var other = Node<Int>.new(1, Options { max_message_bytes: 256 }), lost = List<Message>()
@@ -57,6 +80,24 @@ test "a hundred gaps are acknowledged within the least limit, in any order" {
   }
 
   expect owner.unacknowledged() == 0
+}
+
+test "each part of an acknowledgement counts alone, and a repeat has them all made again" {
+  var owner = Node<Int>.new(0, Options { resend_wait: 3 })
+  var other = Node<Int>.new(1, Options { max_message_bytes: 256 })
+  messages = List.filled_by(10_000, n => owner.pack(owner.create(n), 1))
+  for n, message in messages {
+    if n % 100 != 0 { _ = accept(edit other, message) }
+  }
+
+  parts = flush_all(edit other)
+  for one in parts[1..] { _ = owner.receive(carried_within(one, 256)) }
+  expect parts.size == 10 and owner.unacknowledged() == 1113
+
+  expect other.receive(messages[9999]) is none
+  again = flush_all(edit other)
+  _ = owner.receive(carried_within(again[0], 256))
+  expect again == parts and owner.unacknowledged() == 100
 }
 
 test "a node accepts messages that are over its own limit" {

@@ -14,6 +14,11 @@ fn spread(edit cluster: Cluster<Int>) -> List<Ref> {
     cluster.release(ref)
   }
 
+  settled_arrivals(edit cluster)
+}
+
+// Lets a cluster settle, and takes the references that have arrived.
+fn settled_arrivals(edit cluster: Cluster<Int>) -> List<Ref> {
   cluster.settle()
   var arrived = List<Ref>()
   while cluster.next_arrival() is some(ref) { arrived.push(ref) }
@@ -140,6 +145,29 @@ test "what's lost in a cut is counted at once, and stays lost when the link is u
   arrived = cluster.next_arrival() else panic("the last one arrives")
   expect cluster.get(arrived.object) == 11 and cluster.next_arrival() is none
   expect cluster.report.lost == 10
+}
+
+test "a cluster that's split in two by a hundred cuts recovers once they're healed" {
+  var cluster = Cluster<Int>.new(20, options: Options { resend_wait: 25 })
+  for n in 0..380 {
+    (from, hop) = (n / 19, 1 + n % 19)
+    cluster.send(cluster.create(u32(from), n), u32((from + hop) % 20))
+  }
+
+  between_halves = List.filled_by(100, n => (u32(n / 10), u32(10 + n % 10)))
+  for (a, b) in between_halves { cluster.cut(a, b) }
+  expect cluster.report.lost == 200
+  var arrived = settled_arrivals(edit cluster)
+  expect arrived.size == 180 and cluster.unacknowledged() == 200
+
+  for (a, b) in between_halves { cluster.heal(a, b) }
+  arrived.append(settled_arrivals(edit cluster))
+  expect arrived.size == 380
+
+  for ref in take arrived { cluster.release(ref) }
+  cluster.settle()
+  expect freed_values(() => cluster.next_freed()).sorted() == List.filled_by(380, n => n)
+  expect cluster.unacknowledged() == 0
 }
 
 // Ticks may be common or rare, and a link may be cut many times in a row.

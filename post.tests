@@ -150,36 +150,48 @@ test "with no limit, an acknowledgement takes at most 88 bytes, and 65 for each 
   expect made.size == 1 and made[0].encode().size <= 88 + 65 * gaps
 }
 
-test "a batch's size is worked out exactly when all its numbers are the largest" {
-  most = u32.max_value()
-  handle = Handle { slot: most, generation: most }
-  one = Return { account: Account { node: most, kind: :object, handle }, amount: Int.max_value() }
-  var link = Link { next_sequence: (1 << 56) - 1 }
-  batch = link.number(Sender { node: most, run: most, resends: true }, most, :returns([one, one]))
+const most = u32.max_value()
+const widest_sender = Sender { node: most, run: most, resends: true }
+const widest_handle = Handle { slot: most, generation: most }
 
-  // Only its count and its number could take more.
-  expect return_size(one.account, one.amount) == 39
-  expect batch.encode().size + 8 + 1 == frame_size + 2 * 39
+// A number under 24 takes one byte, and the widest takes nine.
+const widest_number = 1 << 56
+const saved_by_small_number = 9 - 1
+
+// A field's name takes two bytes, and a case takes one more than its name.
+const name_size = 2
+const case_size = name_size + 1
+
+// A message whose nodes, run and number take as many bytes as they can.
+fn widest_message(take body: Body) -> Message {
+  Message { from: most, to: most, run: most, sequence: widest_number, body, is_kept: true }
 }
 
-test "so are a reference's and a span's" {
-  most = u32.max_value()
-  handle = Handle { slot: most, generation: most }
-  sender_at_most = Sender { node: most, run: most, resends: true }
-  share = Share { account: Account { node: most, kind: :forwarder, handle }, weight: most }
-  var link = Link { next_sequence: (1 << 56) - 1 }
-  body: Body = :reference(ObjectId { owner: most, handle, run: most }, share)
-  message = link.number(sender_at_most, most, body)
-  expect message.encode().size + 1 == reference_size
+test "a reference whose numbers are all the widest takes just the bytes that are allowed for it" {
+  object = ObjectId { owner: most, handle: widest_handle, run: most }
+  forwarder = Account { node: most, kind: :forwarder, handle: widest_handle }
+  reference = widest_message(:reference(object, Share { account: forwarder, weight: most }))
+  expect reference.encode().size == reference_size
+}
 
-  span = Span { first: 1 << 56, count: 1 << 56, bits: u64.max_value() }
-  acknowledgement = Message {
-    ..message,
-    sequence: 0,
-    body: :acknowledgement([span, span]),
-    is_kept: false,
-  }
+test "a batch whose numbers are all the widest has bytes to spare only in its count" {
+  object = Account { node: most, kind: :object, handle: widest_handle }
+  one = Return { account: object, amount: Int.max_value() }
+  size = return_size(one.account, one.amount)
+  expect size == 39  // README.md gives this.
 
-  expect span_size(span) == 27
-  expect acknowledgement.encode().size == 42 + 2 * 27 and 42 + 8 <= frame_size
+  batch = widest_message(:returns([one, one]))
+  expect batch.encode().size == frame_size - saved_by_small_number + 2 * size
+}
+
+test "an acknowledgement of the widest spans has bytes to spare for the widest count" {
+  span = Span { first: widest_number, count: widest_number, bits: u64.max_value() }
+  expect span_size(span) == 3 * 9
+
+  // Its count and its number are small, and it has no `kept` case around it. But its list has one
+  // more name than a batch's, since a span has three fields to a return's two.
+  spare = 2 * saved_by_small_number + case_size - name_size
+  acknowledgement = widest_sender.acknowledgement(most, [span, span])
+  expect acknowledgement.encode().size == frame_size - spare + 2 * span_size(span)
+  expect spare >= saved_by_small_number
 }

@@ -1,8 +1,8 @@
 // Simulated nodes on a simulated network, with a count of what they did and what it cost.
 
+import ./messages { Message }
 import ./network { Link, LossPercent, Network, RepeatPercent, Routed, Ticks }
 import ./node { Freed, Node, Options, Ref, can_merge }
-import ./post { Message }
 import ./shares { NodeId, ObjectId }
 
 // How the simulation behaves. The same settings and calls always give the same run.

@@ -112,11 +112,11 @@ test "the report counts the messages that were really on the network" (seed: Int
   }
 
   report = cluster.report
-  messages = seen.values()
-  expect report.reference_messages == messages.count(one => one.body is :reference(_, _))
-  expect report.return_messages == messages.count(one => one.body is :returns(_))
-  expect report.returns == messages.sum(one => one.return_count())
-  expect report.repeats == deliveries - messages.size
+  sent = seen.values()
+  expect report.reference_messages == sent.count(one => one.body is :reference(_, _))
+  expect report.return_messages == sent.count(one => one.body is :returns(_))
+  expect report.returns == sent.sum(one => one.return_count())
+  expect report.repeats == deliveries - sent.size
 }
 
 // With no repeats, and every delay one tick, each message that's sent is seen on the network once.

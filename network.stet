@@ -1,7 +1,7 @@
 // A simulated network that delays, reorders, repeats and loses what it carries.
 
 import random
-import ./post { Message }
+import ./messages { Message }
 import ./shares { NodeId }
 
 // A span of simulated time. The network keeps a list for each tick of its longest delay.

@@ -2,8 +2,9 @@
 // does no input or output, so its caller carries the messages.
 
 import ./ledger { Amount, Handle, Ledger, sum_is_zero }
+import ./messages { Message, Return, Sender, is_all_for, weight_in }
 import ./outbox { Outbox, ResendWait }
-import ./post { BatchSize, Message, Post, Return, Sender, is_all_for, weight_in }
+import ./post { BatchSize, Post }
 import ./receipts { Sequence }
 import ./shares { Account, FreshWeight, NodeId, ObjectId, RunNumber, Share }
 import ./sizes { MessageLimit }

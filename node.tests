@@ -1,5 +1,5 @@
 import ./ledger { Handle }
-import ./post { Body }
+import ./messages { Body }
 import ./receipts { Span }
 import ./shares { Kind }
 import ./tests/helpers { flush_one, hand_over }
@@ -275,9 +275,9 @@ test "what an acknowledgement says of messages that haven't been handed over is 
   _ = owner.receive(everything)
   expect owner.unacknowledged() == 0
 
-  messages: List<Message> = [flush_one(edit owner), owner.pack(owner.create("b"), 1)]
+  later: List<Message> = [flush_one(edit owner), owner.pack(owner.create("b"), 1)]
   expect owner.unacknowledged() == 2
-  for message in messages { _ = other.receive(message) }
+  for message in later { _ = other.receive(message) }
   _ = owner.receive(flush_one(edit other))
   expect owner.unacknowledged() == 0
 }

@@ -1,7 +1,7 @@
 // The messages that a node has handed over and that haven't been acknowledged, and when each is due
 // to be handed over again.
 
-import ./post { Message }
+import ./messages { Message }
 import ./receipts { Receipts, Sequence, Span, covers }
 import ./shares { NodeId }
 

@@ -1,190 +1,11 @@
 // A node's traffic with other nodes. It numbers the messages that go out, gathers returns into
 // batches, and remembers and acknowledges the messages that have come in.
 
-import bytes { Bytes }
-import crc
 import ./ledger { Amount }
+import ./messages { Body, Message, MessageId, Return, Sender }
 import ./receipts { Receipts, Sequence, Span, covers }
-import ./shares { Account, NodeId, ObjectId, RunNumber, Share }
-import ./sizes { MessageLimit, frame_size, reference_size, return_size, span_size }
-
-// Weight on its way back to the account that issued it.
-internal data Return { account: Account, amount: Amount }
-
-// How much of this account's weight some returns have.
-internal spec fn weight_in(batch: [Return], account: Account) -> Int {
-  claim result >= 0
-
-  batch.sum(one => if one.account == account { one.amount } else { 0 })
-}
-
-internal spec fn is_all_for(batch: [Return], node: NodeId) -> Bool {
-  every one in batch { one.account.node == node }
-}
-
-internal type Body =
-  | reference(ObjectId, Share)
-  | returns(List<Return>)
-  | acknowledgement(List<Span>)
-
-fn Body.is_in_run(self, run: RunNumber) -> Bool {
-  if self is :reference(object, _) { object.run == run } else { true }
-}
-
-// A reference, a batch of returns or an acknowledgement. It may be delivered in any order, and more
-// than once.
-pub type Message {
-  pub readonly from: NodeId,
-  pub readonly to: NodeId,
-  internal run: RunNumber,
-
-  // An acknowledgement takes no number, since a lost one would leave a gap forever. It has 0 here.
-  internal sequence: Sequence,
-  internal body: Body,
-
-  // Whether its sender keeps it until it's acknowledged.
-  internal is_kept: Bool,
-} where body.is_in_run(run) and not (is_kept and body is :acknowledgement(_))
-
-Message is Equal
-
-// A message as it's written. `is_kept` is a case here, because a field would change the bytes of
-// every message, and a node that knows nothing of resending couldn't read any of them.
-data Wire { from: NodeId, to: NodeId, run: RunNumber, sequence: Sequence, body: WireBody }
-
-type WireBody =
-  | reference(ObjectId, Share)
-  | returns(List<Return>)
-  | acknowledgement(List<Span>)
-  | kept(Body)
-
-Wire is Bytes
-
-fn Message.to_wire(self) -> Wire {
-  body: WireBody = match @body {
-    _ if @is_kept => :kept(@body)
-    :reference(object, share) => :reference(object, share)
-    :returns(batch) => :returns(batch)
-    :acknowledgement(summary) => :acknowledgement(summary)
-  }
-
-  Wire { from: @from, to: @to, run: @run, sequence: @sequence, body }
-}
-
-fn Message.from_wire(take wire: Wire) -> Message? {
-  is_kept = wire.body is :kept(_)
-  body: Body = match take wire.body {
-    :reference(object, share) => :reference(object, share)
-    :returns(batch) => :returns(batch)
-    :acknowledgement(summary) => :acknowledgement(summary)
-    :kept(:acknowledgement(_)) => return none
-    :kept(kept) => kept
-  }
-
-  if not body.is_in_run(wire.run) { return none }
-  Message { from: wire.from, to: wire.to, run: wire.run, sequence: wire.sequence, body, is_kept }
-}
-
-pub fn Message.is_acknowledgement(self) -> Bool { @body is :acknowledgement(_) }
-
-// The number of returns in a batch, or 0 for any other message.
-pub fn Message.return_count(self) -> Size {
-  if @body is :returns(returns) { returns.size } else { 0 }
-}
-
-// How much of this account's weight a message carries.
-internal spec fn Message.weight_from(self, account: Account) -> Int {
-  claim result >= 0
-
-  match @body {
-    :reference(_, share) => share.weight_from(account)
-    :returns(batch) => weight_in(batch, account)
-    :acknowledgement(_) => 0
-  }
-}
-
-// What tells one message from every other, though not from its own repeats.
-internal data MessageId { from: NodeId, to: NodeId, sequence: Sequence }
-
-internal spec fn Message.id(self) -> MessageId {
-  MessageId { from: @from, to: @to, sequence: @sequence }
-}
-
-// Whether this reference or batch says the right things about the node that made it.
-internal spec fn Message.is_from(self, sender: Sender) -> Bool {
-  @from == sender.node and @run == sender.run and @is_kept == sender.resends
-}
-
-// Whether this is an acknowledgement that covers the message with this number.
-internal spec fn Message.acknowledges(self, sequence: Sequence) -> Bool {
-  @body is :acknowledgement(summary) and covers(summary, sequence)
-}
-
-// Whether this is a batch whose returns are all for the node that it's addressed to.
-internal spec fn Message.is_batch(self) -> Bool {
-  @body is :returns(batch) and is_all_for(batch, @to)
-}
-
-// Whether this is a reference or a batch that a node could have made.
-internal spec fn Message.is_well_formed(self) -> Bool { @body is :reference(_, _) or @is_batch() }
-
-// The most bytes that `encode` gives for this message.
-spec fn Message.most_bytes(self) -> Int {
-  match @body {
-    :reference(_, _) => reference_size
-    :returns(batch) => frame_size + batch.sum(one => return_size(one.account, one.amount))
-    :acknowledgement(summary) => frame_size + summary.sum(span => span_size(span))
-  }
-}
-
-internal spec fn Message.fits(self, limit: MessageLimit?) -> Bool {
-  if limit is some(most) { @most_bytes() <= most } else { true }
-}
-
-const checksum_size = 4
-
-// Returns the message's fields, followed by their CRC-32C.
-pub fn Message.encode(self) -> List<u8> {
-  claim Message.decode(result) == self
-
-  // A proof can't see how a list is written.
-  tested claim result.size <= @most_bytes()
-
-  var encoded = bytes.encode(@to_wire())
-  encoded.put_le32(crc.crc32c(0, encoded))
-  encoded
-}
-
-// Returns none if the bytes aren't a message, or have been damaged. That doesn't stop a forger, who
-// can work out the checksum too.
-pub fn Message.decode(encoded: [u8]) -> Message? {
-  end = encoded.size - checksum_size
-  checksum = try encoded.le32(end)
-  if checksum != crc.crc32c(0, encoded[..end]) { return none }
-
-  // The fields say where they end, so this refuses bytes that were cut short or added to, even if
-  // their checksum happens to match.
-  Message.from_wire(try bytes.try_decode<Wire>(encoded[..end]))
-}
-
-// No message's bytes decode if any one of them is changed.
-pub proof fn changed_byte_is_refused(message: Message, intact: [u8], at: Size, byte: u8) {
-  require intact == message.encode() and at < intact.size and byte != intact[at]
-
-  claim every damaged: List<u8> {
-    if damaged == intact.with_item_at(at, byte) { Message.decode(damaged) is none }
-  }
-
-  end = intact.size - checksum_size
-  if at < end { crc.crc32c_shows_change(0, intact[..end], at, byte) }
-}
-
-// Nor do they with anything added at the end.
-pub proof fn added_bytes_are_refused(message: Message, longer: [u8]) {
-  require longer.starts_with(message.encode()) and longer != message.encode()
-
-  claim Message.decode(longer) is none
-}
+import ./shares { Account, NodeId, ObjectId, Share }
+import ./sizes { MessageLimit, frame_size, return_size, span_size }
 
 pub type BatchSize = Int where it >= 1
 
@@ -206,9 +27,6 @@ spec fn Link.fits(self, limit: MessageLimit?) -> Bool {
     true
   }
 }
-
-// What every message from one node says about that node.
-pub data Sender { node: NodeId, run: RunNumber, resends: Bool }
 
 pub type Post {
   pub readonly sender: Sender,
@@ -274,7 +92,7 @@ pub fn Post.new(sender: Sender, batch_size: BatchSize, limit: MessageLimit? = no
 fn Link.number(edit self, sender: Sender, to: NodeId, take body: Body) -> Message {
   sequence = @next_sequence
   @next_sequence += 1
-  Message { from: sender.node, to, run: sender.run, sequence, body, is_kept: sender.resends }
+  sender.message(to, sequence, body)
 }
 
 fn Link.close_batch(edit self, sender: Sender, to: NodeId) -> Message {
@@ -353,11 +171,6 @@ spec fn Link.is_fair(self, one: Message, sender: Sender, to: NodeId, limit: Mess
     and every sequence: Sequence {
       if one.acknowledges(sequence) { @received.has(sequence) }
     }
-}
-
-fn Sender.acknowledgement(self, to: NodeId, take summary: List<Span>) -> Message {
-  body: Body = :acknowledgement(summary)
-  Message { from: @node, to, run: @run, sequence: 0, body, is_kept: false }
 }
 
 // How many spans from the start of a summary fit in one acknowledgement.

@@ -1,5 +1,6 @@
 import random
 import ./ledger { Handle }
+import ./sizes { reference_size }
 
 const sender = Sender { node: 0, run: 0, resends: false }
 
@@ -163,9 +164,7 @@ const name_size = 2
 const case_size = name_size + 1
 
 // A message whose nodes, run and number take as many bytes as they can.
-fn widest_message(take body: Body) -> Message {
-  Message { from: most, to: most, run: most, sequence: widest_number, body, is_kept: true }
-}
+fn widest_message(take body: Body) -> Message { widest_sender.message(most, widest_number, body) }
 
 test "a reference whose numbers are all the widest takes just the bytes that are allowed for it" {
   object = ObjectId { owner: most, handle: widest_handle, run: most }

@@ -6,8 +6,8 @@
 // order.
 
 import ./cluster { Cluster }
+import ./messages { Message, MessageId }
 import ./node { Node, Options, Ref, Rejected, only_forwarders_forward }
-import ./post { Message, MessageId }
 import ./receipts { Sequence }
 import ./shares { Account, NodeId, ObjectId, RunNumber, Share }
 
@@ -139,8 +139,8 @@ spec fn in_own_references(refs: [Ref], account: Account) -> Int {
   refs.sum(ref => if ref.holder == account.node { ref.share.weight_from(account) } else { 0 })
 }
 
-spec fn in_messages(messages: [Message], account: Account) -> Int {
-  messages.sum(message => message.weight_from(account))
+spec fn in_messages(sent: [Message], account: Account) -> Int {
+  sent.sum(message => message.weight_from(account))
 }
 
 spec fn is_received(nodes: [Node<Int>], id: MessageId) -> Bool {

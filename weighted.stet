@@ -5,6 +5,7 @@ pub module
 
 import ./cluster
 import ./ledger
+import ./messages
 import ./network
 import ./node
 import ./outbox
@@ -29,7 +30,7 @@ pub type FreshWeight = shares.FreshWeight
 pub type BatchSize = post.BatchSize
 pub type ResendWait = outbox.ResendWait
 pub type MessageLimit = sizes.MessageLimit
-pub type Message = post.Message
+pub type Message = messages.Message
 pub type Rejected = node.Rejected
 
 pub type Ref = node.Ref

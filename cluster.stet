@@ -82,10 +82,10 @@ Report is Shown {
 
 type Member<T: Owned> {
   node: Node<T>,
-  has_timer: Bool = false,
+  has_flush_timer: Bool = false,
 
   // When to look for the node's resends next. None is due before then.
-  alarm: Size? = none,
+  resend_due: Size? = none,
 }
 
 type Timer { due: Size, node: NodeId }
@@ -98,10 +98,10 @@ pub unique type Cluster<T: Owned> {
   batch_wait: Ticks,
 
   // When each node has to flush. They all wait as long, so a queue keeps the timers in order.
-  timers: Deque<Timer> = Deque(),
+  flush_timers: Deque<Timer> = Deque(),
 
-  // The members' alarms, among some that have been replaced by earlier ones.
-  alarms: Heap<Timer> = Heap(),
+  // A timer for each member's `resend_due`, among some that have been replaced by earlier ones.
+  resend_timers: Heap<Timer> = Heap(),
   unacknowledged_count: Size = 0,
   cut_links: Set<Link> = Set(),
 
@@ -161,8 +161,8 @@ pub fn Cluster.weight_of(self, object: ObjectId) -> Int {
 // Copies a reference on the node that holds it, by giving the copy half of its weight.
 pub fn Cluster.split(edit self, edit ref: Ref) -> Ref {
   // No message is sent, queued or counted, and a return that's waiting goes no sooner.
-  claim identical(@network, old @network) and identical(@timers, old @timers)
-  claim @members.size == old @members.size and identical(@alarms, old @alarms)
+  claim identical(@network, old @network) and identical(@flush_timers, old @flush_timers)
+  claim @members.size == old @members.size and identical(@resend_timers, old @resend_timers)
   claim every id, member in @members {
     identical(member.node.post, (old @members)[id].node.post)
       and identical(member.node.outbox, (old @members)[id].node.outbox)
@@ -250,19 +250,19 @@ pub fn Cluster.tick(edit self) {
     if @network.maybe_repeat(message) { @report.repeats += 1 }
   }
 
-  while @timers.first() is some(timer) and timer.due <= @now() {
-    decreases @timers.size
+  while @flush_timers.first() is some(timer) and timer.due <= @now() {
+    decreases @flush_timers.size
 
     id = timer.node
-    @timers.pop_front()
-    @members[id].has_timer = false
+    @flush_timers.pop_front()
+    @members[id].has_flush_timer = false
     @members[id].node.flush()
     @send_batches(id)
   }
 
-  while @alarms.peek() is some(alarm) and alarm.due <= @now() {
-    @alarms.pop(is_earlier)
-    if @members[alarm.node].alarm == alarm.due { @resend_from(alarm.node) }
+  while @resend_timers.peek() is some(timer) and timer.due <= @now() {
+    @resend_timers.pop(is_earlier)
+    if @members[timer.node].resend_due == timer.due { @resend_from(timer.node) }
   }
 }
 
@@ -278,7 +278,7 @@ fn Cluster.deliver(edit self, message: Message) {
   @unacknowledged_count -= unacknowledged_before - node.unacknowledged()
   if take arrived is some(ref) {
     @arrivals.push_back(ref)
-    if message.is_kept { @start_timer(message.to) }
+    if message.is_kept { @start_flush_timer(message.to) }
   } else {
     @collect_from(message.to)
   }
@@ -292,14 +292,17 @@ fn Cluster.collect_from(edit self, id: NodeId) {
     @report.objects_freed += 1
   }
 
-  if member.node.waiting_returns() > 0 or member.node.owes_acknowledgement() { @start_timer(id) }
+  if member.node.waiting_returns() > 0 or member.node.owes_acknowledgement() {
+    @start_flush_timer(id)
+  }
+
   @send_batches(id)
 }
 
 // Starts a node's wait for its next flush, unless that's already running.
-fn Cluster.start_timer(edit self, id: NodeId) {
-  if not replace(edit @members[id].has_timer, true) {
-    @timers.push_back(Timer { due: @network.now + @batch_wait, node: id })
+fn Cluster.start_flush_timer(edit self, id: NodeId) {
+  if not replace(edit @members[id].has_flush_timer, true) {
+    @flush_timers.push_back(Timer { due: @network.now + @batch_wait, node: id })
   }
 }
 
@@ -321,7 +324,7 @@ fn Cluster.send_batches(edit self, id: NodeId) {
 // Sends a message that a node has just handed over for the first time.
 fn Cluster.send_new(edit self, take message: Message) {
   if message.is_kept {
-    @set_alarm(message.from)
+    @set_resend_timer(message.from)
     if @cut_links.has(message.link()) { @stranded += 1 }
   }
 
@@ -339,18 +342,18 @@ fn Cluster.resend_from(edit self, id: NodeId) {
     @transmit(message)
   }
 
-  @members[id].alarm = none
-  @set_alarm(id)
+  @members[id].resend_due = none
+  @set_resend_timer(id)
 }
 
-// Makes sure that a node's alarm goes off no later than its next resend is due.
-fn Cluster.set_alarm(edit self, id: NodeId) {
+// Makes sure that a node's resend timer goes off no later than its next resend is due.
+fn Cluster.set_resend_timer(edit self, id: NodeId) {
   edit member = @members[id]
   due = member.node.outbox.next_due() else return
-  if member.alarm is some(alarm) and alarm <= due { return }
+  if member.resend_due is some(current) and current <= due { return }
 
-  member.alarm = due
-  @alarms.push(Timer { due, node: id }, is_earlier)
+  member.resend_due = due
+  @resend_timers.push(Timer { due, node: id }, is_earlier)
 }
 
 // Cuts the link between two nodes. What's in transit on it is lost, and so is what's sent on it
@@ -385,7 +388,7 @@ pub fn Cluster.unacknowledged(self) -> Size { @unacknowledged_count }
 // Whether no message is in transit, none is unacknowledged unless its link is cut, and no node's
 // wait for a flush is still running.
 pub fn Cluster.is_quiet(self) -> Bool {
-  @network.in_transit == 0 and @timers.is_empty() and @unacknowledged_count == @stranded
+  @network.in_transit == 0 and @flush_timers.is_empty() and @unacknowledged_count == @stranded
 }
 
 // Ticks until the cluster is quiet.

@@ -461,7 +461,7 @@ test "on any network, each object is freed once, and only after its last drop" (
   expect load.cluster.report.forwarders_created > 0
 }
 
-// Works out the slow way what the cluster keeps running counts and alarms for.
+// Works out the slow way what the cluster keeps running counts and resend timers for.
 fn Cluster.check_resending(self) {
   var on_open_links = 0
   for member in @members {
@@ -476,7 +476,7 @@ fn Cluster.check_resending(self) {
   in_transit = @network.wheel.flat_map(due => due)
   expect in_transit.all(message => not @cut_links.has(message.link()))
   expect @unacknowledged() == @members.sum(member => member.node.unacknowledged())
-  expect @is_quiet() == (in_transit.is_empty() and @timers.is_empty() and on_open_links == 0)
+  expect @is_quiet() == (in_transit.is_empty() and @flush_timers.is_empty() and on_open_links == 0)
 }
 
 test "through loss and cuts, each object is freed once, and only after its last drop" (seed: Int) {

@@ -7,7 +7,7 @@ import crc
 import ./ledger { Amount }
 import ./receipts { Sequence, Span, covers }
 import ./shares { Account, NodeId, ObjectId, RunNumber, Share }
-import ./sizes { MessageLimit, frame_size, reference_size, return_size, span_size }
+import ./sizes { MessageLimit, overhead_size, reference_size, return_size, span_size }
 
 // A reference, a batch of returns or an acknowledgement. It may be delivered in any order, and more
 // than once.
@@ -111,8 +111,8 @@ internal spec fn Message.is_well_formed(self) -> Bool { @body is :reference(_, _
 spec fn Message.most_bytes(self) -> Int {
   match @body {
     :reference(_, _) => reference_size
-    :returns(batch) => frame_size + batch.sum(one => return_size(one.account, one.amount))
-    :acknowledgement(summary) => frame_size + summary.sum(span => span_size(span))
+    :returns(batch) => overhead_size + batch.sum(one => return_size(one.account, one.amount))
+    :acknowledgement(summary) => overhead_size + summary.sum(span => span_size(span))
   }
 }
 

@@ -12,9 +12,11 @@ pub type ResendWait = u16 where it >= 1
 const max_backoff = 8
 
 // When to resend a message, and the length of the wait that ends then.
-data Timer { due: Size, to: NodeId, sequence: Sequence, wait: Size }
+data ResendTimer { due: Size, to: NodeId, sequence: Sequence, wait: Size }
 
-fn is_earlier(a: Timer, b: Timer) -> Bool { (a.due, a.to, a.sequence) < (b.due, b.to, b.sequence) }
+fn is_earlier(a: ResendTimer, b: ResendTimer) -> Bool {
+  (a.due, a.to, a.sequence) < (b.due, b.to, b.sequence)
+}
 
 // What's kept for one other node.
 type Peer {
@@ -35,10 +37,10 @@ pub type Outbox {
 
   // Each message has one timer, which is only set again when its resend is taken. A forgotten
   // message's is dropped when it comes to the top, so the top one always has a message.
-  timers: Heap<Timer> = Heap(),
+  resend_timers: Heap<ResendTimer> = Heap(),
 }
   claim @size == @peers.values().sum(peer => peer.messages.size)
-  claim is_heap(@timers.items(), is_earlier)
+  claim is_heap(@resend_timers.items(), is_earlier)
 
   // It never gives up on a message, or waits longer than it should.
   claim every to: NodeId {
@@ -64,7 +66,7 @@ pub spec fn Outbox.longest_wait(self) -> Int {
 }
 
 pub spec fn Outbox.is_due_by(self, to: NodeId, sequence: Sequence, tick: Int) -> Bool {
-  any timer in @timers.items() {
+  any timer in @resend_timers.items() {
     timer.to == to and timer.sequence == sequence and timer.due <= tick
   }
 }
@@ -117,7 +119,7 @@ pub fn Outbox.keep(edit self, message: Message) {
   claim @has_only_gained(old self, message) and @size == old @size + Int(message.is_kept)
 
   wait = @first_wait else return
-  timer = Timer { due: @now + wait, to: message.to, sequence: message.sequence, wait }
+  timer = ResendTimer { due: @now + wait, to: message.to, sequence: message.sequence, wait }
   edit peer = @peers.get_or_insert_by(timer.to, () => Peer {})
   if peer.messages.has(timer.sequence) or peer.acknowledged.has(timer.sequence) {
     panic("a number is given to only one message")
@@ -126,7 +128,7 @@ pub fn Outbox.keep(edit self, message: Message) {
   peer.messages[timer.sequence] = message
   peer.end = max(peer.end, timer.sequence + 1)
   @size += 1
-  @timers.push(timer, is_earlier)
+  @resend_timers.push(timer, is_earlier)
 }
 
 // Forgets the messages that a node says it has accepted.
@@ -137,7 +139,7 @@ pub fn Outbox.forget(edit self, to: NodeId, summary: [Span]) {
   size_before = peer.messages.size
   peer.forget(summary)
   @size -= size_before - peer.messages.size
-  drop_spent_timers(edit @timers, @peers)
+  drop_spent_timers(edit @resend_timers, @peers)
 }
 
 fn Peer.forget(edit self, summary: [Span]) {
@@ -157,7 +159,7 @@ fn Peer.forget(edit self, summary: [Span]) {
   }
 }
 
-fn drop_spent_timers(edit timers: Heap<Timer>, peers: Map<NodeId, Peer>) {
+fn drop_spent_timers(edit timers: Heap<ResendTimer>, peers: Map<NodeId, Peer>) {
   claim if is_heap((old timers).items(), is_earlier) { is_heap(timers.items(), is_earlier) }
   claim every timer in (old timers).items() {
     if peers.get(timer.to) is some(peer) and peer.messages.has(timer.sequence) {
@@ -173,7 +175,7 @@ fn drop_spent_timers(edit timers: Heap<Timer>, peers: Map<NodeId, Peer>) {
 }
 
 // The tick at which the next resend is due.
-pub fn Outbox.next_due(self) -> Size? { @timers.peek()?.due }
+pub fn Outbox.next_due(self) -> Size? { @resend_timers.peek()?.due }
 
 // Returns a copy of the message that has been due for longest, and starts its next wait.
 pub fn Outbox.next_resend(edit self) -> Message? {
@@ -190,25 +192,29 @@ pub fn Outbox.next_resend(edit self) -> Message? {
   }
 
   first_wait = try @first_wait
-  timer = try @timers.peek()
+  timer = try @resend_timers.peek()
   if timer.due > @now { return none }
 
   wait = min(2 * timer.wait, max_backoff * Int(first_wait))
-  next = Timer { ..timer, due: @now + wait, wait }
-  @timers.replace_first(next, is_earlier)
+  next = ResendTimer { ..timer, due: @now + wait, wait }
+  @resend_timers.replace_first(next, is_earlier)
 
   // This message has the new timer, and every other message still has its own.
-  prove @timers.items().has(next)
-  prove every other in (old @timers).items() { other == timer or @timers.items().has(other) }
-
-  drop_spent_timers(edit @timers, @peers)
-  prove next.due <= @now + @longest_wait()
-  prove if @get(timer.to, timer.sequence) is not none { @timers.items().has(next) }
-  prove every other in (old @timers).items() {
-    if @get(other.to, other.sequence) is not none { other == timer or @timers.items().has(other) }
+  prove @resend_timers.items().has(next)
+  prove every other in (old @resend_timers).items() {
+    other == timer or @resend_timers.items().has(other)
   }
 
-  prove every other in (old @timers).items() {
+  drop_spent_timers(edit @resend_timers, @peers)
+  prove next.due <= @now + @longest_wait()
+  prove if @get(timer.to, timer.sequence) is not none { @resend_timers.items().has(next) }
+  prove every other in (old @resend_timers).items() {
+    if @get(other.to, other.sequence) is not none {
+      other == timer or @resend_timers.items().has(other)
+    }
+  }
+
+  prove every other in (old @resend_timers).items() {
     if @get(other.to, other.sequence) is not none and other.due <= @now + @longest_wait() {
       @is_due_by(other.to, other.sequence, @now + @longest_wait())
     }

@@ -5,12 +5,12 @@ import ./ledger { Amount }
 import ./messages { Body, Message, MessageId, Return, Sender }
 import ./receipts { Receipts, Sequence, Span, covers }
 import ./shares { Account, NodeId, ObjectId, Share }
-import ./sizes { MessageLimit, frame_size, return_size, span_size }
+import ./sizes { MessageLimit, overhead_size, return_size, span_size }
 
 pub type BatchSize = Int where it >= 1
 
 // The traffic with one other node.
-type Link {
+type Peer {
   next_sequence: Sequence = 0,
   received: Receipts = Receipts.new(),
   batch: Map<Account, Amount> = Map(),
@@ -19,10 +19,10 @@ type Link {
 }
 
 // Whether its count of bytes is right, and within the limit.
-spec fn Link.fits(self, limit: MessageLimit?) -> Bool {
+spec fn Peer.fits(self, limit: MessageLimit?) -> Bool {
   if limit is some(most) {
     @batch_bytes == @batch.entry_list().sum(entry => return_size(entry.key, entry.value))
-      and frame_size + @batch_bytes <= most
+      and overhead_size + @batch_bytes <= most
   } else {
     true
   }
@@ -32,9 +32,9 @@ pub type Post {
   pub readonly sender: Sender,
   batch_size: BatchSize,
   pub readonly limit: MessageLimit?,
-  links: Map<NodeId, Link> = Map(),
+  peers: Map<NodeId, Peer> = Map(),
 
-  // The nodes that were owed weight since the last flush, which then needn't visit every link.
+  // The nodes that were owed weight since the last flush, which then needn't visit every peer.
   to_flush: List<NodeId> = [],
 
   // The number of returns in batches that are still open.
@@ -46,8 +46,8 @@ pub type Post {
   pub readonly acknowledgements: Deque<Message> = Deque(),
 }
   // Weight is only ever addressed to the node that issued it.
-  claim every to, link in @links {
-    every account, _ in link.batch { account.node == to }
+  claim every to, peer in @peers {
+    every account, _ in peer.batch { account.node == to }
   }
   claim every batch in @closed_batches.items() { batch.is_from(@sender) and batch.is_batch() }
   claim every one in @acknowledgements.items() {
@@ -58,24 +58,24 @@ pub type Post {
   claim every one in @acknowledgements.items() {
     every sequence: Sequence {
       if one.acknowledges(sequence) {
-        @links.get(one.to) is some(link) and link.received.has(sequence)
+        @peers.get(one.to) is some(peer) and peer.received.has(sequence)
       }
     }
   }
 
   // Nothing is over the limit.
-  claim every _, link in @links { link.fits(@limit) }
+  claim every _, peer in @peers { peer.fits(@limit) }
   claim every batch in @closed_batches.items() { batch.fits(@limit) }
   claim every one in @acknowledgements.items() { one.fits(@limit) }
 
   // A flush overlooks no batch.
-  claim every to, link in @links {
-    if link.is_listed { @to_flush.has(to) } else { link.batch.is_empty() }
+  claim every to, peer in @peers {
+    if peer.is_listed { @to_flush.has(to) } else { peer.batch.is_empty() }
   }
 
 // How much of this account's weight is in a batch that's still open.
 pub spec fn Post.unflushed(self, account: Account) -> Int {
-  if @links.get(account.node) is some(link) { link.batch.get(account) else 0 } else { 0 }
+  if @peers.get(account.node) is some(peer) { peer.batch.get(account) else 0 } else { 0 }
 }
 
 // How much of this account's weight is in any batch that hasn't been handed over.
@@ -89,13 +89,13 @@ pub fn Post.new(sender: Sender, batch_size: BatchSize, limit: MessageLimit? = no
   Post { sender, batch_size, limit }
 }
 
-fn Link.number(edit self, sender: Sender, to: NodeId, take body: Body) -> Message {
+fn Peer.number(edit self, sender: Sender, to: NodeId, take body: Body) -> Message {
   sequence = @next_sequence
   @next_sequence += 1
   sender.message(to, sequence, body)
 }
 
-fn Link.close_batch(edit self, sender: Sender, to: NodeId) -> Message {
+fn Peer.close_batch(edit self, sender: Sender, to: NodeId) -> Message {
   claim result.is_from(sender) and result.to == to and result.sequence == old @next_sequence
   claim every account: Account {
     result.weight_from(account) == ((old @batch).get(account) else 0)
@@ -116,14 +116,14 @@ fn Link.close_batch(edit self, sender: Sender, to: NodeId) -> Message {
 }
 
 // What the batch's returns would take with this weight added. A larger amount may need more bytes.
-fn Link.bytes_with(self, account: Account, amount: Amount) -> Size {
+fn Peer.bytes_with(self, account: Account, amount: Amount) -> Size {
   earlier = @batch.get(account) else return @batch_bytes + return_size(account, amount)
   @batch_bytes - return_size(account, earlier) + return_size(account, earlier + amount)
 }
 
 // Acknowledges all that has arrived, in as many messages as the limit calls for. A span says which
 // messages it's about, so each of those can be read without the others.
-fn Link.acknowledge(
+fn Peer.acknowledge(
   self,
   sender: Sender,
   to: NodeId,
@@ -161,8 +161,9 @@ fn Link.acknowledge(
   }
 }
 
-// Whether a message is an acknowledgement on this link that fits, and only covers what has arrived.
-spec fn Link.is_fair(self, one: Message, sender: Sender, to: NodeId, limit: MessageLimit?) -> Bool {
+// Whether a message is an acknowledgement for this peer that fits, and only covers what has
+// arrived.
+spec fn Peer.is_fair(self, one: Message, sender: Sender, to: NodeId, limit: MessageLimit?) -> Bool {
   one.from == sender.node
     and one.to == to
     and one.run == sender.run
@@ -176,9 +177,9 @@ spec fn Link.is_fair(self, one: Message, sender: Sender, to: NodeId, limit: Mess
 // How many spans from the start of a summary fit in one acknowledgement.
 fn spans_that_fit(summary: [Span], limit: MessageLimit) -> Size {
   claim min(1, summary.size) <= result <= summary.size
-  claim frame_size + summary[..result].sum(span => span_size(span)) <= limit
+  claim overhead_size + summary[..result].sum(span => span_size(span)) <= limit
 
-  var size = frame_size
+  var size = overhead_size
   for at, span in summary {
     size += span_size(span)
     if size > limit { return at }
@@ -194,7 +195,7 @@ pub fn Post.pack(edit self, to: NodeId, object: ObjectId, share: Share) -> Messa
   claim every account: Account { @owed(account) == (old self).owed(account) }
   claim @has_only_sent(old self, result)
 
-  @links.get_or_insert_by(to, () => Link {}).number(@sender, to, :reference(object, share))
+  @peers.get_or_insert_by(to, () => Peer {}).number(@sender, to, :reference(object, share))
 }
 
 // Adds weight to the batch for its account's node, and closes that batch if it's then full. Weight
@@ -206,29 +207,29 @@ pub fn Post.queue_return(edit self, account: Account, amount: Amount) {
     @owed(other) == (old self).owed(other) + if other == account { amount } else { 0 }
   }
 
-  edit link = @links.get_or_insert_by(account.node, () => Link {})
+  edit peer = @peers.get_or_insert_by(account.node, () => Peer {})
   if @limit is some(most) {
-    if frame_size + link.bytes_with(account, amount) > most {
-      @waiting -= link.batch.size
-      @closed_batches.push_back(link.close_batch(@sender, account.node))
+    if overhead_size + peer.bytes_with(account, amount) > most {
+      @waiting -= peer.batch.size
+      @closed_batches.push_back(peer.close_batch(@sender, account.node))
     }
 
-    link.batch_bytes = u16(link.bytes_with(account, amount))
+    peer.batch_bytes = u16(peer.bytes_with(account, amount))
   }
 
-  size_before = link.batch.size
-  at = link.batch.position_or_insert(account, amount)
+  size_before = peer.batch.size
+  at = peer.batch.position_or_insert(account, amount)
   if at < size_before {
-    link.batch.value_at(at) += amount
+    peer.batch.value_at(at) += amount
     return
   }
 
   @waiting += 1
-  if link.batch.size >= @batch_size {
-    @waiting -= link.batch.size
-    @closed_batches.push_back(link.close_batch(@sender, account.node))
-  } else if not link.is_listed {
-    link.is_listed = true
+  if peer.batch.size >= @batch_size {
+    @waiting -= peer.batch.size
+    @closed_batches.push_back(peer.close_batch(@sender, account.node))
+  } else if not peer.is_listed {
+    peer.is_listed = true
     @to_flush.push(account.node)
   }
 }
@@ -253,13 +254,13 @@ fn Post.close_batches(edit self) {
   for at, to in @to_flush {
     invariant @has_no_traffic_since(old self)
     invariant every account: Account { @owed(account) == (old self).owed(account) }
-    invariant every id, link in @links {
-      if link.is_listed { @to_flush[at..].has(id) } else { link.batch.is_empty() }
+    invariant every id, peer in @peers {
+      if peer.is_listed { @to_flush[at..].has(id) } else { peer.batch.is_empty() }
     }
 
-    edit link = @links[to]
-    link.is_listed = false
-    if not link.batch.is_empty() { @closed_batches.push_back(link.close_batch(@sender, to)) }
+    edit peer = @peers[to]
+    peer.is_listed = false
+    if not peer.batch.is_empty() { @closed_batches.push_back(peer.close_batch(@sender, to)) }
   }
 
   @to_flush.clear()
@@ -272,7 +273,7 @@ fn Post.make_acknowledgements(edit self) {
   for to in @to_acknowledge {
     invariant every done in @to_acknowledge { _rest.has(done) or @has_acknowledged(done) }
 
-    @links[to].acknowledge(@sender, to, @limit, edit @acknowledgements)
+    @peers[to].acknowledge(@sender, to, @limit, edit @acknowledgements)
   }
 
   @to_acknowledge.clear()
@@ -294,7 +295,7 @@ pub fn Post.next_batch(edit self) -> Message? {
 }
 
 pub fn Post.has_received(self, from: NodeId, sequence: Sequence) -> Bool {
-  @links.get(from) is some(link) and link.received.has(sequence)
+  @peers.get(from) is some(peer) and peer.received.has(sequence)
 }
 
 pub fn Post.is_repeat(self, message: Message) -> Bool {
@@ -305,7 +306,7 @@ pub fn Post.mark_received(edit self, message: Message) {
   claim @has_only_received(old self, message)
   claim every account: Account { @owed(account) == (old self).owed(account) }
 
-  @links.get_or_insert_by(message.from, () => Link {}).received.add(message.sequence)
+  @peers.get_or_insert_by(message.from, () => Peer {}).received.add(message.sequence)
   @owe_acknowledgement(message)
 }
 
@@ -318,9 +319,9 @@ pub fn Post.owe_acknowledgement(edit self, message: Message) {
   if message.is_kept { @to_acknowledge.add(message.from) }
 }
 
-// Whether these acknowledgements cover all that has arrived on a link. With no limit, one of them
+// Whether these acknowledgements cover all that has arrived from a peer. With no limit, one of them
 // does that alone.
-spec fn Link.is_acknowledged_in(self, made: [Message], to: NodeId, limit: MessageLimit?) -> Bool {
+spec fn Peer.is_acknowledged_in(self, made: [Message], to: NodeId, limit: MessageLimit?) -> Bool {
   if limit is none {
     any one in made {
       one.to == to
@@ -336,7 +337,7 @@ spec fn Link.is_acknowledged_in(self, made: [Message], to: NodeId, limit: Messag
 }
 
 spec fn Post.has_acknowledged(self, to: NodeId) -> Bool {
-  @links.get(to) is some(link) and link.is_acknowledged_in(@acknowledgements.items(), to, @limit)
+  @peers.get(to) is some(peer) and peer.is_acknowledged_in(@acknowledgements.items(), to, @limit)
 }
 
 // Whether it has made those for each node that was owed any, and for no others. With no limit,
@@ -371,7 +372,7 @@ internal spec fn Post.times_sent(self, id: MessageId) -> Int {
   claim result <= 1
 
   is_numbered =
-    id.from == @sender.node and @links.get(id.to) is some(link) and id.sequence < link.next_sequence
+    id.from == @sender.node and @peers.get(id.to) is some(peer) and id.sequence < peer.next_sequence
   Int(is_numbered) - @closed_batches.items().count(batch => batch.id() == id)
 }
 

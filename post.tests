@@ -78,17 +78,17 @@ test "batches keep to any limit, lose no weight, and go early only when they hav
   var rng = random.new(seed), accounts = List<Account>(), owed = Map<Account, Int>()
   limit = any_limit(edit rng)
   var post = Post.new(from, 1_000_000, limit)
-  post.links[to] = Link {}
+  post.peers[to] = Peer {}
   for _ in 0..600 {
     if accounts.is_empty() or rng.chance(0.5) { accounts.push(any_account(edit rng, to)) }
     recent = rng.choice(accounts.last_items(8)) else panic("there's an account")
     amount = 1 + of_any_width(edit rng, 56)
     post.queue_return(recent, amount)
     owed.get_or_insert(recent, 0) += amount
-    post.links[to].next_sequence += of_any_width(edit rng, 46)
+    post.peers[to].next_sequence += of_any_width(edit rng, 46)
   }
 
-  expect post.waiting == post.links[to].batch.size
+  expect post.waiting == post.peers[to].batch.size
   post.flush()
   while post.next_batch() is some(message) {
     expect message.encode().size <= limit
@@ -109,11 +109,11 @@ test "acknowledgements keep to any limit, and together cover just what has arriv
   var rng = random.new(seed), arrived = List<Sequence>(), next = 0
   limit = any_limit(edit rng)
   var post = Post.new(from, 1, limit)
-  post.links[to] = Link {}
+  post.peers[to] = Peer {}
   for _ in 0..rng.between(1, 100) {
     next += of_any_width(edit rng, if rng.chance(0.1) { 48 } else { 8 })
     for _ in 0..=of_any_width(edit rng, 8) {
-      post.links[to].received.add(next)
+      post.peers[to].received.add(next)
       arrived.push(next)
       next += 1
     }
@@ -137,17 +137,17 @@ test "with no limit, an acknowledgement takes at most 88 bytes, and 65 for each 
   from: Sender,
   to: NodeId,
 ) {
-  var rng = random.new(seed), link = Link {}, next = 0, made = Deque<Message>()
+  var rng = random.new(seed), peer = Peer {}, next = 0, made = Deque<Message>()
   gaps = rng.below(4)
   for at in 0..=gaps {
     if at > 0 { next += 1 + of_any_width(edit rng, 52) }
     for _ in 0..=of_any_width(edit rng, 9) {
-      link.received.add(next)
+      peer.received.add(next)
       next += 1
     }
   }
 
-  link.acknowledge(from, to, none, edit made)
+  peer.acknowledge(from, to, none, edit made)
   expect made.size == 1 and made[0].encode().size <= 88 + 65 * gaps
 }
 
@@ -180,7 +180,7 @@ test "a batch whose numbers are all the widest has bytes to spare only in its co
   expect size == 39  // README.md gives this.
 
   batch = widest_message(:returns([one, one]))
-  expect batch.encode().size == frame_size - saved_by_small_number + 2 * size
+  expect batch.encode().size == overhead_size - saved_by_small_number + 2 * size
 }
 
 test "an acknowledgement of the widest spans has bytes to spare for the widest count" {
@@ -191,6 +191,6 @@ test "an acknowledgement of the widest spans has bytes to spare for the widest c
   // more name than a batch's, since a span has three fields to a return's two.
   spare = 2 * saved_by_small_number + case_size - name_size
   acknowledgement = widest_sender.acknowledgement(most, [span, span])
-  expect acknowledgement.encode().size == frame_size - spare + 2 * span_size(span)
+  expect acknowledgement.encode().size == overhead_size - spare + 2 * span_size(span)
   expect spare >= saved_by_small_number
 }

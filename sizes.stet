@@ -14,7 +14,7 @@ pub const reference_size = 117
 
 // The most that a batch or an acknowledgement takes apart from its returns or spans. That's its
 // nodes, run, number, count and checksum at their largest, and the names of its fields and cases.
-pub const frame_size = 59
+pub const overhead_size = 59
 
 // What a return adds to a batch. Its names and its account's kind take 15 bytes.
 pub fn return_size(account: Account, amount: Amount) -> Size {

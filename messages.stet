@@ -94,6 +94,10 @@ internal spec fn Message.is_from(self, sender: Sender) -> Bool {
   @from == sender.node and @run == sender.run and @is_kept == sender.resends
 }
 
+internal spec fn Message.is_acknowledgement_from(self, sender: Sender) -> Bool {
+  @from == sender.node and @run == sender.run and @is_acknowledgement()
+}
+
 // Whether this is an acknowledgement that covers the message with this number.
 internal spec fn Message.acknowledges(self, sequence: Sequence) -> Bool {
   @body is :acknowledgement(summary) and covers(summary, sequence)

@@ -1,11 +1,12 @@
 // A node's traffic with other nodes. It numbers the messages that go out, gathers returns into
 // batches, and remembers and acknowledges the messages that have come in.
 
+import ./acknowledging { acknowledge, cover_all_received }
 import ./ledger { Amount }
 import ./messages { Body, Message, MessageId, Return, Sender }
-import ./receipts { Receipts, Sequence, Span, covers }
+import ./receipts { Receipts, Sequence }
 import ./shares { Account, NodeId, ObjectId, Share }
-import ./sizes { MessageLimit, overhead_size, return_size, span_size }
+import ./sizes { MessageLimit, overhead_size, return_size }
 
 pub type BatchSize = Int where it >= 1
 
@@ -50,9 +51,7 @@ pub type Post {
     every account, _ in peer.batch { account.node == to }
   }
   claim every batch in @closed_batches.items() { batch.is_from(@sender) and batch.is_batch() }
-  claim every one in @acknowledgements.items() {
-    one.from == @sender.node and one.run == @sender.run and one.is_acknowledgement()
-  }
+  claim every one in @acknowledgements.items() { one.is_acknowledgement_from(@sender) }
 
   // Nothing is acknowledged that hasn't been received.
   claim every one in @acknowledgements.items() {
@@ -119,73 +118,6 @@ fn Peer.close_batch(edit self, sender: Sender, to: NodeId) -> Message {
 fn Peer.bytes_with(self, account: Account, amount: Amount) -> Size {
   earlier = @batch.get(account) else return @batch_bytes + return_size(account, amount)
   @batch_bytes - return_size(account, earlier) + return_size(account, earlier + amount)
-}
-
-// Acknowledges all that has arrived, in as many messages as the limit calls for. A span says which
-// messages it's about, so each of those can be read without the others.
-fn Peer.acknowledge(
-  self,
-  sender: Sender,
-  to: NodeId,
-  limit: MessageLimit?,
-  edit made: Deque<Message>,
-) {
-  spec before = (old made).items()
-
-  claim made.size >= before.size and made.items()[..before.size] == before
-  claim limit is not none or made.size == before.size + 1
-  claim @is_acknowledged_in(made.items(), to, limit)
-  claim every one in made.items()[before.size..] { @is_fair(one, sender, to, limit) }
-
-  summary = @received.summary()
-  most = limit else {
-    made.push_back(sender.acknowledgement(to, summary))
-    return
-  }
-
-  var start = 0
-  while start < summary.size {
-    decreases summary.size - start
-    invariant 0 <= start <= summary.size
-    invariant made.size >= before.size and made.items()[..before.size] == before
-    invariant every one in made.items()[before.size..] { @is_fair(one, sender, to, limit) }
-    invariant every sequence: Sequence {
-      if covers(summary[..start], sequence) {
-        any one in made.items() { one.to == to and one.acknowledges(sequence) }
-      }
-    }
-
-    end = start + spans_that_fit(summary[start..], most)
-    made.push_back(sender.acknowledgement(to, copy summary[start..end]))
-    start = end
-  }
-}
-
-// Whether a message is an acknowledgement for this peer that fits, and only covers what has
-// arrived.
-spec fn Peer.is_fair(self, one: Message, sender: Sender, to: NodeId, limit: MessageLimit?) -> Bool {
-  one.from == sender.node
-    and one.to == to
-    and one.run == sender.run
-    and one.is_acknowledgement()
-    and one.fits(limit)
-    and every sequence: Sequence {
-      if one.acknowledges(sequence) { @received.has(sequence) }
-    }
-}
-
-// How many spans from the start of a summary fit in one acknowledgement.
-fn spans_that_fit(summary: [Span], limit: MessageLimit) -> Size {
-  claim min(1, summary.size) <= result <= summary.size
-  claim overhead_size + summary[..result].sum(span => span_size(span)) <= limit
-
-  var size = overhead_size
-  for at, span in summary {
-    size += span_size(span)
-    if size > limit { return at }
-  }
-
-  summary.size
 }
 
 pub fn Post.pack(edit self, to: NodeId, object: ObjectId, share: Share) -> Message {
@@ -273,7 +205,7 @@ fn Post.make_acknowledgements(edit self) {
   for to in @to_acknowledge {
     invariant every done in @to_acknowledge { _rest.has(done) or @has_acknowledged(done) }
 
-    @peers[to].acknowledge(@sender, to, @limit, edit @acknowledgements)
+    acknowledge(@peers[to].received, @sender, to, @limit, edit @acknowledgements)
   }
 
   @to_acknowledge.clear()
@@ -319,25 +251,9 @@ pub fn Post.owe_acknowledgement(edit self, message: Message) {
   if message.is_kept { @to_acknowledge.add(message.from) }
 }
 
-// Whether these acknowledgements cover all that has arrived from a peer. With no limit, one of them
-// does that alone.
-spec fn Peer.is_acknowledged_in(self, made: [Message], to: NodeId, limit: MessageLimit?) -> Bool {
-  if limit is none {
-    any one in made {
-      one.to == to
-        and every sequence: Sequence { one.acknowledges(sequence) == @received.has(sequence) }
-    }
-  } else {
-    every sequence: Sequence {
-      if @received.has(sequence) {
-        any one in made { one.to == to and one.acknowledges(sequence) }
-      }
-    }
-  }
-}
-
 spec fn Post.has_acknowledged(self, to: NodeId) -> Bool {
-  @peers.get(to) is some(peer) and peer.is_acknowledged_in(@acknowledgements.items(), to, @limit)
+  @peers.get(to) is some(peer)
+    and cover_all_received(@acknowledgements.items(), peer.received, to, @limit)
 }
 
 // Whether it has made those for each node that was owed any, and for no others. With no limit,

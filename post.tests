@@ -1,6 +1,7 @@
 import random
 import ./ledger { Handle }
-import ./sizes { reference_size }
+import ./receipts { Span }
+import ./sizes { reference_size, span_size }
 
 const sender = Sender { node: 0, run: 0, resends: false }
 
@@ -137,17 +138,17 @@ test "with no limit, an acknowledgement takes at most 88 bytes, and 65 for each 
   from: Sender,
   to: NodeId,
 ) {
-  var rng = random.new(seed), peer = Peer {}, next = 0, made = Deque<Message>()
+  var rng = random.new(seed), received = Receipts.new(), next = 0, made = Deque<Message>()
   gaps = rng.below(4)
   for at in 0..=gaps {
     if at > 0 { next += 1 + of_any_width(edit rng, 52) }
     for _ in 0..=of_any_width(edit rng, 9) {
-      peer.received.add(next)
+      received.add(next)
       next += 1
     }
   }
 
-  peer.acknowledge(from, to, none, edit made)
+  acknowledge(received, from, to, none, edit made)
   expect made.size == 1 and made[0].encode().size <= 88 + 65 * gaps
 }
 

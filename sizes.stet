@@ -34,6 +34,20 @@ pub fn span_size(span: Span) -> Size {
   number_size(u64(span.first)) + number_size(u64(span.count)) + number_size(span.bits)
 }
 
+// How many spans from the start of a summary fit in one acknowledgement.
+pub fn spans_that_fit(summary: [Span], limit: MessageLimit) -> Size {
+  claim min(1, summary.size) <= result <= summary.size
+  claim overhead_size + summary[..result].sum(span => span_size(span)) <= limit
+
+  var size = overhead_size
+  for at, span in summary {
+    size += span_size(span)
+    if size > limit { return at }
+  }
+
+  summary.size
+}
+
 // A number under 24 takes one byte, and any other takes one more than it needs.
 fn number_size(number: u64) -> Size {
   claim 1 <= result <= if number < 1 << 32 { 5 } else { 9 }

@@ -2,10 +2,9 @@
 // hasn't, or the peer would stop resending it. Together they must cover every message that has, or
 // the peer would resend it forever.
 
-import ./messages { Message, Sender }
+import ./messages { Message, MessageLimit, Sender, spans_that_fit }
 import ./receipts { Receipts, Sequence, covers }
 import ./shares { NodeId }
-import ./sizes { MessageLimit, spans_that_fit }
 
 spec fn covers_only_received(one: Message, received: Receipts) -> Bool {
   every sequence: Sequence {

@@ -1,13 +1,12 @@
-// What a message is. wire.stet has its bytes.
+// What a message is. wire.stet writes and reads its bytes, and sizes.stet counts them.
 
-part wire
+part sizes, wire
 
 import bytes { Bytes }
 import crc
 import ./ledger { Amount }
 import ./receipts { Sequence, Span, covers }
 import ./shares { Account, NodeId, ObjectId, RunNumber, Share }
-import ./sizes { MessageLimit, overhead_size, reference_size, return_size, span_size }
 
 // A reference, a batch of returns or an acknowledgement. It may be delivered in any order, and more
 // than once.
@@ -110,16 +109,3 @@ internal spec fn Message.is_batch(self) -> Bool {
 
 // Whether this is a reference or a batch that a node could have made.
 internal spec fn Message.is_well_formed(self) -> Bool { @body is :reference(_, _) or @is_batch() }
-
-// The most bytes that `encode` gives for this message.
-spec fn Message.most_bytes(self) -> Int {
-  match @body {
-    :reference(_, _) => reference_size
-    :returns(batch) => overhead_size + batch.sum(one => return_size(one.account, one.amount))
-    :acknowledgement(summary) => overhead_size + summary.sum(span => span_size(span))
-  }
-}
-
-internal spec fn Message.fits(self, limit: MessageLimit?) -> Bool {
-  if limit is some(most) { @most_bytes() <= most } else { true }
-}

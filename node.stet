@@ -2,12 +2,11 @@
 // does no input or output, so its caller carries the messages.
 
 import ./ledger { Amount, Handle, Ledger, sum_is_zero }
-import ./messages { Message, Return, Sender, is_all_for, weight_in }
+import ./messages { Message, MessageLimit, Return, Sender, is_all_for, weight_in }
 import ./outbox { Outbox, ResendWait }
 import ./post { BatchSize, Post }
 import ./receipts { Sequence }
 import ./shares { Account, FreshWeight, NodeId, ObjectId, RunNumber, Share }
-import ./sizes { MessageLimit }
 
 pub data Options {
   // The weight of a new object or forwarder. The default can be halved 31 times.

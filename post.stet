@@ -3,10 +3,11 @@
 
 import ./acknowledging { acknowledge, cover_all_received }
 import ./ledger { Amount }
-import ./messages { Body, Message, MessageId, Return, Sender }
+import ./messages {
+  Body, Message, MessageId, MessageLimit, Return, Sender, bytes_added, return_size, room_within,
+}
 import ./receipts { Receipts, Sequence }
 import ./shares { Account, NodeId, ObjectId, Share }
-import ./sizes { MessageLimit, overhead_size, return_size }
 
 pub type BatchSize = Int where it >= 1
 
@@ -23,7 +24,7 @@ type Peer {
 spec fn Peer.fits(self, limit: MessageLimit?) -> Bool {
   if limit is some(most) {
     @batch_bytes == @batch.entry_list().sum(entry => return_size(entry.key, entry.value))
-      and overhead_size + @batch_bytes <= most
+      and @batch_bytes <= room_within(most)
   } else {
     true
   }
@@ -114,12 +115,6 @@ fn Peer.close_batch(edit self, sender: Sender, to: NodeId) -> Message {
   @number(sender, to, :returns(returns))
 }
 
-// What the batch's returns would take with this weight added. A larger amount may need more bytes.
-fn Peer.bytes_with(self, account: Account, amount: Amount) -> Size {
-  earlier = @batch.get(account) else return @batch_bytes + return_size(account, amount)
-  @batch_bytes - return_size(account, earlier) + return_size(account, earlier + amount)
-}
-
 pub fn Post.pack(edit self, to: NodeId, object: ObjectId, share: Share) -> Message {
   require object.run == @sender.run
 
@@ -141,12 +136,12 @@ pub fn Post.queue_return(edit self, account: Account, amount: Amount) {
 
   edit peer = @peers.get_or_insert_by(account.node, () => Peer {})
   if @limit is some(most) {
-    if overhead_size + peer.bytes_with(account, amount) > most {
+    if peer.batch_bytes + bytes_added(peer.batch, account, amount) > room_within(most) {
       @waiting -= peer.batch.size
       @closed_batches.push_back(peer.close_batch(@sender, account.node))
     }
 
-    peer.batch_bytes = u16(peer.bytes_with(account, amount))
+    peer.batch_bytes = u16(peer.batch_bytes + bytes_added(peer.batch, account, amount))
   }
 
   size_before = peer.batch.size

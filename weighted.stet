@@ -11,7 +11,6 @@ import ./node
 import ./outbox
 import ./post
 import ./shares
-import ./sizes
 
 // Simulated nodes and their network. Start here.
 pub type Cluster<T: Owned> = cluster.Cluster<T>
@@ -29,7 +28,7 @@ pub type RunNumber = shares.RunNumber
 pub type FreshWeight = shares.FreshWeight
 pub type BatchSize = post.BatchSize
 pub type ResendWait = outbox.ResendWait
-pub type MessageLimit = sizes.MessageLimit
+pub type MessageLimit = messages.MessageLimit
 pub type Message = messages.Message
 pub type Rejected = node.Rejected
 

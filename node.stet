@@ -1,10 +1,11 @@
 // One node's part in the protocol: the objects that it owns and the references that it holds. It
 // does no input or output, so its caller carries the messages.
 
+import ./batches { BatchSize }
 import ./ledger { Amount, Handle, Ledger, sum_is_zero }
 import ./messages { Message, MessageLimit, Return, Sender, is_all_for, weight_in }
 import ./outbox { Outbox, ResendWait }
-import ./post { BatchSize, Post }
+import ./post { Post }
 import ./receipts { Sequence }
 import ./shares { Account, FreshWeight, NodeId, ObjectId, RunNumber, Share }
 

@@ -1,33 +1,18 @@
-// A node's traffic with other nodes. It numbers the messages that go out, gathers returns into
-// batches, and remembers and acknowledges the messages that have come in.
+// A node's traffic with other nodes. It numbers the messages that go out, remembers those that have
+// come in, and decides when batches and acknowledgements are made.
 
 import ./acknowledging { acknowledge, cover_all_received }
+import ./batches { Batch, BatchSize }
 import ./ledger { Amount }
-import ./messages {
-  Body, Message, MessageId, MessageLimit, Return, Sender, bytes_added, return_size, room_within,
-}
+import ./messages { Body, Message, MessageId, MessageLimit, Sender }
 import ./receipts { Receipts, Sequence }
 import ./shares { Account, NodeId, ObjectId, Share }
-
-pub type BatchSize = Int where it >= 1
 
 // The traffic with one other node.
 type Peer {
   next_sequence: Sequence = 0,
   received: Receipts = Receipts.new(),
-  batch: Map<Account, Amount> = Map(),
-  batch_bytes: u16 = 0,     // What its returns take. They're only counted if there's a limit.
-  is_listed: Bool = false,  // Whether it's in `to_flush`.
-}
-
-// Whether its count of bytes is right, and within the limit.
-spec fn Peer.fits(self, limit: MessageLimit?) -> Bool {
-  if limit is some(most) {
-    @batch_bytes == @batch.entry_list().sum(entry => return_size(entry.key, entry.value))
-      and @batch_bytes <= room_within(most)
-  } else {
-    true
-  }
+  batch: Batch = Batch.new(),
 }
 
 pub type Post {
@@ -49,7 +34,7 @@ pub type Post {
 }
   // Weight is only ever addressed to the node that issued it.
   claim every to, peer in @peers {
-    every account, _ in peer.batch { account.node == to }
+    every account, _ in peer.batch.returns { account.node == to }
   }
   claim every batch in @closed_batches.items() { batch.is_from(@sender) and batch.is_batch() }
   claim every one in @acknowledgements.items() { one.is_acknowledgement_from(@sender) }
@@ -64,55 +49,27 @@ pub type Post {
   }
 
   // Nothing is over the limit.
-  claim every _, peer in @peers { peer.fits(@limit) }
+  claim every _, peer in @peers { peer.batch.fits(@limit) }
   claim every batch in @closed_batches.items() { batch.fits(@limit) }
   claim every one in @acknowledgements.items() { one.fits(@limit) }
 
   // A flush overlooks no batch.
   claim every to, peer in @peers {
-    if peer.is_listed { @to_flush.has(to) } else { peer.batch.is_empty() }
+    if peer.batch.is_listed { @to_flush.has(to) } else { peer.batch.returns.is_empty() }
   }
-
-// How much of this account's weight is in a batch that's still open.
-pub spec fn Post.unflushed(self, account: Account) -> Int {
-  if @peers.get(account.node) is some(peer) { peer.batch.get(account) else 0 } else { 0 }
-}
-
-// How much of this account's weight is in any batch that hasn't been handed over.
-pub spec fn Post.owed(self, account: Account) -> Int {
-  claim result >= 0
-
-  @unflushed(account) + @closed_batches.items().sum(batch => batch.weight_from(account))
-}
 
 pub fn Post.new(sender: Sender, batch_size: BatchSize, limit: MessageLimit? = none) -> Post {
   Post { sender, batch_size, limit }
 }
 
 fn Peer.number(edit self, sender: Sender, to: NodeId, take body: Body) -> Message {
+  claim result.is_from(sender) and result.to == to and result.sequence == old @next_sequence
+  claim identical(self, Peer { ..old self, next_sequence: @next_sequence })
+  claim @next_sequence == old @next_sequence + 1
+
   sequence = @next_sequence
   @next_sequence += 1
   sender.message(to, sequence, body)
-}
-
-fn Peer.close_batch(edit self, sender: Sender, to: NodeId) -> Message {
-  claim result.is_from(sender) and result.to == to and result.sequence == old @next_sequence
-  claim every account: Account {
-    result.weight_from(account) == ((old @batch).get(account) else 0)
-  }
-
-  claim if every account, _ in old @batch { account.node == to } { result.is_batch() }
-  claim every limit: MessageLimit? {
-    if (old self).fits(limit) { result.fits(limit) and @fits(limit) }
-  }
-
-  claim @batch.is_empty() and @batch_bytes == 0 and @next_sequence == old @next_sequence + 1
-  claim @is_listed == old @is_listed and identical(@received, old @received)
-
-  returns = @batch.map((account, amount) => Return { account, amount })
-  @batch.clear()
-  @batch_bytes = 0
-  @number(sender, to, :returns(returns))
 }
 
 pub fn Post.pack(edit self, to: NodeId, object: ObjectId, share: Share) -> Message {
@@ -125,9 +82,7 @@ pub fn Post.pack(edit self, to: NodeId, object: ObjectId, share: Share) -> Messa
   @peers.get_or_insert_by(to, () => Peer {}).number(@sender, to, :reference(object, share))
 }
 
-// Adds weight to the batch for its account's node, and closes that batch if it's then full. Weight
-// for an account that's already in the batch is added to that return, and doesn't make it fuller.
-// If the weight would take a batch over the limit, it goes in the next one.
+// Adds weight to the batch for its account's node, which may close a batch.
 pub fn Post.queue_return(edit self, account: Account, amount: Amount) {
   claim @has_no_traffic_since(old self)
   claim every other: Account {
@@ -135,28 +90,17 @@ pub fn Post.queue_return(edit self, account: Account, amount: Amount) {
   }
 
   edit peer = @peers.get_or_insert_by(account.node, () => Peer {})
-  if @limit is some(most) {
-    if peer.batch_bytes + bytes_added(peer.batch, account, amount) > room_within(most) {
-      @waiting -= peer.batch.size
-      @closed_batches.push_back(peer.close_batch(@sender, account.node))
-    }
-
-    peer.batch_bytes = u16(peer.batch_bytes + bytes_added(peer.batch, account, amount))
-  }
-
-  size_before = peer.batch.size
-  at = peer.batch.position_or_insert(account, amount)
-  if at < size_before {
-    peer.batch.value_at(at) += amount
-    return
-  }
+  added = peer.batch.add(account, amount, @batch_size, @limit)
+  if added is :joined { return }
 
   @waiting += 1
-  if peer.batch.size >= @batch_size {
-    @waiting -= peer.batch.size
-    @closed_batches.push_back(peer.close_batch(@sender, account.node))
-  } else if not peer.is_listed {
-    peer.is_listed = true
+  if take added is :closed(returns) {
+    @waiting -= returns.size
+    @closed_batches.push_back(peer.number(@sender, account.node, :returns(returns)))
+  }
+
+  if not peer.batch.is_listed and not peer.batch.returns.is_empty() {
+    peer.batch.is_listed = true
     @to_flush.push(account.node)
   }
 }
@@ -182,12 +126,14 @@ fn Post.close_batches(edit self) {
     invariant @has_no_traffic_since(old self)
     invariant every account: Account { @owed(account) == (old self).owed(account) }
     invariant every id, peer in @peers {
-      if peer.is_listed { @to_flush[at..].has(id) } else { peer.batch.is_empty() }
+      if peer.batch.is_listed { @to_flush[at..].has(id) } else { peer.batch.returns.is_empty() }
     }
 
     edit peer = @peers[to]
-    peer.is_listed = false
-    if not peer.batch.is_empty() { @closed_batches.push_back(peer.close_batch(@sender, to)) }
+    peer.batch.is_listed = false
+    if not peer.batch.returns.is_empty() {
+      @closed_batches.push_back(peer.number(@sender, to, :returns(peer.batch.take_returns())))
+    }
   }
 
   @to_flush.clear()
@@ -244,6 +190,20 @@ pub fn Post.owe_acknowledgement(edit self, message: Message) {
   claim message.is_kept or identical(self, old self)
 
   if message.is_kept { @to_acknowledge.add(message.from) }
+}
+
+// The rest is for claims.
+
+// How much of this account's weight is in a batch that's still open.
+pub spec fn Post.unflushed(self, account: Account) -> Int {
+  if @peers.get(account.node) is some(peer) { peer.batch.returns.get(account) else 0 } else { 0 }
+}
+
+// How much of this account's weight is in any batch that hasn't been handed over.
+pub spec fn Post.owed(self, account: Account) -> Int {
+  claim result >= 0
+
+  @unflushed(account) + @closed_batches.items().sum(batch => batch.weight_from(account))
 }
 
 spec fn Post.has_acknowledged(self, to: NodeId) -> Bool {

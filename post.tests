@@ -87,7 +87,7 @@ test "batches keep to any limit, lose no weight, and go early only when they hav
     post.peers[to].next_sequence += of_any_width(edit rng, 46)
   }
 
-  expect post.waiting == post.peers[to].batch.size
+  expect post.waiting == post.peers[to].batch.returns.size
   post.flush()
   while post.next_batch() is some(message) {
     expect message.encode().size <= limit

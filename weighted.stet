@@ -3,13 +3,13 @@
 
 pub module
 
+import ./batches
 import ./cluster
 import ./ledger
 import ./messages
 import ./network
 import ./node
 import ./outbox
-import ./post
 import ./shares
 
 // Simulated nodes and their network. Start here.
@@ -26,7 +26,7 @@ pub type NodeId = shares.NodeId
 pub type Options = node.Options
 pub type RunNumber = shares.RunNumber
 pub type FreshWeight = shares.FreshWeight
-pub type BatchSize = post.BatchSize
+pub type BatchSize = batches.BatchSize
 pub type ResendWait = outbox.ResendWait
 pub type MessageLimit = messages.MessageLimit
 pub type Message = messages.Message

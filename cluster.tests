@@ -1,4 +1,5 @@
 import random
+import ./network { items_in_wheel }
 import ./tests/helpers { move_to }
 
 test "an object is freed on its owner after its last reference is dropped elsewhere" {
@@ -100,7 +101,7 @@ test "the report counts the messages that were really on the network" (seed: Int
     }
 
     // With no longer delay, all of these are due at the next tick.
-    for message in cluster.network.wheel.flat_map(due => due) {
+    for message in items_in_wheel(cluster.network) {
       seen[(message.from, message.to, message.sequence)] = message
       deliveries += 1
     }
@@ -130,7 +131,7 @@ test "the report counts resends and acknowledgements apart from the rest" (seed:
   }
 
   while not cluster.is_quiet() {
-    sent.append(cluster.network.wheel.flat_map(due => due))
+    sent.append(items_in_wheel(cluster.network))
     cluster.tick()
     while cluster.next_arrival() is some(ref) { cluster.release(ref) }
   }
@@ -473,7 +474,7 @@ fn Cluster.check_resending(self) {
     }
   }
 
-  in_transit = @network.wheel.flat_map(due => due)
+  in_transit = items_in_wheel(@network)
   expect in_transit.all(message => not @cut_links.has(message.link()))
   expect @unacknowledged() == @members.sum(member => member.node.unacknowledged())
   expect @is_quiet() == (in_transit.is_empty() and @flush_timers.is_empty() and on_open_links == 0)

@@ -4,6 +4,10 @@ Parcel is Routed {
   fn link(self) -> Link { Link.between(0, @to) }
 }
 
+pub fn items_in_wheel<Item: Owned + Routed + Copy>(network: Network<Item>) -> List<Item> {
+  network.wheel.slots.flat_map(items => items)
+}
+
 fn deliveries(edit network: Network<Parcel>) -> List<Int> {
   var delivered = List<Int>()
   while network.in_transit > 0 {
@@ -63,7 +67,7 @@ test "cuts change nothing about when the other items arrive, or in what order" (
       uncut.send(parcel)
     }
 
-    carried = uncut.wheel.flat_map(items => items)
+    carried = items_in_wheel(uncut)
     for _ in 0..rng.below(1 << rng.below(7)) {
       to = u32(rng.below(100))
       on_link = carried.filter(one => one.to == to and not lost.has(one.number))

@@ -2,7 +2,8 @@
 
 import ./messages { Message }
 import ./network { Link, LossPercent, Network, RepeatPercent, Routed, Ticks }
-import ./node { Freed, Node, Options, Ref, can_merge }
+import ./node { Freed, Node, Ref, can_merge }
+import ./node_options { Options }
 import ./shares { NodeId, ObjectId }
 
 // How the simulation behaves. The same settings and calls always give the same run.

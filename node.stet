@@ -1,197 +1,18 @@
 // One node's part in the protocol: the objects that it owns and the references that it holds. It
 // does no input or output, so its caller carries the messages.
+//
+// refs.stet has `Ref`, and books.stet has the weight that a node has issued. The terms that the
+// claims use, such as `balance` and `at_home`, are in node_specs.stet.
 
-import ./batches { BatchSize }
+part books, node_specs, refs
+
 import ./ledger { Amount, Handle, Ledger, sum_is_zero }
-import ./messages { Message, MessageLimit, Return, Sender, is_all_for, weight_in }
-import ./outbox { Outbox, ResendWait }
+import ./messages { Message, Return, is_all_for, weight_in }
+import ./node_options { Options }
+import ./outbox { Outbox }
 import ./post { Post }
 import ./receipts { Sequence }
 import ./shares { Account, FreshWeight, NodeId, ObjectId, RunNumber, Share }
-
-pub data Options {
-  // The weight of a new object or forwarder. The default can be halved 31 times.
-  fresh_weight: FreshWeight = 1 << 31,
-
-  // The most returns in one message. With 1, each return goes at once in a message of its own. A
-  // batch goes with fewer if another could take it over `max_message_bytes`.
-  batch_size: BatchSize = 64,
-
-  // Nodes that work together have the same number, and refuse what comes from a run with another.
-  run: RunNumber = 0,
-
-  // With a wait, a node keeps each message until it's acknowledged, and first resends it after this
-  // many ticks. With none, it never resends.
-  resend_wait: ResendWait? = none,
-
-  // With a limit, a node makes no message that's larger, though it accepts larger ones from others.
-  max_message_bytes: MessageLimit? = none,
-}
-
-// The run is left out if it's 0, as it is in an ObjectId, and so is a wait or a limit that's none.
-Options is Shown {
-  fn text(self) -> Text {
-    run = if @run == 0 { "" } else { ", run: {@run}" }
-    wait = if @resend_wait is some(ticks) { ", resend_wait: {ticks}" } else { "" }
-    limit = if @max_message_bytes is some(most) { ", max_message_bytes: {most}" } else { "" }
-    "Options \{ fresh_weight: {@fresh_weight}, batch_size: {@batch_size}{run}{wait}{limit} }"
-  }
-}
-
-fn Options.sender(self, node: NodeId) -> Sender {
-  Sender { node, run: @run, resends: @resend_wait is not none }
-}
-
-// A reference to an object. It's unique, so the compiler refuses to copy one without splitting its
-// weight, or to use one that has been given up. One that's forgotten keeps its object alive.
-pub unique type Ref {
-  pub readonly object: ObjectId,
-  pub readonly holder: NodeId,
-  internal readonly share: Share,
-}
-
-pub fn Ref.weight(self) -> Int { @share.weight }
-
-// Whether the weight is a forwarder's, and not the object's own.
-pub fn Ref.is_forwarded(self) -> Bool { @share.account.kind == :forwarder }
-
-// Whether one reference could stand for both of these, and still be sent.
-internal spec fn can_merge(first: Ref, second: Ref) -> Bool {
-  first.object == second.object
-    and first.holder == second.holder
-    and first.share.account == second.share.account
-    and first.weight() + second.weight() < 1 << 32
-}
-
-// Whether this reference is as it was before, but for this much more weight.
-internal spec fn Ref.has_only_gained(self, before: Ref, weight: Int) -> Bool {
-  @object == before.object
-    and @holder == before.holder
-    and @share.account == before.share.account
-    and @weight() == before.weight() + weight
-}
-
-// An object whose weight has all come home.
-pub data Freed<T: Owned> { object: ObjectId, value: T }
-
-// Why a message was refused. None happens to one that reaches the node and run that it was made
-// for.
-pub type Rejected = wrong_node | unknown_weight | wrong_run
-
-Rejected is Shown {
-  fn text(self) -> Text {
-    match self {
-      :wrong_node => "the message is for another node"
-      :unknown_weight => "the message brings back weight that this node hasn't sent out"
-      :wrong_run => "the message is from another run"
-    }
-  }
-}
-
-// The weight that a node has issued. Each forwarder holds a share that was too light to split.
-type Books<T: Owned> { objects: Ledger<T>, forwarders: Ledger<Share> }
-
-spec fn Books.weight_of(self, account: Account) -> Int {
-  match account.kind {
-    :object => @objects.weight_of(account.handle)
-    :forwarder => @forwarders.weight_of(account.handle)
-  }
-}
-
-spec fn Books.away(self, account: Account) -> Int {
-  match account.kind {
-    :object => @objects.weight_away(account.handle)
-    :forwarder => @forwarders.weight_away(account.handle)
-  }
-}
-
-spec fn held_in(forwarders: Ledger<Share>, account: Account) -> Int {
-  claim result >= 0
-
-  forwarders.sum(share => share.weight_from(account))
-}
-
-// Whether the two differ at most in how much weight is away.
-spec fn Books.has_same_weights(self, before: Books<T>) -> Bool {
-  @objects.has_same_values(before.objects)
-    and @forwarders.has_same_values(before.forwarders)
-    and every account: Account {
-      held_in(@forwarders, account) == held_in(before.forwarders, account)
-    }
-}
-
-fn Books.mark_away(edit self, account: Account, amount: Amount) {
-  claim @has_same_weights(old self)
-  claim every other: Account {
-    if other.node == account.node {
-      @away(other) == (old self).away(other) + if other == account { amount } else { 0 }
-    }
-  }
-
-  match account.kind {
-    :object => @objects.mark_away(account.handle, amount)
-    :forwarder => @forwarders.mark_away(account.handle, amount)
-  }
-}
-
-fn Books.try_mark_back(edit self, account: Account, amount: Amount) -> Bool {
-  claim @has_same_weights(old self)
-  claim result == (amount <= (old self).away(account))
-  claim every other: Account {
-    if other.node == account.node {
-      @away(other) == (old self).away(other) - if result and other == account { amount } else { 0 }
-    }
-  }
-
-  match account.kind {
-    :object => @objects.try_mark_back(account.handle, amount)
-    :forwarder => @forwarders.try_mark_back(account.handle, amount)
-  }
-}
-
-// Marks all of a batch's weight as back, or else none of it.
-fn Books.try_mark_all_back(edit self, batch: [Return]) -> Bool {
-  claim @has_same_weights(old self)
-  claim every account: Account {
-    if is_all_for(batch, account.node) {
-      @away(account)
-        == (old self).away(account) - if result { weight_in(batch, account) } else { 0 }
-    }
-  }
-
-  // It's only refused if it has more of some account's weight than is away.
-  claim result or any one in batch {
-    not is_all_for(batch, one.account.node)
-      or weight_in(batch, one.account) > (old self).away(one.account)
-  }
-
-  for at, one in batch {
-    invariant every account: Account {
-      if is_all_for(batch, account.node) {
-        @away(account) == (old self).away(account) - weight_in(batch[..at], account)
-      }
-    }
-
-    if not @try_mark_back(one.account, one.amount) {
-      for undone, earlier in batch[..at] {
-        invariant every account: Account {
-          if is_all_for(batch, account.node) {
-            @away(account)
-              == (old self).away(account)
-                - weight_in(batch[..at], account)
-                + weight_in(batch[..undone], account)
-          }
-        }
-
-        @mark_away(earlier.account, earlier.amount)
-      }
-
-      return false
-    }
-  }
-
-  true
-}
 
 // A node is unique because a copy of it would count the same weight a second time.
 pub unique type Node<T: Owned> {
@@ -232,119 +53,6 @@ pub unique type Node<T: Owned> {
     @books.forwarders.has_nothing_new(old @books.forwarders)
   }
 
-internal fn Node.run(self) -> RunNumber { @options.run }
-
-// Another run has nodes with the same ids, so a node's id alone doesn't settle these two.
-fn Node.owns(self, object: ObjectId) -> Bool { object.owner == @id and object.run == @run() }
-internal fn Node.holds(self, ref: Ref) -> Bool { ref.holder == @id and ref.object.run == @run() }
-
-// The weight that this node has issued from an account, and that hasn't come home.
-internal spec fn Node.issued(self, account: Account) -> Int {
-  if account.node == @id { @books.weight_of(account) } else { 0 }
-}
-
-// How much of an account's weight this node's forwarders hold.
-internal spec fn Node.forwarded(self, account: Account) -> Int {
-  held_in(@books.forwarders, account)
-}
-
-// The share that a forwarder holds, if it's one of this node's and hasn't been freed.
-internal spec fn Node.share_in(self, forwarder: Account) -> Share? {
-  claim (result is not none) == (forwarder.kind == :forwarder and @issued(forwarder) > 0)
-  claim if result is some(share) { share.weight <= @forwarded(share.account) }
-
-  if forwarder.node == @id and forwarder.kind == :forwarder {
-    @books.forwarders.get(forwarder.handle)
-  } else {
-    none
-  }
-}
-
-// The part of the weight issued here that has left this node.
-internal spec fn Node.away(self, account: Account) -> Int {
-  if account.node == @id { @books.away(account) } else { 0 }
-}
-
-// The part of it that the books take to be in this node's own references.
-internal spec fn Node.at_home(self, account: Account) -> Int {
-  if account.node == @id { @issued(account) - @away(account) - @forwarded(account) } else { 0 }
-}
-
-// What this node has issued from an account, less what its forwarders and batches have of it. Each
-// call changes this by just the weight that it hands out or takes in.
-internal spec fn Node.balance(self, account: Account) -> Int {
-  @issued(account) - @forwarded(account) - @post.owed(account)
-}
-
-// Whether this node has ever made an object with this id.
-internal spec fn Node.has_made(self, object: ObjectId) -> Bool {
-  @weight_of(object) > 0 or @has_freed(object)
-}
-
-internal spec fn Node.has_freed(self, object: ObjectId) -> Bool {
-  @owns(object) and @books.objects.has_left(object.handle)
-}
-
-// How many times an object is in the queue that `next_freed` takes from.
-internal spec fn Node.times_queued(self, object: ObjectId) -> Int {
-  @freed.items().count(freed => freed.object == object)
-}
-
-// How many times `next_freed` has handed an object over.
-internal spec fn Node.times_reported(self, object: ObjectId) -> Int {
-  Int(@has_freed(object)) - @times_queued(object)
-}
-
-spec fn Node.has_same_objects(self, before: Node<T>) -> Bool {
-  every object: ObjectId { @has_made(object) == before.has_made(object) }
-}
-
-spec fn Node.has_same_reports(self, before: Node<T>) -> Bool {
-  every object: ObjectId { @times_reported(object) == before.times_reported(object) }
-}
-
-internal spec fn Node.differs_only_in_whom_to_acknowledge(self, before: Node<T>) -> Bool {
-  @id == before.id
-    and @options == before.options
-    and identical(@books, before.books)
-    and identical(@freed, before.freed)
-    and identical(@outbox, before.outbox)
-    and @post.differs_only_in_whom_to_acknowledge(before.post)
-}
-
-internal spec fn Node.differs_only_in_outbox(self, before: Node<T>) -> Bool {
-  @id == before.id
-    and @options == before.options
-    and identical(@books, before.books)
-    and identical(@freed, before.freed)
-    and identical(@post, before.post)
-}
-
-// A node forwards none of an account's weight unless one of its forwarders holds a share of it.
-internal proof fn only_forwarders_forward<T: Owned>(node: Node<T>, account: Account) {
-  require every forwarder: Account { node.share_in(forwarder)?.account != account }
-
-  claim node.forwarded(account) == 0
-
-  prove every handle: Handle {
-    node.share_in(Account { node: node.id, kind: :forwarder, handle })
-      == node.books.forwarders.get(handle)
-  }
-
-  sum_is_zero(node.books.forwarders, share => share.weight_from(account))
-}
-
-// Whether this much more of each account's weight is in this node's references, and the books say
-// so. It's negative for weight that has been dropped.
-spec fn Node.has_handed_out(self, before: Node<T>, weight_from: fn(Account) -> Int) -> Bool {
-  every account: Account {
-    @balance(account) == before.balance(account) + weight_from(account)
-      and if account.node == @id {
-        @at_home(account) == before.at_home(account) + weight_from(account)
-      }
-  }
-}
-
 pub fn Node.new(id: NodeId, options: Options = Options {}) -> Node<T> {
   Node {
     id,
@@ -355,6 +63,12 @@ pub fn Node.new(id: NodeId, options: Options = Options {}) -> Node<T> {
     outbox: Outbox.new(options.resend_wait),
   }
 }
+
+internal fn Node.run(self) -> RunNumber { @options.run }
+
+// Another run has nodes with the same ids, so a node's id alone doesn't settle these two.
+fn Node.owns(self, object: ObjectId) -> Bool { object.owner == @id and object.run == @run() }
+internal fn Node.holds(self, ref: Ref) -> Bool { ref.holder == @id and ref.object.run == @run() }
 
 // Makes an object that this node owns, and returns a reference that has all of its weight.
 pub fn Node.create(edit self, take value: T) -> Ref {
@@ -533,6 +247,20 @@ pub fn Node.pack(edit self, take ref: Ref, to: NodeId) -> Message {
   message = @post.pack(to, ref.object, ref.share)
   @outbox.keep(message)
   message
+}
+
+// Why a message was refused. None happens to one that reaches the node and run that it was made
+// for.
+pub type Rejected = wrong_node | unknown_weight | wrong_run
+
+Rejected is Shown {
+  fn text(self) -> Text {
+    match self {
+      :wrong_node => "the message is for another node"
+      :unknown_weight => "the message brings back weight that this node hasn't sent out"
+      :wrong_run => "the message is from another run"
+    }
+  }
 }
 
 // Takes in a message, and returns the reference that it carried, if any. Returns may free objects,
@@ -752,6 +480,9 @@ pub fn Node.unacknowledged(self) -> Size { @outbox.size }
 
 // The number of those that are for one node.
 pub fn Node.unacknowledged_by(self, peer: NodeId) -> Size { @outbox.size_for(peer) }
+
+// An object whose weight has all come home.
+pub data Freed<T: Owned> { object: ObjectId, value: T }
 
 // Hands over the next object that has been freed, oldest first. If its value holds references,
 // release them now.

@@ -7,7 +7,8 @@
 
 import ./cluster { Cluster }
 import ./messages { Message, MessageId }
-import ./node { Node, Options, Ref, Rejected, only_forwarders_forward }
+import ./node { Node, Ref, Rejected, only_forwarders_forward }
+import ./node_options { Options }
 import ./receipts { Sequence }
 import ./shares { Account, NodeId, ObjectId, RunNumber, Share }
 

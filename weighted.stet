@@ -9,6 +9,7 @@ import ./ledger
 import ./messages
 import ./network
 import ./node
+import ./node_options
 import ./outbox
 import ./shares
 
@@ -23,7 +24,7 @@ pub type LossPercent = network.LossPercent
 // One node, for a runtime that carries the messages itself.
 pub type Node<T: Owned> = node.Node<T>
 pub type NodeId = shares.NodeId
-pub type Options = node.Options
+pub type Options = node_options.Options
 pub type RunNumber = shares.RunNumber
 pub type FreshWeight = shares.FreshWeight
 pub type BatchSize = batches.BatchSize

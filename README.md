@@ -1,12 +1,19 @@
 # weighted
 
-A distributed reference counter in which copying a reference splits its weight, so that nodes can pass objects around without telling the owner each time.
+This Stet package tells a distributed program when no node needs an object any more, so that the node which owns it can free it. It's for people who build distributed runtimes. They can't trust an ordinary reference count, because a decrement may overtake an increment on the network, and free an object that's still in use.
 
-Each object starts with a weight, and each reference carries a share of it. A copy takes half, a drop sends its share home, and the object is freed when all of it is back. There are no increments, so there's nothing for a decrement to overtake. A reference that's too light to halve gets a small forwarding object on its own node, with fresh weight.
+Here each object starts with a weight, and each reference carries a share of it. A copy takes half of a reference's share, and sends no message. Dropping a reference sends its share home, which is called a return, and returns travel in batches. The object is freed when all of its weight is back. A reference that's too light to halve gets a forwarder, which is a small object on its own node with fresh weight.
 
-Add the package with `stet add DIR scope/weighted`.
+A `Cluster` simulates some nodes and the network between them, and is the place to start. A `Node` is one participant, for a runtime that carries the messages itself. It's proved that nodes which are used as this page says never free an object that's still referred to. The simulated network is only tested. [What's proved, and what's tested](#whats-proved-and-whats-tested) has the details.
 
-## Simulated nodes
+## A first example
+These commands make a new program, and add the package to it. Replace `DIR` with the full path of the folder that holds this README.md.
+```sh
+stet new hello tool empty
+cd hello
+stet add DIR scope/weighted
+```
+Put this in src/main.stet, in place of what's there. Node 0 shares an object with two other nodes, over a network that delays and repeats messages, and they both drop it.
 ```
 import scope/weighted { Cluster, Simulation }
 
@@ -24,6 +31,19 @@ fn main() {
   Console.print("{cluster.report}")
 }
 ```
+Run it with `stet run`, and it prints this:
+```text
+freed a shared map
+objects:    1 created, 1 freed
+forwarders: 0 created, 0 freed
+references: 1 copied, 2 dropped
+messages:   2 for references, 2 for 2 returns
+repeats:    1
+```
+The copy cost no message. The network delivered one message twice, and the object was still freed just once.
+
+## Simulated nodes
+A `Cluster` has these calls.
 
 | Call | What it does |
 |-|-|
@@ -39,7 +59,9 @@ fn main() {
 | `get(ref.object)`, `weight_of(ref.object)` | Looks at an object's value, and at its weight that isn't home |
 | `report` | Counts objects, forwarders, copies, drops, merges and messages, and apart from those, `resends`, `acknowledgements` and `lost` deliveries |
 
-`Simulation` sets the `seed` (0), `max_delay` (10 ticks), `repeat_percent` (0), `batch_wait` (5 ticks) and `loss_percent` (0). `Options`, the third argument, sets the `fresh_weight` (2^31), the `batch_size` (64), the `run` number (0), the `resend_wait` (none) and `max_message_bytes` (none). With a resend wait, the cluster resends and acknowledges for you. Without one, what's lost stays lost, and keeps its objects alive. demo/main.stet is a longer example, which `stet build demo/main.stet -o tmp/demo` builds.
+`Simulation` sets the `seed` (0), `max_delay` (10 ticks), `repeat_percent` (0), `batch_wait` (5 ticks) and `loss_percent` (0). `Options`, the third argument, sets the `fresh_weight` (2^31), the `batch_size` (64), the `run` number (0), the `resend_wait` (none) and `max_message_bytes` (none). With a resend wait, the cluster resends and acknowledges for you. Without one, what's lost stays lost, and keeps its objects alive. demo/main.stet is a longer example, which `stet run demo/main.stet` runs from this folder.
+
+`settle` steps through every tick, even those at which nothing is due. So a long resend wait with heavy loss makes it slow.
 
 ## Keeping few references
 A worker that's sent the same object with each task can merge the references, where dropping them could cost a message each.
@@ -108,7 +130,7 @@ fn main() {
 ```
 Both `release` and `receive` can free objects and queue returns. Deliver each message at least once, in any order, and if in doubt send it again. Or give the nodes a resend wait, and they'll see to that.
 
-A message's bytes end in a checksum (CRC-32C). `decode` gives none if they were cut short, added to at the end, or changed within any one byte. Other accidental damage gets through no more than about once in four billion times. It also gives none for the old format, which had no checksum, so upgrade all your nodes together.
+A message's bytes end in a checksum (CRC-32C). `decode` gives none if they were cut short, added to at the end, or changed within any one byte. Other accidental damage gets through no more than about once in four billion times.
 
 ## A transport that loses messages
 A node with a `resend_wait`, from 1 to 65,535 ticks, keeps each reference message and batch until its receiver acknowledges it. You decide how long a tick is.
@@ -154,11 +176,9 @@ fn main() {
 
 Whatever its own options, a node owes an acknowledgement when it accepts a message from a sender that resends, or gets a repeat of one. So every node has to flush, even one that drops nothing. A flush makes one for each peer that's owed any, which covers all that has been accepted from it, or several if one would be over the node's limit. Each may be lost, late or repeated, and is never itself acknowledged or resent.
 
-A node with no resend wait writes the same bytes as before there was one. But a build from before then can't decode a message that asks for an acknowledgement, so upgrade every node before you give any a wait.
-
 **Choosing the wait.** Make it a little longer than the slowest usual round trip: the time there, the time until the receiver's next flush, and the time back. In a cluster, `2 * max_delay + batch_wait`, which is 25 by default, is enough that nothing is resent unless something is lost. A shorter wait is safe, but resends messages that did arrive. A longer one delays each lost reference, and the freeing of objects, by that much more.
 
-**Limiting a message's size.** If your transport drops large messages, set `max_message_bytes`, from 256 to 65,535, on every node. Otherwise a message that's too large is resent unchanged forever, and its objects are never freed. A node with a limit makes no message that's larger, counting its checksum, but still accepts larger ones. It sends a batch before it's full if the next return might not fit, which leaves less than 70 bytes unused. A build from before there was a limit reads all of these messages.
+**Limiting a message's size.** If your transport drops large messages, set `max_message_bytes`, from 256 to 65,535, on every node. Otherwise a message that's too large is resent unchanged forever, and its objects are never freed. A node with a limit makes no message that's larger, counting its checksum, but still accepts larger ones. It sends a batch before it's full if the next return might not fit, which leaves less than 70 bytes unused.
 
 With no limit, messages can be this large:
 
@@ -180,10 +200,19 @@ A job that's started again, or a second cluster, has the same node ids as the fi
 
 ## What you have to do
 - **Release, send or merge away every `Ref`,** including those inside a freed value, and one that `merge` gives back. The compiler refuses to copy one or to use it twice, but one that you forget keeps its object alive. So does a cycle, as with any reference count.
+- **Release a `Ref` before you let a failure pass.** A failure that passes through a function which holds a `Ref` forgets it, so its object stays alive. The compiler doesn't warn of this, so catch the failure in that function.
+- **Take a reference out of an object to copy it.** It can't be copied while it's inside. Keep it in an optional field, take it out, `split` it, and then `get` the object again to put it back. tests/lifetimes.tests shows how.
+- **Keep a node running while others depend on it.** A node that holds no references may still be needed, because references elsewhere can have its forwarders' weight. Even if it owns no objects, wait until `live_forwarders()` is 0 and its returns have arrived.
 - **Choose a different number for each run or cluster.** Two with the same number, such as the default, can't be told apart, and a stray `Ref` or `Message` from one can free a different object that's in use in the other.
 - **Give each node its own id, and a new one if it restarts within a run.** Under its old id, its messages would be taken for repeats, and late returns would free its new objects. The weight that a dead node held never comes home.
 - **Send a lost or damaged message again,** unless its node has a resend wait. Until an intact copy arrives, its weight is still away, and its objects stay alive.
 - **Trust your peers.** A checksum doesn't stop a forger, who can work it out too. `receive` rejects weight that never left its node, but can't tell who really holds the rest. So a forged message can free an object that's in use, even one that its owner refers to through another node's forwarder. A forged acknowledgement can stop a lost message from being resent.
+
+## Older builds
+Whether a node can work with an older build depends on how old that build is.
+- A build from before there were checksums writes messages for which `decode` now gives none, so upgrade all of those nodes together.
+- A build from before there was a resend wait can't decode a message that asks for an acknowledgement, so upgrade every node before you give any a wait. A node with no wait writes the same bytes as that build did.
+- A build from before there was a limit needs no upgrade for one, since a limit doesn't change the format of any message.
 
 ## Speed
 test/large.stet runs and times these loads. On one core of a development machine:
@@ -229,21 +258,22 @@ These are proved of each call:
 - In a `Cluster`'s report, the forwarders created less those freed is the sum of its nodes' `live_forwarders`. A cluster's count of unacknowledged messages is the sum of its nodes'.
 - The bytes from `encode` decode to the same message. With any one byte changed, or anything added at the end, they don't decode.
 
-Where the proofs stop:
+The proofs have these limits:
 - They're for nodes whose values are Ints. Other values, such as the examples' Text or objects that hold references, are only tested.
 - They cover calls that return. That correct use never panics is only tested.
 - The calls keep to "What you have to do": each node has its own id, no reference is forgotten, nothing comes from another run with the same number, and no message is forged, or damaged in a way that `decode` misses.
 
 These are only tested:
-- The rest of `Cluster`: that it carries every message between its nodes, and delays, reorders, repeats, loses and waits as its `Simulation` says. Also that it resends on time, that links are cut and healed, that nothing in transit on a link arrives once it's cut, that its nodes get its options, that `settle` ends, and that the report's counts are otherwise right.
-- That a batch goes once it's full, and no earlier than its limit calls for, that returns to one object or forwarder count as one, and that a light reference reuses a forwarder on its own node. Nodes are compared after every step with a plain version that adds up the shares.
-- The exact tick at which a message is resent, and that resends don't pile up. The plain version covers these too.
-- The sizes of messages, with ids, weights and gaps of every width. Also what acknowledgements and cuts cost in time, and what the example's worker costs in messages.
-- That `get` and `next_freed` give the value that was stored, and that arrivals and freed objects come oldest first.
-- `live_objects`, `live_forwarders`, `waiting_returns`, `unacknowledged_by` and `owes_acknowledgement`.
-- That bytes which were cut short, damaged in several places or written in the old format don't decode. The figure of once in four billion is that of any 32-bit CRC, and isn't measured.
-- That saved samples of each kind of message still read, that a node with no resend wait still writes the same bytes, and that changing any one bit of a sample never makes a node panic, even under a checksum that matches.
-- That a forged message can't free an object while its owner keeps the reference that `create` gave it.
+- A `Cluster` carries every message between its nodes, and delays, reorders, repeats, loses and waits as its `Simulation` says. Its nodes get its options and resend on time, `settle` ends, and the report's other counts are right.
+- A cluster's links can be cut and healed, and nothing in transit on a link arrives once it's cut.
+- A batch goes once it's full, and no earlier than its limit calls for. Its returns to one object or forwarder count as one. A light reference that points at a forwarder on its own node gets fresh weight from that one, and makes no other. For these rules, nodes are compared after every step with a plain version that adds up the shares.
+- A message is resent at exactly the tick when its wait is up, and resends don't pile up. The plain version covers these too.
+- Messages are no larger than this page says, with ids, weights and gaps of every width. Tests also measure what acknowledgements and cuts cost in time, and what the example's worker costs in messages.
+- `get` and `next_freed` give the value that was stored, and arrivals and freed objects come oldest first.
+- `live_objects`, `live_forwarders`, `waiting_returns`, `unacknowledged_by` and `owes_acknowledgement` give the right answers.
+- Bytes don't decode if they were cut short, damaged in several places or written with no checksum. The figure of once in four billion is that of any 32-bit CRC, and isn't measured.
+- Saved samples of each kind of message still read, and a node with no resend wait still writes the same bytes. Changing any one bit of a sample never makes a node panic, even under a checksum that matches.
+- A forged message can't free an object while its owner keeps the reference that `create` gave it.
 
 These are checked on every call, which panics otherwise:
 - A node is only given references that it holds, and that are from its own run.

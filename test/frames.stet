@@ -1,9 +1,8 @@
 // Runs steady loads in README.md's loop for a lossy transport, which here carries no more than UDP
 // does in one Ethernet frame.
 import random
-import weighted { Node, Options }
+import weighted { Message, Node, Options }
 import ./checks { confirm }
-import ../tests/helpers { decoded }
 
 const frame_size = 1472
 const framed = Options { resend_wait: 25, max_message_bytes: frame_size }
@@ -33,7 +32,7 @@ fn run(options: Options, per_tick: Size, ticks: Size, loss: F64) -> Traffic {
     for wire in replace(edit outgoing, []) {
       confirm(wire.size <= frame_size, "a message of {wire.size} bytes fits in a frame")
       if rng.chance(loss) { continue }
-      message = decoded(wire)
+      message = Message.decode(wire) else panic("intact bytes decode")
       edit node = nodes[message.to]
       arrived = node.receive(message) catch e { panic("{e}") }
       if take arrived is some(ref) { node.release(ref) }

@@ -1,6 +1,8 @@
-// The helpers that only tests share. One import reaches these and those in helpers.stet.
+// The helpers that only tests share. One import reaches these and helpers.stet.
 
 import weighted { Cluster, Freed, Node, NodeId, Ref }
+
+pub fn decoded(wire: [u8]) -> Message { Message.decode(wire) else panic("intact bytes decode") }
 
 // Takes all that a node has to hand over: its acknowledgements and batches, and then its resends.
 pub fn collect<T: Owned>(edit node: Node<T>) -> List<Message> {
